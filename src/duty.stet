@@ -1,0 +1,124 @@
+// Finds the duty pattern of a recording, from which of its windows are loud.
+
+// A time in a recording. A window is a tenth of a second, so `units` counts windows.
+pub type Seconds = Decimal(1)
+
+// A length of time that's at least one window.
+pub type Span = Seconds where it > 0
+
+pub type Pattern =
+  // Loud for nine tenths of the time or more, with no pause.
+  | continuous
+  // It has two quiet gaps or more.
+  | intermittent
+  // Quiet for nine tenths of the time or more, with no burst.
+  | silent
+  // It has fewer than two gaps, and ended too soon to be called continuous or silent.
+  | too_short
+  // None of those, as when it holds only one discharge.
+  | irregular
+
+// The time from the end of one burst of sound to the start of the next, with a pause in it.
+pub data Gap { start: Seconds, end: Seconds }
+
+// When a trap was heard.
+pub data Duty {
+  pattern: Pattern,
+  // The length of the recording.
+  length: Seconds,
+  // How much of it was loud.
+  loud_time: Seconds,
+  // Its quiet gaps, in order. The quiet at either end of a recording isn't a gap.
+  gaps: List<Gap>,
+} where (pattern is :intermittent) == (gaps.size >= 2)
+
+// A burst is a loud stretch of at least `min_stretch`, and a pause is a quiet one. Anything shorter
+// is a knock or a slip of the probe, which neither makes a gap nor splits one in two.
+pub fn measure(is_loud: [Bool], min_stretch: Span, min_length: Span) -> Duty {
+  spec width = min_stretch.units
+  spec loud_count = is_loud.count(loud => loud)
+
+  claim result.length.units == is_loud.size and result.loud_time.units == loud_count
+
+  // **Rule 4.** The gaps are in the recording, and none is counted twice.
+  claim every gap in result.gaps { is_gap(is_loud, gap, width) }
+  claim every i in 1..result.gaps.size { result.gaps[i - 1].end < result.gaps[i].start }
+
+  // **Rule 1.** What continuous means.
+  claim (result.pattern is :continuous)
+    == (is_loud.size >= min_length.units
+      and loud_count * 10 >= is_loud.size * 9
+      and not has_stretch(is_loud, false, width))
+  claim if result.pattern is :silent {
+    loud_count * 10 <= is_loud.size and not has_stretch(is_loud, true, width)
+  }
+
+  var gaps = List<Gap>(), run_start = 0
+  var burst_end: Size? = none, pause_end: Size? = none
+  for at, loud in is_loud {
+    invariant run_start < max(at, 1)
+    invariant every i in run_start..at { is_loud[i] == is_loud[run_start] }
+    invariant run_start == 0 or is_loud[run_start - 1] != is_loud[run_start]
+    invariant is_latest_stretch(is_loud, true, width, at, burst_end)
+    invariant is_latest_stretch(is_loud, false, width, at, pause_end)
+    invariant every gap in gaps { is_gap(is_loud, gap, width) }
+    invariant every gap in gaps { burst_end is some(end) and gap.end.units < end }
+    invariant every i in 1..gaps.size { gaps[i - 1].end < gaps[i].start }
+
+    if loud != is_loud[run_start] { run_start = at }
+    if at + 1 - run_start < min_stretch.units { continue }
+    if not loud {
+      pause_end = at + 1
+      continue
+    }
+
+    if burst_end is some(start) and pause_end is some(paused) and paused > start {
+      gaps.push(Gap { start: Seconds.units(start), end: Seconds.units(run_start) })
+    }
+
+    burst_end = at + 1
+  }
+
+  length = Seconds.units(is_loud.size)
+  loud_time = Seconds.units(is_loud.count(loud => loud))
+  pattern: Pattern = if gaps.size >= 2 {
+    :intermittent
+  } else if length < min_length {
+    :too_short
+  } else if pause_end is none and loud_time * 10 >= length * 9 {
+    :continuous
+  } else if burst_end is none and loud_time * 10 <= length {
+    :silent
+  } else {
+    :irregular
+  }
+
+  Duty { pattern, length, loud_time, gaps }
+}
+
+// Whether the windows from `start` up to `end` exist, and are all loud or all quiet, as `loud`
+// says.
+spec fn is_stretch(is_loud: [Bool], loud: Bool, start: Int, end: Int) -> Bool {
+  0 <= start and end <= is_loud.size and every i in start..end { is_loud[i] == loud }
+}
+
+spec fn has_stretch(is_loud: [Bool], loud: Bool, width: Int) -> Bool {
+  any end in 0..=is_loud.size { is_stretch(is_loud, loud, end - width, end) }
+}
+
+spec fn is_gap(is_loud: [Bool], gap: Gap, width: Int) -> Bool {
+  start = gap.start.units
+  end = gap.end.units
+  is_stretch(is_loud, true, start - width, start)
+    and is_stretch(is_loud, true, end, end + width)
+    and any paused in start + width..=end { is_stretch(is_loud, false, paused - width, paused) }
+}
+
+// Whether `latest` is where the last stretch of `width` windows ends, of those that end by `at`.
+spec fn is_latest_stretch(is_loud: [Bool], loud: Bool, width: Int, at: Int, latest: Size?) -> Bool {
+  (if latest is some(end) {
+    end <= at and is_stretch(is_loud, loud, end - width, end)
+  } else {
+    true
+  }) and every end in (latest else 0) + 1..=at { not is_stretch(is_loud, loud, end - width, end) }
+}

@@ -1,0 +1,50 @@
+// Measures a sketch in which # is a loud window and . is a quiet one.
+fn measured(sketch: Str) -> Duty {
+  measure(sketch.bytes.map(mark => mark == '#'), min_stretch: 0.3, min_length: 1)
+}
+
+test "sound without a pause is continuous, though the probe may slip" {
+  expect measured("##########").pattern == :continuous
+  expect measured("#########..#########").pattern == :continuous
+}
+
+test "one pause, or many slips, and it isn't continuous" {
+  expect measured("#################...#################").pattern == :irregular
+  expect measured("###..###..###..###").pattern == :irregular
+}
+
+test "two gaps make it intermittent, and are reported" {
+  expect measured("###...####.....###") == Duty {
+    pattern: :intermittent,
+    length: 1.8,
+    loud_time: 1,
+    gaps: [Gap { start: 0.3, end: 0.6 }, Gap { start: 1, end: 1.5 }],
+  }
+}
+
+test "a probe that's placed late and lifted early makes no gaps" {
+  duty = measured("....############....")
+  expect duty.gaps.is_empty()
+  expect duty.pattern == :irregular
+}
+
+test "a knock neither splits a gap nor ends a silence" {
+  expect measured("###....#....###").gaps == [Gap { start: 0.3, end: 1.2 }]
+  expect measured("#..........#.............#....").pattern == :silent
+}
+
+test "a burst, or many knocks, and it isn't silent" {
+  expect measured("...............###...............").pattern == :irregular
+  expect measured("#...#...#...#...").pattern == :irregular
+}
+
+test "a short recording is neither continuous nor silent" {
+  expect measured(each("", ".........", "#########")).pattern == :too_short
+}
+
+test "every gap is found, as a search of the sketch finds them" (runs: List<(Bool, u8)>) {
+  sketch = runs.map(((loud, size)) => (if loud { "#" } else { "." }).repeat(size % 6)).join("")
+  pieces = sketch.split_text("###").list()
+  between_bursts = if pieces.size > 2 { pieces[1..pieces.size - 1] } else { pieces[..0] }
+  expect measured(sketch).gaps.size == between_bursts.count(piece => piece.contains("..."))
+}
