@@ -1,0 +1,140 @@
+// Decides a trap's label from its evidence.
+
+import ./duty { Duty }
+import ./steam { Degrees }
+
+// A pipe's temperature in °C, from the coldest weather to the hottest steam plant. A thermometer's
+// error codes, such as -127 and 999.9, are outside this range.
+pub type PipeTemperature = Degrees where -90 <= it <= 700
+
+// How far from saturation still counts as near it, in °C.
+pub type Margin = Degrees where it >= 0
+
+// The mean temperatures on each side of a trap, across its recording.
+pub data Temperatures { upstream: PipeTemperature, downstream: PipeTemperature }
+
+pub type Label = cycling | leaking | blowing_through | plugged | unreadable(Reason)
+
+// Why a trap has no other label.
+pub type Reason =
+  | too_short
+  | irregular_sound
+  | silent_but_hot
+  | cold_but_sounding
+  | sides_reversed
+  | above_saturation
+  | no_hotter_than_condensate
+
+pub Label is Shown {
+  fn text(self) -> Text {
+    match self {
+      :cycling => "cycling"
+      :leaking => "leaking"
+      :blowing_through => "blowing through"
+      :plugged => "plugged"
+      :unreadable(reason) => "unreadable: {reason}"
+    }
+  }
+}
+
+pub Reason is Shown {
+  fn text(self) -> Text {
+    match self {
+      :too_short => "the recording is too short to judge"
+      :irregular_sound => "the sound is neither continuous, silent nor broken by two gaps"
+      :silent_but_hot => "it's hot, but didn't discharge during the recording"
+      :cold_but_sounding => "it's cold upstream, yet there's sound"
+      :sides_reversed => "it's cold upstream and hot downstream, so check the thermometers' sides"
+      :above_saturation => "it's hotter than saturation, so check the line's pressure"
+      :no_hotter_than_condensate =>
+        "at this pressure, condensate would be as hot as it is downstream"
+    }
+  }
+}
+
+// A good trap's condensate flashes down to this temperature in an open return line.
+const open_drain_temperature: Degrees = 100
+
+type Heat = cool | near | above
+
+fn heat(temperature: PipeTemperature, saturation: PipeTemperature, margin: Margin) -> Heat {
+  if saturation - temperature > margin {
+    :cool
+  } else if temperature - saturation > margin {
+    :above
+  } else {
+    :near
+  }
+}
+
+pub fn decide(
+  duty: Duty,
+  temperatures: Temperatures,
+  saturation: PipeTemperature,
+  margin: Margin,
+) -> Label {
+  claim is_supported(result, duty, temperatures, saturation, margin)
+
+  // A clear case always gets its label.
+  spec is_continuous = duty.pattern is :continuous
+  spec upstream_drop = saturation - temperatures.upstream
+  spec downstream_drop = saturation - temperatures.downstream
+  claim if is_continuous
+      and -margin <= upstream_drop <= margin
+      and -margin <= downstream_drop <= margin
+      and temperatures.downstream > 100 {
+    result is :blowing_through
+  }
+
+  claim (result is :leaking) == (is_continuous and downstream_drop > margin)
+  claim if duty.gaps.size >= 2 and upstream_drop <= margin { result is :cycling }
+  claim if duty.pattern is :silent and upstream_drop > margin and downstream_drop > margin {
+    result is :plugged
+  }
+
+  // No fitter is sent to a trap that cycles, or for heat that condensate explains.
+  claim if result is :blowing_through | :leaking | :plugged { duty.gaps.size < 2 }
+  claim if result is :blowing_through { temperatures.downstream > 100 }
+
+  // A trap that has gone cold is never passed as good.
+  claim if upstream_drop > margin { result is not :cycling }
+
+  upstream = heat(temperatures.upstream, saturation, margin)
+  downstream = heat(temperatures.downstream, saturation, margin)
+  match (duty.pattern, upstream, downstream) {
+    (:too_short, _, _) => :unreadable(:too_short)
+    (:continuous, _, :cool) => :leaking
+    (:silent, :cool, :cool) => :plugged
+    (_, :cool, :near | :above) => :unreadable(:sides_reversed)
+    (_, :cool, :cool) => :unreadable(:cold_but_sounding)
+    (:intermittent, _, _) => :cycling
+    (:silent, _, _) => :unreadable(:silent_but_hot)
+    (:irregular, _, _) => :unreadable(:irregular_sound)
+    (:continuous, :near, :near) => if temperatures.downstream > open_drain_temperature {
+      :blowing_through
+    } else {
+      :unreadable(:no_hotter_than_condensate)
+    }
+    (:continuous, _, _) => :unreadable(:above_saturation)
+  }
+}
+
+// **Rules 1 to 4,** in the spec's words.
+pub spec fn is_supported(
+  label: Label,
+  duty: Duty,
+  temperatures: Temperatures,
+  saturation: Degrees,
+  margin: Degrees,
+) -> Bool {
+  is_continuous = duty.pattern is :continuous
+  is_cool_downstream = temperatures.downstream < saturation - margin
+  if is_continuous and is_cool_downstream { return label is :leaking | :unreadable(_) }
+  match label {
+    :blowing_through =>
+      is_continuous and saturation - margin <= temperatures.downstream <= saturation + margin
+    :plugged => temperatures.upstream < saturation - margin
+    :cycling => duty.gaps.size >= 2
+    :leaking | :unreadable(_) => true
+  }
+}

@@ -1,0 +1,51 @@
+const continuous = "##########"
+const intermittent = "##..##..##"
+const silent = ".........."
+
+// Labels a sketch of the sound, with a margin of 10 °C. Saturation at 7 bar is 170.5 °C.
+fn label(
+  sketch: Str,
+  upstream: PipeTemperature,
+  downstream: PipeTemperature,
+  saturation: PipeTemperature = 170.5,
+) -> Label {
+  heard = duty.measure(sketch.bytes.map(mark => mark == '#'), min_stretch: 0.2, min_length: 1)
+  decide(heard, Temperatures { upstream, downstream }, saturation, margin: 10)
+}
+
+test "blow-through takes a downstream side within the margin, on either side" {
+  expect label(continuous, 169, 160.4) == :leaking
+  expect label(continuous, 169, 160.5) == :blowing_through
+  expect label(continuous, 169, 180.5) == :blowing_through
+  expect label(continuous, 169, 180.6) == :unreadable(:above_saturation)
+}
+
+test "a hot downstream side isn't blow-through without continuous sound" {
+  expect label(intermittent, 169, 168) == :cycling
+  expect label(silent, 169, 168) == :unreadable(:silent_but_hot)
+  expect label("####..####", 169, 168) == :unreadable(:irregular_sound)
+  expect label("#####", 169, 168) == :unreadable(:too_short)
+}
+
+test "plugged takes an upstream side that's below saturation by more than the margin" {
+  expect label(silent, 160.5, 30) == :unreadable(:silent_but_hot)
+  expect label(silent, 160.4, 30) == :plugged
+}
+
+test "a cold trap that makes sound is neither plugged nor good" {
+  expect label(intermittent, 40, 30) == :unreadable(:cold_but_sounding)
+  expect label(continuous, 40, 30) == :leaking
+}
+
+test "swapped thermometers don't condemn a trap" {
+  expect label(each(continuous, intermittent, silent), 100, 169) == :unreadable(:sides_reversed)
+}
+
+test "a sheet with too low a pressure doesn't make blow-through" {
+  expect label(continuous, 169, 112, saturation: 120.4) == :unreadable(:above_saturation)
+}
+
+test "at low pressure, boiling condensate isn't blow-through" {
+  expect label(continuous, 107, 100, saturation: 107.4) == :unreadable(:no_hotter_than_condensate)
+  expect label(continuous, 107, 105, saturation: 107.4) == :blowing_through
+}
