@@ -1,0 +1,30 @@
+// Makes WAV files for the tests.
+
+pub fn chunk(name: Str, body: [u8]) -> List<u8> {
+  concat([name, u32(body.size).le_bytes(), body, List.filled(body.size % 2, u8(0))])
+}
+
+pub fn riff(chunks: [u8]) -> List<u8> { chunk("RIFF", concat(["WAVE", chunks])) }
+
+// The body of a format chunk.
+pub fn format(tag: u16 = 1, bits: u16 = 16, rate: u32 = 40, channels: u16 = 1) -> List<u8> {
+  frame = channels * bits / 8
+  var body = List<u8>()
+  body.put_le16(tag)
+  body.put_le16(channels)
+  body.put_le32(rate)
+  body.put_le32(rate * frame)
+  body.put_le16(frame)
+  body.put_le16(bits)
+  body
+}
+
+pub fn wav_file(format_body: [u8], data: [u8]) -> List<u8> {
+  riff(chunk("fmt ", format_body) + chunk("data", data))
+}
+
+pub fn pcm16(samples: [i16]) -> List<u8> {
+  var data = List<u8>()
+  for sample in samples { data.put_le16(u16.wrap(sample)) }
+  data
+}

@@ -1,0 +1,149 @@
+// Reads a mono WAV file as the power of its sound in each window of a tenth of a second.
+
+import io
+import math
+import tasks
+
+// What's wrong with a recording.
+pub type AudioFault = not_wav | not_mono | unsupported_samples | cut_short | damaged | empty
+
+pub AudioFault is Shown {
+  fn text(self) -> Text {
+    match self {
+      :not_wav => "isn't a WAV file"
+      :not_mono => "isn't mono"
+      :unsupported_samples => "isn't PCM of 8, 16, 24 or 32 bits, or floats of 32"
+      :cut_short => "was cut short"
+      :damaged => "is damaged"
+      :empty => "holds less than a tenth of a second"
+    }
+  }
+}
+
+const windows_per_second = 10
+
+table Encoding | width: Int {
+  pcm8         | 1
+  pcm16        | 2
+  pcm24        | 3
+  pcm32        | 4
+  float32      | 4
+}
+
+// Samples a second. A window needs two samples to have any sound in it.
+type Rate = Int where 2 * windows_per_second <= it < 1 << 32
+
+type Format { encoding: Encoding, rate: Rate }
+
+// Where a file's samples are.
+type Track { format: Format, start: Int, sample_count: Int }
+
+// Returns each whole window's power, where a full-scale square wave's is 1. It only holds one
+// window's samples at a time, and lets other tasks run between windows.
+pub fn window_powers(file: io.File) -> List<F64> {
+  track = find_track(file)
+  Format { encoding, rate } = track.format
+  window_count = track.sample_count * windows_per_second / rate
+  if window_count == 0 { fail AudioFault.empty }
+
+  most_samples = rate.ceil_div(windows_per_second)
+  var bytes = List.filled(most_samples * encoding.width, u8(0))
+  var samples = List.filled(most_samples, 0.0)
+  var powers = List<F64>()
+  for window in 0..window_count {
+    if not tasks.yield_now() { fail file.error(:canceled) }
+
+    // At a rate such as 11,025 Hz, windows differ by a sample, so that they keep time.
+    first = window * rate / windows_per_second
+    count = (window + 1) * rate / windows_per_second - first
+    size = count * encoding.width
+    if file.read_at(track.start + first * encoding.width, edit bytes[..size]) < size {
+      fail AudioFault.cut_short
+    }
+
+    decode(encoding, bytes[..size], edit samples[..count])
+    power = variance(edit samples[..count])
+    if not power.is_finite() { fail AudioFault.damaged }
+    powers.push(power)
+  }
+
+  powers
+}
+
+fn find_track(file: io.File) -> Track {
+  head = file.read_exact(0, 12) else fail AudioFault.not_wav
+  if not (head.starts_with("RIFF") and head.ends_with("WAVE")) { fail AudioFault.not_wav }
+
+  var at = 12, format: Format? = none
+  loop {
+    header = file.read_exact(at, 8) else fail AudioFault.cut_short
+    if not header[..4].all(byte => byte is ' '..='~') { fail AudioFault.damaged }
+    start = at + 8
+    size = Int(header.load_le32(4))
+
+    // What's left of a cut recording might hide the gaps that the rest had.
+    if size > file.size() - start { fail AudioFault.cut_short }
+    if header.starts_with("fmt ") {
+      format = parse_format(file.read_exact(start, min(size, 40)) else fail AudioFault.cut_short)
+    } else if header.starts_with("data") {
+      known = format else fail AudioFault.damaged
+      return Track { format: known, start, sample_count: size / known.encoding.width }
+    }
+
+    at = start + size.round_up(2)
+  }
+}
+
+const pcm_tag = 1
+const float_tag = 3
+const extensible_tag = 0xfffe
+
+fn parse_format(chunk: [u8]) -> Format {
+  if chunk.size < 16 { fail AudioFault.damaged }
+
+  // Nothing says which channel is the probe's, and a voice note would pass for a leak.
+  if chunk.load_le16(2) != 1 { fail AudioFault.not_mono }
+
+  var tag = chunk.load_le16(0)
+  if tag == extensible_tag { tag = chunk.le16(24) else fail AudioFault.damaged }
+  encoding: Encoding = match (tag, chunk.load_le16(14)) {
+    (wav.pcm_tag, 8) => :pcm8
+    (wav.pcm_tag, 16) => :pcm16
+    (wav.pcm_tag, 24) => :pcm24
+    (wav.pcm_tag, 32) => :pcm32
+    (wav.float_tag, 32) => :float32
+    else => fail AudioFault.unsupported_samples
+  }
+
+  if chunk.load_le16(12) != encoding.width { fail AudioFault.damaged }
+  Format { encoding, rate: Rate.of(chunk.load_le32(4)) else fail AudioFault.damaged }
+}
+
+// Converts samples to floats, with full scale at 1.
+simd fn decode(encoding: Encoding, bytes: [u8], edit samples: [F64]) {
+  require bytes.size == samples.size * encoding.width
+
+  match encoding {
+    :pcm8 => for i, edit sample in samples { sample = F64(i32(bytes[i]) - 128) / 128.0 }
+    :pcm16 => for i, edit sample in samples {
+      sample = F64(i16.wrap(bytes.load_le16(2 * i))) / 32_768.0
+    }
+    :pcm24 => for i, edit sample in samples {
+      high = i32(i8.wrap(bytes[3 * i + 2]))
+      sample = F64(high * 65_536 + i32(bytes.load_le16(3 * i))) / 8_388_608.0
+    }
+    :pcm32 => for i, edit sample in samples {
+      sample = F64(i32.wrap(bytes.load_le32(4 * i))) / 2_147_483_648.0
+    }
+    :float32 => for i, edit sample in samples {
+      sample = F64(F32.from_bits(bytes.load_le32(4 * i)))
+    }
+  }
+}
+
+// Takes the mean out of the samples first, since a recorder's steady offset isn't sound.
+simd fn variance(edit samples: [F64]) -> F64 {
+  mean = math.sum(samples) / F64(samples.size)
+  for edit sample in samples { sample -= mean }
+  math.dot(samples, samples) / F64(samples.size)
+}

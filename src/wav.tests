@@ -1,0 +1,75 @@
+import system { FakeDisk }
+import ./recorder { chunk, format, pcm16, riff, wav_file }
+
+with Fs, Disk, FileInfo, FileControl = FakeDisk.new()
+
+fn powers_of(bytes: [u8]) -> List<F64> {
+  Fs.files["a.wav"] = bytes
+  window_powers(io.open("a.wav"))
+}
+
+// One window of a square wave at half of full scale, whose power is a quarter.
+fn half_scale() -> List<u8> { pcm16([16_384, -16_384, 16_384, -16_384]) }
+
+test "every encoding has the same scale" {
+  u8s: List<u8> = [0xc0, 0x40]
+  i24s: List<u8> = [0, 0, 0x40, 0, 0, 0xc0]
+  i32s: List<u8> = [0, 0, 0, 0x40, 0, 0, 0, 0xc0]
+  floats: List<u8> = [0, 0, 0, 0x3f, 0, 0, 0, 0xbf]
+  expect powers_of(wav_file(format(), half_scale())) == [0.25]
+  expect powers_of(wav_file(format(bits: 8), u8s + u8s)) == [0.25]
+  expect powers_of(wav_file(format(bits: 24), i24s + i24s)) == [0.25]
+  expect powers_of(wav_file(format(bits: 32), i32s + i32s)) == [0.25]
+  expect powers_of(wav_file(format(tag: 3, bits: 32), floats + floats)) == [0.25]
+}
+
+test "an extensible header, and other chunks around the samples, are accepted" {
+  extension: List<u8> = [22, 0, 16, 0, 4, 0, 0, 0, 1, 0]
+  header = chunk("fmt ", format(tag: 0xfffe) + extension + List.filled(14, u8(0)))
+  file = riff(chunk("JUNK", "odd") + header + chunk("data", half_scale()) + chunk("LIST", "note"))
+  expect powers_of(file) == [0.25]
+}
+
+test "a steady offset isn't sound, and a last part of a window is left out" {
+  expect powers_of(wav_file(format(), pcm16([9000, 9000, 9000, 9000, 1, -1]))) == [0.0]
+}
+
+test "each window's power is what the plain formula gives" (samples: List<i16>, extra: u8) {
+  rate = 20 + Int(extra) % 40
+  file = wav_file(format(rate: u32(rate)), pcm16(samples))
+  if samples.size * 10 < rate {
+    expect powers_of(file) fails AudioFault.empty
+    return
+  }
+
+  powers = powers_of(file)
+  expect powers.size == samples.size * 10 / rate
+  for at, power in powers {
+    window = samples[at * rate / 10..(at + 1) * rate / 10].map(sample => Int(sample))
+    spread = window.size * window.sum(x => x * x) - window.sum().pow(2)
+    expect (power - F64(spread) / F64(window.size * 32_768).powi(2)).abs() < 1e-12
+  }
+}
+
+test "a file that's cut anywhere is refused" {
+  file = wav_file(format(), half_scale() + half_scale())
+  size = each(0..file.size)
+  if size < 12 {
+    expect powers_of(file[..size]) fails AudioFault.not_wav
+  } else {
+    expect powers_of(file[..size]) fails AudioFault.cut_short
+  }
+}
+
+test "a file that can't be trusted says why" {
+  expect powers_of("seconds,upstream_c,downstream_c") fails AudioFault.not_wav
+  expect powers_of(wav_file(format(channels: 2), half_scale())) fails AudioFault.not_mono
+  expect powers_of(wav_file(format(tag: 2), half_scale())) fails AudioFault.unsupported_samples
+  expect powers_of(wav_file(format(rate: 0), half_scale())) fails AudioFault.damaged
+  expect powers_of(wav_file(format(rate: 2_000_000_000), half_scale())) fails AudioFault.empty
+  expect powers_of(riff(chunk("data", half_scale()))) fails AudioFault.damaged
+  expect powers_of(riff(List.filled(64, u8(0)))) fails AudioFault.damaged
+
+  not_numbers = List.filled(16, u8(0xff))
+  expect powers_of(wav_file(format(tag: 3, bits: 32), not_numbers)) fails AudioFault.damaged
+}
