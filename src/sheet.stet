@@ -1,0 +1,77 @@
+// Reads named columns from a CSV file, as a spreadsheet or a logger writes one.
+
+import csv
+
+// What's wrong with a CSV file. A number is a line's, counted from 1.
+pub type SheetFault = missing_column(Text) | repeated_column(Text) | bad_line(Int)
+
+pub SheetFault is Shown {
+  fn text(self) -> Text {
+    match self {
+      :missing_column(name) => "has no column {name}"
+      :repeated_column(name) => "has more than one column {name}"
+      :bad_line(line) => "can't be read at line {line}"
+    }
+  }
+}
+
+// `cells` has a trimmed cell for each column that was asked for, in that order.
+pub data Row { line: Int, cells: List<Text>, is_overlong: Bool, has_decimal_commas: Bool }
+
+// Returns none unless the cell is a finite number. No number in a row with more cells than the
+// header is trusted, since `7,5` may have been split into a 7 and a 5.
+pub fn Row.number(self, column: Size) -> F64? {
+  require column < @cells.size
+
+  if @is_overlong { return none }
+  cell = @cells[column]
+  number = try if @has_decimal_commas { cell.replace(",", ".").to_float() } else { cell.to_float() }
+  if number.is_finite() { number } else { none }
+}
+
+// Returns the rows under the header, apart from blank ones. `columns` are in lower case.
+pub fn rows(bytes: [u8], columns: [Str]) -> List<Row> fails SheetFault {
+  claim if succeeds {
+    every row in result { row.cells.size == columns.size }
+  }
+
+  // A note in another column may be in an old Windows encoding, which does no harm.
+  text = bytes.utf8_lossy()
+  separator = csv.guess_separator(text)
+
+  // Pipe sizes are written as 3/4", often with no quotes around the cell.
+  repaired = csv.repair(text, separator, csv.Leniency { quotes: :allow_bare, allow_lone_cr: true })
+  var reader = csv.reader(repaired, separator)
+  header: List<Text> = if advance(edit reader) {
+    reader.row.map(name => name.trim().lower_ascii())
+  } else {
+    []
+  }
+
+  positions = columns.map(name => position(header, name))
+  var found = List<Row>()
+  while advance(edit reader) {
+    found.push(Row {
+      line: reader.line,
+      cells: positions.map(at => if at < reader.row.size { "{reader.row[at].trim()}" } else { "" }),
+      is_overlong: reader.row.find_last_where(cell => not cell.is_blank()) is some(last)
+        and last >= header.size,
+      has_decimal_commas: separator != ',',
+    })
+  }
+
+  found
+}
+
+// Moves to the next row that isn't blank, and returns false if there's none.
+fn advance(edit reader: csv.Reader) -> Bool {
+  loop {
+    has_row = reader.next() catch e { fail SheetFault.bad_line(e.line) }
+    if not has_row or reader.row.any(cell => not cell.is_blank()) { return has_row }
+  }
+}
+
+fn position(header: [Text], name: Str) -> Size {
+  if header.count(each_name => each_name == name) > 1 { fail SheetFault.repeated_column(name) }
+  header.find_where(each_name => each_name == name) else fail SheetFault.missing_column(name)
+}
