@@ -1,0 +1,103 @@
+// Lines a temperature log up with a recording's windows, and averages across them.
+
+import ./labels { PipeTemperature, Temperatures }
+import ./sheet { Row, SheetFault }
+import ./steam { Degrees }
+
+// What's wrong with a temperature log. A number is a line's, counted from 1.
+pub type LogFault =
+  | bad_csv(SheetFault)
+  | bad_reading(Int)
+  | out_of_order(Int)
+  | none_during_recording
+
+pub LogFault is Shown {
+  fn text(self) -> Text {
+    match self {
+      :bad_csv(fault) => "{fault}"
+      :bad_reading(line) =>
+        "doesn't have a time and two temperatures from -90 to 700 °C on line {line}"
+      :out_of_order(line) => "goes back in time on line {line}"
+      :none_during_recording => "has no reading from during the recording"
+    }
+  }
+}
+
+// A row of the log. Its time counts from the start of the recording.
+pub data Logged { seconds: F64, upstream: F64, downstream: F64 }
+
+// What the three instruments read in one window.
+data Reading { power: F64, upstream: F64, downstream: F64 }
+Reading is vector
+
+// A recording's means.
+pub data Means {
+  // The sound's level, in decibels from full scale. It's minus infinity if there was none at all.
+  sound_dbfs: F64,
+  temperatures: Temperatures,
+}
+
+pub fn parse_log(bytes: [u8]) -> List<Logged> fails LogFault {
+  rows = sheet.rows(bytes, ["seconds", "upstream_c", "downstream_c"]) catch fault {
+    fail :bad_csv(fault)
+  }
+
+  var log = List<Logged>()
+  for row in rows {
+    // A thermometer that failed once may have been wrong on the other lines too.
+    logged = logged_in(row) else fail :bad_reading(row.line)
+    if log.last() is some(last) and logged.seconds < last.seconds { fail :out_of_order(row.line) }
+    log.push(logged)
+  }
+
+  log
+}
+
+fn logged_in(row: Row) -> Logged? {
+  require row.cells.size == 3
+
+  seconds = try row.number(0)
+  upstream = try row.number(1)
+  downstream = try row.number(2)
+  if not (is_plausible(upstream) and is_plausible(downstream)) { return none }
+  Logged { seconds, upstream, downstream }
+}
+
+// This is PipeTemperature's range. Readings aren't rounded until they've been averaged.
+fn is_plausible(celsius: F64) -> Bool { -90.0 <= celsius <= 700.0 }
+
+// Each window takes the reading that's nearest to its middle, so a logger that wrote more often for
+// a while doesn't give that time more weight.
+pub fn means(powers: [F64], log: [Logged]) -> Means fails LogFault {
+  require not powers.is_empty()
+
+  // Before and after the recording, the thermometers may not have been on the pipe.
+  during = log.filter(logged => 0.0 <= logged.seconds <= F64(powers.size) / 10.0)
+  if during.is_empty() { fail :none_during_recording }
+
+  var total = Reading { power: 0.0, upstream: 0.0, downstream: 0.0 }, nearest = 0
+  for window, power in powers {
+    middle = (F64(window) + 0.5) / 10.0
+    while during.get(nearest + 1) is some(next)
+        and during[nearest].seconds + next.seconds <= 2.0 * middle {
+      nearest += 1
+    }
+
+    logged = during[nearest]
+    total += Reading { power, upstream: logged.upstream, downstream: logged.downstream }
+  }
+
+  mean = total / F64(powers.size)
+  Means {
+    sound_dbfs: 10.0 * mean.power.log10(),
+    temperatures: Temperatures {
+      upstream: rounded(mean.upstream),
+      downstream: rounded(mean.downstream),
+    },
+  }
+}
+
+fn rounded(mean: F64) -> PipeTemperature {
+  degrees = Degrees.from_float(mean, :half_even) else panic("a mean of readings is finite")
+  PipeTemperature.of(degrees) else panic("a mean lies between its readings")
+}

@@ -1,0 +1,68 @@
+// The means across a steady sound of one second.
+fn means_of(rows: Str) -> Means {
+  means([0.01; 10], parse_log("seconds,upstream_c,downstream_c\n{rows}"))
+}
+
+test "one reading stands for the whole recording" {
+  expect means_of("{each("0", "0.5", "1")},169.96,99.04").temperatures
+    == Temperatures { upstream: 170, downstream: 99 }
+}
+
+test "the sound's level is that of its mean power" {
+  log = [Logged { seconds: 0.0, upstream: 170.0, downstream: 100.0 }]
+  expect (means([0.0, 0.02], log).sound_dbfs + 20.0).abs() < 1e-9
+  expect means([0.0], log).sound_dbfs == -F64.infinity()
+}
+
+test "readings are weighted by time, and not by how many there are" {
+  expect means_of("0,100,20\n0,100,20\n0.01,100,20\n0.02,100,20\n0.98,200,40").temperatures
+    == Temperatures { upstream: 150, downstream: 30 }
+}
+
+test "readings from outside the recording are left out" {
+  expect means_of("-0.1,20,20\n0.5,170,100\n1.1,20,20").temperatures
+    == Temperatures { upstream: 170, downstream: 100 }
+  expect means_of(each("", "-1,170,100\n2,170,100")) fails :none_during_recording
+}
+
+test "the ends of the range can be averaged" {
+  expect means_of("0,700,-90").temperatures == Temperatures { upstream: 700, downstream: -90 }
+}
+
+test "a log with a bad line is refused" {
+  row = each("1,170", "1,OL,100", "1,999.9,100", "1,170,-127", "inf,170,100", "1,170,5,100,5")
+  expect means_of("0,170,100\n{row}") fails :bad_reading(3)
+}
+
+test "a log that goes back in time, or has other units, is refused" {
+  expect means_of("1,170,100\n0,170,100") fails :out_of_order(3)
+  expect parse_log("seconds,upstream_f,downstream_f\n0,338,212") fails :bad_csv(
+    :missing_column("upstream_c")
+  )
+}
+
+test "the means match a search for each window's nearest reading" (
+  heats: List<(u8, u8)>,
+  size: u8,
+) {
+  // The times are uneven, and no window's middle is halfway between two of them.
+  var log = List<Logged>(), seconds = 0.0
+  for (wait, heat) in heats {
+    log.push(Logged { seconds, upstream: F64(heat), downstream: 255.0 - F64(heat) })
+    seconds += 0.2 * F64(1 + wait % 5)
+  }
+
+  windows = Int(size) + 1
+  during = log.filter(logged => logged.seconds <= F64(windows) / 10.0)
+  if during.is_empty() { return }
+  var total = 0.0
+  for window in 0..windows {
+    nearest = during.min_by(logged => (logged.seconds - 0.1 * F64(window) - 0.05).abs())
+    total += (nearest else panic("it isn't empty")).upstream
+  }
+
+  found = means(List.filled(windows, 1.0), log).temperatures
+  expect found.upstream == Degrees.from_float(total / F64(windows), :half_even)
+  expect found.downstream
+    == Degrees.from_float((255.0 * F64(windows) - total) / F64(windows), :half_even)
+}
