@@ -1,22 +1,23 @@
 // Decides a trap's label from its evidence.
 
 import ./duty { Duty }
+import ./pressures { PressureFault }
+import ./readings { LogFault, PipeTemperature, Temperatures }
 import ./steam { Degrees }
-
-// A pipe's temperature in °C, from the coldest weather to the hottest steam plant. A thermometer's
-// error codes, such as -127 and 999.9, are outside this range.
-pub type PipeTemperature = Degrees where -90 <= it <= 700
+import ./wav { AudioFault }
 
 // How far from saturation still counts as near it, in °C.
 pub type Margin = Degrees where it >= 0
-
-// The mean temperatures on each side of a trap, across its recording.
-pub data Temperatures { upstream: PipeTemperature, downstream: PipeTemperature }
 
 pub type Label = cycling | leaking | blowing_through | plugged | unreadable(Reason)
 
 // Why a trap has no other label.
 pub type Reason =
+  | pressure(PressureFault)
+  | recording_file(FileFault)
+  | recording(AudioFault)
+  | log_file(FileFault)
+  | log(LogFault)
   | too_short
   | irregular_sound
   | silent_but_hot
@@ -24,6 +25,9 @@ pub type Reason =
   | sides_reversed
   | above_saturation
   | no_hotter_than_condensate
+
+// Why one of a trap's files wasn't read. `failed` has the system's message.
+pub type FileFault = missing | ambiguous | failed(Text)
 
 pub Label is Shown {
   fn text(self) -> Text {
@@ -40,6 +44,11 @@ pub Label is Shown {
 pub Reason is Shown {
   fn text(self) -> Text {
     match self {
+      :pressure(fault) => "the pressure {fault}"
+      :recording_file(fault) => "the recording {fault}"
+      :recording(fault) => "the recording {fault}"
+      :log_file(fault) => "the temperature log {fault}"
+      :log(fault) => "the temperature log {fault}"
       :too_short => "the recording is too short to judge"
       :irregular_sound => "the sound is neither continuous, silent nor broken by two gaps"
       :silent_but_hot => "it's hot, but didn't discharge during the recording"
@@ -48,6 +57,16 @@ pub Reason is Shown {
       :above_saturation => "it's hotter than saturation, so check the line's pressure"
       :no_hotter_than_condensate =>
         "at this pressure, condensate would be as hot as it is downstream"
+    }
+  }
+}
+
+pub FileFault is Shown {
+  fn text(self) -> Text {
+    match self {
+      :missing => "is missing"
+      :ambiguous => "is there twice, under names that differ only in case"
+      :failed(message) => "couldn't be read ({message})"
     }
   }
 }

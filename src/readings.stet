@@ -1,8 +1,14 @@
 // Lines a temperature log up with a recording's windows, and averages across them.
 
-import ./labels { PipeTemperature, Temperatures }
 import ./sheet { Row, SheetFault }
 import ./steam { Degrees }
+
+// A pipe's temperature in °C, from the coldest weather to the hottest steam plant. A thermometer's
+// error codes, such as -127 and 999.9, are outside this range.
+pub type PipeTemperature = Degrees where -90 <= it <= 700
+
+// The mean temperatures on each side of a trap, across its recording.
+pub data Temperatures { upstream: PipeTemperature, downstream: PipeTemperature }
 
 // What's wrong with a temperature log. A number is a line's, counted from 1.
 pub type LogFault =

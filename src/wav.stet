@@ -38,9 +38,11 @@ type Format { encoding: Encoding, rate: Rate }
 // Where a file's samples are.
 type Track { format: Format, start: Int, sample_count: Int }
 
-// Returns each whole window's power, where a full-scale square wave's is 1. It only holds one
-// window's samples at a time, and lets other tasks run between windows.
-pub fn window_powers(file: io.File) -> List<F64> {
+// The power of each whole window of a recording, where a full-scale square wave's is 1.
+pub type Powers = List<F64> where not it.is_empty()
+
+// It only holds one window's samples at a time, and lets other tasks run between windows.
+pub fn window_powers(file: io.File) -> Powers {
   track = find_track(file)
   Format { encoding, rate } = track.format
   window_count = track.sample_count * windows_per_second / rate

@@ -1,0 +1,112 @@
+// Puts one trap's evidence together, and labels it.
+
+import ./duty { Duty, Span }
+import ./labels { Label, Margin, Reason }
+import ./pressures { Entry }
+import ./readings { Logged, Means, Temperatures }
+import ./steam { Degrees, LinePressure }
+import ./wav { Powers }
+
+// A sound level in decibels from full scale, where a full-scale square wave is 0.
+pub type Level = Int where it <= 0
+
+// How a survey is judged.
+pub data Settings {
+  // How far from saturation still counts as near it, in °C.
+  margin: Margin,
+  // A window under this level is quiet. Set it between a closed trap's level and an open one's.
+  quiet_below_dbfs: Level = -40,
+  // A sound or a quiet that lasts fewer seconds than this is a knock or a slip of the probe.
+  min_stretch: Span = 0.5,
+  // It takes a recording of this many seconds to call a trap's sound continuous or silent. Set it
+  // to more than a good trap's longest discharge.
+  min_length: Span = 15,
+}
+
+// A trap's label and its evidence. An unreadable trap has as much evidence as could be read, and
+// any other has all of it.
+pub data Report {
+  trap: Text,
+  label: Label,
+  // The line's pressure from the sheet, in bar gauge.
+  pressure: LinePressure? = none,
+  // The saturation temperature at that pressure, in °C.
+  saturation: Degrees? = none,
+  duty: Duty? = none,
+  temperatures: Temperatures? = none,
+  // The mean level of the sound. It's minus infinity if there was none at all.
+  sound_dbfs: F64? = none,
+}
+
+// What came of reading one of a trap's files.
+pub type Loaded<T> = loaded(T) | failed(Reason)
+
+// If several things are wrong, the label names the first of the pressure, the recording and the
+// log.
+pub fn report(
+  trap: Str,
+  entry: Entry,
+  recording: Loaded<Powers>,
+  log: Loaded<List<Logged>>,
+  settings: Settings,
+) -> Report {
+  claim result.trap == trap
+  claim is_justified(result, settings.margin)
+  claim if entry is :unknown(_) or recording is :failed(_) or log is :failed(_) {
+    result.label is :unreadable(_)
+  }
+
+  pressure: LinePressure? = if entry is :known(bar) { bar } else { none }
+  saturation = pressure.map(bar => steam.saturation(bar))
+  observed = observe(recording, log, settings)
+  label: Label = match (entry, observed) {
+    (:unknown(fault), _) => :unreadable(:pressure(fault))
+    (_, :partly(_, reason)) => :unreadable(reason)
+    (:known(bar), :fully(heard, means)) =>
+      labels.decide(heard, means.temperatures, steam.saturation(bar), settings.margin)
+  }
+
+  match observed {
+    :partly(heard, _) => Report { trap, label, pressure, saturation, duty: heard }
+    :fully(heard, Means { temperatures, sound_dbfs }) => Report {
+      trap,
+      label,
+      pressure,
+      saturation,
+      duty: heard,
+      temperatures,
+      sound_dbfs,
+    }
+  }
+}
+
+// How much a trap's two files showed.
+type Observed = fully(Duty, Means) | partly(Duty?, Reason)
+
+fn observe(recording: Loaded<Powers>, log: Loaded<List<Logged>>, settings: Settings) -> Observed {
+  match (recording, log) {
+    (:failed(reason), _) => :partly(none, reason)
+    (:loaded(powers), :failed(reason)) => :partly(listen(powers, settings), reason)
+    (:loaded(powers), :loaded(rows)) => {
+      heard = listen(powers, settings)
+      :fully(heard, readings.means(powers, rows) catch fault { return :partly(heard, :log(fault)) })
+    }
+  }
+}
+
+fn listen(powers: [F64], settings: Settings) -> Duty {
+  is_loud = powers.map(power => 10.0 * power.log10() >= F64(settings.quiet_below_dbfs))
+  duty.measure(is_loud, settings.min_stretch, settings.min_length)
+}
+
+// **Rule 6.** The report holds all of the evidence, and by that evidence its label meets rules 1
+// to 4.
+pub spec fn is_justified(found: Report, margin: Margin) -> Bool {
+  found.label is :unreadable(_)
+    or (found.pressure is some(bar)
+      and found.saturation is some(saturation)
+      and saturation == steam.saturation(bar)
+      and found.duty is some(heard)
+      and found.temperatures is some(temperatures)
+      and labels.is_supported(found.label, heard, temperatures, saturation, margin))
+}

@@ -1,0 +1,59 @@
+const usual = Settings { margin: 10 }
+
+// Twenty seconds at one level.
+fn steady(power: F64) -> Loaded<Powers> { :loaded(List.filled(200, power)) }
+
+fn log_of(downstream: F64, seconds: F64 = 1.0) -> Loaded<List<Logged>> {
+  :loaded([Logged { seconds, upstream: 169.0, downstream }])
+}
+
+test "a label comes with all of its evidence" {
+  expect report("T1", :known(7), steady(1.0), log_of(165.0), usual) == Report {
+    trap: "T1",
+    label: :blowing_through,
+    pressure: 7,
+    saturation: 170.5,
+    duty: Duty { pattern: :continuous, length: 20, loud_time: 20, gaps: [] },
+    temperatures: Temperatures { upstream: 169, downstream: 165 },
+    sound_dbfs: 0.0,
+  }
+}
+
+test "each setting is obeyed" {
+  var powers = List.filled(200, 0.001)
+  for window in 100..104 { powers[window] = 0.0 }
+  (settings, expected) = each(
+    (usual, Label.blowing_through),
+    (Settings { margin: 5 }, Label.leaking),
+    (Settings { ..usual, quiet_below_dbfs: -31 }, Label.blowing_through),
+    (Settings { ..usual, quiet_below_dbfs: -29 }, Label.unreadable(:silent_but_hot)),
+    (Settings { ..usual, min_stretch: 0.4 }, Label.unreadable(:irregular_sound)),
+    (Settings { ..usual, min_length: 20.1 }, Label.unreadable(:too_short)),
+  )
+  expect report("T1", :known(7), :loaded(powers), log_of(165.0), settings).label == expected
+}
+
+test "with no pressure, the sound and the temperatures are still reported" {
+  found = report("T1", :unknown(:not_listed), steady(1.0), log_of(165.0), usual)
+  expect "{found.label}" == "unreadable: the pressure isn't on the sheet"
+  expect found.saturation is none and found.duty is not none and found.temperatures is not none
+}
+
+test "with no usable log, the sound and saturation are still reported" {
+  missing = report("T1", :known(7), steady(1.0), :failed(:log_file(:missing)), usual)
+  late = report("T1", :known(7), steady(1.0), log_of(165.0, seconds: 21.0), usual)
+  expect missing.label == :unreadable(:log_file(:missing))
+  expect late.label == :unreadable(:log(:none_during_recording))
+  for found in [missing, late] {
+    expect found.saturation == 170.5 and found.duty is not none and found.temperatures is none
+  }
+}
+
+test "with no recording, only saturation is reported" {
+  expect report("T1", :known(7), :failed(:recording(:cut_short)), log_of(165.0), usual) == Report {
+    trap: "T1",
+    label: :unreadable(:recording(:cut_short)),
+    pressure: 7,
+    saturation: 170.5,
+  }
+}
