@@ -28,3 +28,14 @@ pub fn pcm16(samples: [i16]) -> List<u8> {
   for sample in samples { data.put_le16(u16.wrap(sample)) }
   data
 }
+
+// A recording in which each # of the sketch is a loud second, and each . a quiet one.
+pub fn sketched(sketch: Str) -> List<u8> {
+  var samples = List<i16>()
+  for mark in sketch.bytes {
+    peak: i16 = if mark == '#' { 8000 } else { 30 }
+    for _ in 0..20 { samples.extend([peak, -peak]) }
+  }
+
+  wav_file(format(rate: 40), pcm16(samples))
+}

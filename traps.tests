@@ -1,0 +1,110 @@
+import system { FakeDisk }
+import ./src/recorder
+
+with Fs, Disk, FileInfo, FileControl = FakeDisk.new()
+
+const usual = Settings { margin: 10, min_length: 4 }
+
+fn log_of(upstream: Int, downstream: Int) -> List<u8> {
+  copy "seconds,upstream_c,downstream_c\n0,{upstream},{downstream}\n".bytes
+}
+
+fn record(trap: Str, sketch: Str, upstream: Int, downstream: Int) {
+  Fs.write_file("day/{trap}.wav", recorder.sketched(sketch))
+  Fs.write_file("day/{trap}.csv", log_of(upstream, downstream))
+}
+
+// The sheet is kept among the recordings, where it mustn't be taken for a trap's log.
+fn list_at_7_bar(traps: [Str]) {
+  Fs.write_file("day/sheet.csv", "trap,pressure_barg\n{traps.map(trap => "{trap},7\n").join("")}")
+}
+
+fn record_one_of_each() {
+  record("D", "#.#.#", 169, 100)
+  record("C", "#####", 169, 110)
+  record("B", "#####", 169, 165)
+  record("A", ".....", 40, 25)
+  list_at_7_bar(["D", "C", "B", "A"])
+}
+
+const one_of_each: List<Text> = ["D cycling", "C leaking", "B blowing through", "A plugged"]
+
+fn surveyed() -> List<Text> {
+  survey("day", "day/sheet.csv", usual).map(report => "{report.trap} {report.label}")
+}
+
+test "each trap is labeled, in the sheet's order" {
+  record_one_of_each()
+  expect surveyed() == one_of_each
+}
+
+test "a trap that's only on the sheet, or only recorded, is still reported" {
+  record("unlisted", "#####", 169, 165)
+  list_at_7_bar(["skipped", "skipped"])
+  expect surveyed() == [
+    "skipped unreadable: the recording is missing",
+    "unlisted unreadable: the pressure isn't on the sheet",
+  ]
+}
+
+test "one trap's bad file doesn't spoil the others" {
+  record_one_of_each()
+  (name, contents, reason) = each(
+    ("C.wav", "noise", "the recording isn't a WAV file"),
+    ("C.WAV", "", "the recording is there twice, under names that differ only in case"),
+    ("C.csv", "", "the temperature log has no column seconds"),
+  )
+  Fs.write_file("day/{name}", contents)
+  expect surveyed() == ["D cycling", "C unreadable: {reason}", "B blowing through", "A plugged"]
+}
+
+test "a file that may not be read makes its trap unreadable" {
+  record_one_of_each()
+  Fs.denied = ["day/C.wav", "day/B.csv"]
+  found = survey("day", "day/sheet.csv", usual)
+  expect found[1].label is :unreadable(:recording_file(:failed(_)))
+  expect found[2].label is :unreadable(:log_file(:failed(_)))
+  expect found[3].label == :plugged
+}
+
+test "extensions may be in capitals, and other files are ignored" {
+  Fs.write_file("day/ST 1.2.WAV", recorder.sketched("#.#.#"))
+  Fs.write_file("day/ST 1.2.Csv", log_of(169, 100))
+  for name in ["._ST 1.2.WAV", "photo.jpg", "wav"] { Fs.write_file("day/{name}", "other") }
+  list_at_7_bar(["ST 1.2"])
+  expect surveyed() == ["ST 1.2 cycling"]
+}
+
+test "a trap's name can't lead out of the folder" {
+  Fs.write_file("outside.wav", recorder.sketched("#.#.#"))
+  list_at_7_bar(["../outside"])
+  expect surveyed() == ["../outside unreadable: the recording is missing"]
+}
+
+test "a survey with no folder or no usable sheet fails" {
+  record_one_of_each()
+  expect survey("night", "day/sheet.csv", usual) fails :folder_unreadable(_)
+  expect survey("day", "other.csv", usual) fails :sheet_unreadable(_)
+  expect survey("day", "day/A.csv", usual) fails :bad_sheet(:missing_column("trap"))
+}
+
+test "a survey that's out of time says so, and blames no trap" {
+  record_one_of_each()
+  expect tasks.limit_waits(0s, () => surveyed()) fails :canceled
+}
+
+test "whatever the disk does, a trap gets its own label or is unreadable for that reason" {
+  record_one_of_each()
+  simulate(() => {
+    found = survey("day", "day/sheet.csv", usual) catch e {
+      expect e is not :bad_sheet(_)
+      return
+    }
+
+    expect found.map(report => report.trap) == ["D", "C", "B", "A"]
+    for at, report in found {
+      expect "{report.trap} {report.label}" == one_of_each[at]
+        or report.label is :unreadable(:recording_file(:failed(_)) | :log_file(:failed(_)))
+    }
+  })
+}
