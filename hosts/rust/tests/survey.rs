@@ -1,0 +1,129 @@
+use std::future::Future;
+use std::path::{Path, PathBuf};
+use std::process::Command;
+use std::sync::Arc;
+use std::task::{Context, Wake, Waker};
+use std::{fs, thread};
+use stet_traps::{stet, AudioFault, FileFault, Label, Reason, Report, Settings, SurveyError};
+use survey::sample;
+
+/// A new sample session, which is removed when it's dropped.
+struct Session {
+    folder: String,
+    sheet: String,
+}
+
+impl Session {
+    fn new(name: &str) -> Session {
+        let folder = format!("{}/{name}-{}", env!("CARGO_TARGET_TMPDIR"), std::process::id());
+        sample::write_session(Path::new(&folder)).unwrap();
+        Session { sheet: format!("{folder}/pressures.csv"), folder }
+    }
+
+    fn file(&self, name: &str) -> PathBuf {
+        Path::new(&self.folder).join(name)
+    }
+
+    async fn survey(&self, margin: &str) -> Result<Vec<Report>, stet::Error<SurveyError>> {
+        let settings = Settings::with_defaults(margin.parse().unwrap());
+        stet_traps::survey(&self.folder, &self.sheet, &settings).await
+    }
+
+    fn labels(&self, margin: &str) -> Vec<Label> {
+        stet::block_on(self.survey(margin)).unwrap().into_iter().map(|each| each.label).collect()
+    }
+}
+
+impl Drop for Session {
+    fn drop(&mut self) {
+        fs::remove_dir_all(&self.folder).unwrap();
+    }
+}
+
+const SAMPLE_LABELS: [Label; 5] = [
+    Label::Cycling,
+    Label::Leaking,
+    Label::BlowingThrough,
+    Label::Plugged,
+    Label::Unreadable(Reason::SilentButHot),
+];
+
+#[test]
+fn the_tool_prints_each_label_with_its_evidence() {
+    let session = Session::new("tool");
+    let output = Command::new(env!("CARGO_BIN_EXE_survey"))
+        .args([&session.folder, &session.sheet, "10"])
+        .output()
+        .unwrap();
+    let text = String::from_utf8(output.stdout).unwrap();
+    assert!(output.status.success());
+    assert_eq!(text.lines().count(), 20);
+    assert_eq!(
+        text.lines().take(4).collect::<Vec<_>>(),
+        [
+            "ST-101: cycling",
+            "    loud for 8.0 of 20.0 s, mean -21 dBFS, gaps at 5.0-10.0, 13.0-18.0 s",
+            "    168.0 °C upstream, 101.0 °C downstream",
+            "    saturation is 170.5 °C at 7.000 barg",
+        ]
+    );
+}
+
+#[test]
+fn surveys_on_several_threads_keep_their_own_margins() {
+    let session = Session::new("threads");
+    thread::scope(|scope| {
+        for _ in 0..4 {
+            // ST-103 is 5.6 °C below saturation downstream.
+            scope.spawn(|| assert_eq!(session.labels("5.6"), SAMPLE_LABELS));
+            scope.spawn(|| assert_eq!(session.labels("5.5")[2], Label::Leaking));
+        }
+    });
+}
+
+#[test]
+fn a_cut_recording_a_pipe_or_a_lost_log_spoils_only_its_trap() {
+    let session = Session::new("damaged");
+    let whole = fs::read(session.file("ST-101.wav")).unwrap();
+    fs::write(session.file("ST-101.wav"), &whole[..whole.len() / 2]).unwrap();
+    fs::remove_file(session.file("ST-102.csv")).unwrap();
+    fs::remove_file(session.file("ST-105.csv")).unwrap();
+    assert!(Command::new("mkfifo").arg(session.file("ST-105.csv")).status().unwrap().success());
+
+    let labels = session.labels("10");
+    assert_eq!(labels[0], Label::Unreadable(Reason::Recording(AudioFault::CutShort)));
+    assert_eq!(labels[1], Label::Unreadable(Reason::LogFile(FileFault::Missing)));
+    assert_eq!(labels[2..4], SAMPLE_LABELS[2..4]);
+    assert!(matches!(labels[4], Label::Unreadable(Reason::LogFile(FileFault::Failed(_)))));
+}
+
+#[test]
+fn a_missing_sheet_is_a_failure_and_a_negative_margin_is_rejected() {
+    let session = Session::new("errors");
+    assert!(matches!(stet::block_on(session.survey("-1")), Err(stet::Error::Call(_))));
+    fs::remove_file(&session.sheet).unwrap();
+    assert!(matches!(
+        stet::block_on(session.survey("10")),
+        Err(stet::Error::Failed(SurveyError::SheetUnreadable(_)))
+    ));
+}
+
+struct NoWake;
+
+impl Wake for NoWake {
+    fn wake(self: Arc<Self>) {}
+}
+
+#[test]
+fn a_survey_yields_to_its_executor_and_can_be_dropped() {
+    let session = Session::new("dropped");
+    fs::write(session.file("ST-102.wav"), sample::recording(&"#".repeat(120), 192_000)).unwrap();
+
+    let waker = Waker::from(Arc::new(NoWake));
+    let mut call = Box::pin(session.survey("10"));
+    for _ in 0..4 {
+        assert!(call.as_mut().poll(&mut Context::from_waker(&waker)).is_pending());
+    }
+    drop(call);
+    assert_eq!(session.labels("10"), SAMPLE_LABELS);
+}
