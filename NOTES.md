@@ -10,9 +10,11 @@
   - The line's pressure is so low that plain condensate, at 100 °C, is within the margin.
   - The sheet's pressure is too low, which shows as an upstream side far above saturation.
 
-  The price is that blow-through is never called on a superheated line, or a vacuum line. A float
-  trap that drains without a pause can still be called leaking, or blowing through if its return
-  line is under pressure. Telling those apart needs the trap's type and its back pressure.
+  The price is that real blow-through on a well superheated line, or a vacuum line, is unreadable too.
+- **Should the sheet give each trap's type, back pressure and whether it's in service?** The spec
+  gives only the line's pressure. So a good float trap that drains without a pause is called leaking,
+  or blowing through if its return line is nearly as hot as the steam. A trap that's valved off is
+  called plugged.
 - **Is the quiet at either end of a recording a gap "within" it?** Not here. The probe may have been
   off the trap, and a trap that's blowing through would then pass as cycling.
 - **Which files do the instruments write?** The spec doesn't say. The library reads mono WAV and CSV,
@@ -30,3 +32,26 @@
 6. Every label comes with the evidence that it was decided on. A trap with a missing or damaged file,
    or no usable pressure, is unreadable.
 7. No trap is left out or listed twice, and one trap's bad file doesn't spoil the others.
+
+## Other rules
+- Reports follow the sheet's order. Recordings that aren't on the sheet come after, as unreadable. A
+  CSV file with no recording and no row on the sheet isn't a trap.
+- A trap's name has to match its files' exactly, but an extension may be in any case. With both T1.wav
+  and T1.WAV, the trap is unreadable. Subfolders aren't searched, names that begin with `._` are
+  ignored, and a link that leads out of the folder is refused.
+- If several of a trap's inputs are bad, its reason is the first of pressure, recording and log. It
+  keeps the evidence that could be read, but has no temperatures or mean level unless both files were.
+- A trap that's on the sheet with two different pressures, or with one that's outside -1.007 to
+  219.626 bar, is unreadable. A row with no trap's name fails the survey, unless it's wholly blank.
+- Gauge pressure is above the standard atmosphere, whatever the plant's altitude.
+- Pressures are rounded to 0.001 bar. Saturation and the mean temperatures are rounded to 0.1 °C before
+  they're compared, so a label can be checked from its report.
+- CSV columns may be in any order and any case, and others are ignored. Cells may be separated by
+  commas, semicolons, tabs or bars, and with the last three a number may have a decimal comma. A row
+  with more cells than the header has no usable numbers.
+- One bad line makes a whole log unreadable, as does a time that goes backward or a temperature
+  outside -90 to 700 °C.
+- Each window takes the nearest of the readings that were logged during the recording. If there are
+  none, the trap is unreadable.
+- A recording that's shorter than its header says, or changes while it's read, is unreadable. A steady
+  offset isn't sound, but nothing else is filtered out. A last part of a window is ignored.
