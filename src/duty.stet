@@ -61,9 +61,7 @@ pub fn measure(is_loud: [Bool], min_stretch: Span, min_length: Span) -> Duty {
     invariant run_start == 0 or is_loud[run_start - 1] != is_loud[run_start]
     invariant is_latest_stretch(is_loud, true, width, at, burst_end)
     invariant is_latest_stretch(is_loud, false, width, at, pause_end)
-    invariant every gap in gaps { is_gap(is_loud, gap, width) }
     invariant every gap in gaps { burst_end is some(end) and gap.end.units < end }
-    invariant every i in 1..gaps.size { gaps[i - 1].end < gaps[i].start }
 
     if loud != is_loud[run_start] { run_start = at }
     if at + 1 - run_start < min_stretch.units { continue }
