@@ -78,12 +78,13 @@ Of the reports that `survey` returns, by the evidence in each:
 
 Of the steps on the way:
 - The saturation temperature never falls as pressure rises.
-- Given which windows are loud, each gap that's reported is really there, and is reported once. Sound
-  is called continuous exactly when it is, and silent only when it is.
+- Given which windows are loud, each gap that's reported is really there, and is reported once. In a
+  recording of `min_length` or more, sound is called continuous exactly when it is, and silent only
+  when it is.
 - Given the evidence, a trap that fits one of the table's first four rows gets that label. A trap with
   two gaps is never called faulty, one that's cool upstream is never called cycling, and one at 100 °C
   or less downstream is never called blowing through.
-- A trap whose pressure, recording or log was refused is unreadable.
+- A trap whose pressure, recording or log couldn't be read is unreadable.
 
 ## What's only tested
 Reading the files and matching them to traps, that no trap is left out, deciding which windows are
