@@ -93,30 +93,17 @@ pub fn decide(
   margin: Margin,
 ) -> Label {
   claim is_supported(result, duty, temperatures, saturation, margin)
-
-  // A clear case always gets its label.
-  spec is_continuous = duty.pattern is :continuous
-  spec upstream_drop = saturation - temperatures.upstream
-  spec downstream_drop = saturation - temperatures.downstream
-  claim if is_continuous
-      and -margin <= upstream_drop <= margin
-      and -margin <= downstream_drop <= margin
-      and temperatures.downstream > 100 {
-    result is :blowing_through
-  }
-
-  claim (result is :leaking) == (is_continuous and downstream_drop > margin)
-  claim if duty.gaps.size >= 2 and upstream_drop <= margin { result is :cycling }
-  claim if duty.pattern is :silent and upstream_drop > margin and downstream_drop > margin {
-    result is :plugged
-  }
+  claim follows_table(result, duty, temperatures, saturation, margin)
 
   // No fitter is sent to a trap that cycles, or for heat that condensate explains.
   claim if result is :blowing_through | :leaking | :plugged { duty.gaps.size < 2 }
   claim if result is :blowing_through { temperatures.downstream > 100 }
 
   // A trap that has gone cold is never passed as good.
-  claim if upstream_drop > margin { result is not :cycling }
+  claim if saturation - temperatures.upstream > margin { result is not :cycling }
+
+  // A trap that's heard to pass something is never called plugged.
+  claim if result is :plugged { duty.pattern is :silent }
 
   upstream = heat(temperatures.upstream, saturation, margin)
   downstream = heat(temperatures.downstream, saturation, margin)
@@ -156,4 +143,26 @@ pub spec fn is_supported(
     :cycling => duty.gaps.size >= 2
     :leaking | :unreadable(_) => true
   }
+}
+
+// README.md's table, both ways: a trap has one of the four labels exactly when it fits that label's
+// row. So any other trap is unreadable.
+pub spec fn follows_table(
+  label: Label,
+  duty: Duty,
+  temperatures: Temperatures,
+  saturation: Degrees,
+  margin: Degrees,
+) -> Bool {
+  Temperatures { upstream, downstream } = temperatures
+  low = saturation - margin
+  high = saturation + margin
+  (label is :cycling) == (duty.gaps.size >= 2 and upstream >= low)
+    and (label is :leaking) == (duty.pattern is :continuous and downstream < low)
+    and (label is :blowing_through)
+      == (duty.pattern is :continuous
+        and low <= upstream <= high
+        and low <= downstream <= high
+        and downstream > 100)
+    and (label is :plugged) == (duty.pattern is :silent and upstream < low and downstream < low)
 }

@@ -37,6 +37,28 @@ test "a cold trap that makes sound is neither plugged nor good" {
   expect label(continuous, 40, 30) == :leaking
 }
 
+test "a cold trap with irregular sound, or too little of it, isn't plugged" {
+  expect label("####..####", 40, 30) == :unreadable(:cold_but_sounding)
+  expect label(".....", 40, 30) == :unreadable(:too_short)
+}
+
+// The table's proof doesn't say which reason an unreadable trap is given.
+test "an unreadable trap's reason is true of it" {
+  sketch = each(continuous, intermittent, silent, "####..####", "#####")
+  upstream: PipeTemperature = each(160.4, 160.5, 180.5, 180.6)
+  downstream: PipeTemperature = each(160.4, 160.5, 180.5, 180.6)
+  :unreadable(reason) = label(sketch, upstream, downstream) else return
+  expect match reason {
+    :too_short => sketch == "#####"
+    :irregular_sound => sketch == "####..####" and upstream >= 160.5
+    :silent_but_hot => sketch == silent and upstream >= 160.5
+    :cold_but_sounding => sketch != silent and upstream < 160.5 and downstream < 160.5
+    :sides_reversed => upstream < 160.5 <= downstream
+    :above_saturation => sketch == continuous and max(upstream, downstream) > 180.5
+    else => false
+  }
+}
+
 test "swapped thermometers don't condemn a trap" {
   expect label(each(continuous, intermittent, silent), 100, 169) == :unreadable(:sides_reversed)
 }
@@ -47,5 +69,6 @@ test "a sheet with too low a pressure doesn't make blow-through" {
 
 test "at low pressure, boiling condensate isn't blow-through" {
   expect label(continuous, 107, 100, saturation: 107.4) == :unreadable(:no_hotter_than_condensate)
+  expect label(continuous, 107, 100.1, saturation: 107.4) == :blowing_through
   expect label(continuous, 107, 105, saturation: 107.4) == :blowing_through
 }

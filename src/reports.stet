@@ -99,14 +99,17 @@ fn listen(powers: [F64], settings: Settings) -> Duty {
   duty.measure(is_loud, settings.min_stretch, settings.min_length)
 }
 
-// **Rule 6.** The report holds all of the evidence, and by that evidence its label meets rules 1
-// to 4.
+// **Rule 6.** If the report holds all of the evidence, its label meets rules 1 to 4 by that
+// evidence, and is the one that the table gives. Otherwise the trap is unreadable.
 pub spec fn is_justified(found: Report, margin: Margin) -> Bool {
-  found.label is :unreadable(_)
-    or (found.pressure is some(bar)
-      and found.saturation is some(saturation)
-      and saturation == steam.saturation(bar)
+  if found.pressure is some(bar)
       and found.duty is some(heard)
-      and found.temperatures is some(temperatures)
-      and labels.is_supported(found.label, heard, temperatures, saturation, margin))
+      and found.temperatures is some(temperatures) {
+    found.saturation is some(saturation)
+      and saturation == steam.saturation(bar)
+      and labels.is_supported(found.label, heard, temperatures, saturation, margin)
+      and labels.follows_table(found.label, heard, temperatures, saturation, margin)
+  } else {
+    found.label is :unreadable(_)
+  }
 }
