@@ -28,9 +28,25 @@ test "each setting is obeyed" {
     (Settings { ..usual, quiet_below_dbfs: -31 }, Label.blowing_through),
     (Settings { ..usual, quiet_below_dbfs: -29 }, Label.unreadable(:silent_but_hot)),
     (Settings { ..usual, min_stretch: 0.4 }, Label.unreadable(:irregular_sound)),
+    (Settings { ..usual, min_length: 20 }, Label.blowing_through),
     (Settings { ..usual, min_length: 20.1 }, Label.unreadable(:too_short)),
   )
   expect report("T1", :known(7), :loaded(powers), log_of(165.0), settings).label == expected
+}
+
+test "the defaults are the ones that README.md gives" {
+  expect usual == Settings { margin: 10, quiet_below_dbfs: -40, min_stretch: 0.5, min_length: 15 }
+}
+
+test "a window that's exactly at the quiet level is loud, and one just under it is quiet" {
+  (level, power) = each((0, 1.0), (-10, 0.1), (-40, 0.0001), (-90, 1e-9))
+  settings = Settings { ..usual, quiet_below_dbfs: level }
+  expect listen([power], settings).loud_time == 0.1
+  expect listen([power * 0.999_999], settings).loud_time == 0
+}
+
+test "digital silence is quiet, however low the level is set" {
+  expect listen([0.0], Settings { ..usual, quiet_below_dbfs: Int.min_value() }).loud_time == 0
 }
 
 test "with no pressure, the sound and the temperatures are still reported" {

@@ -70,6 +70,14 @@ fn the_tool_prints_each_label_with_its_evidence() {
 }
 
 #[test]
+fn a_rust_caller_gets_the_documented_defaults() {
+    let settings = Settings::with_defaults("10".parse().unwrap());
+    assert_eq!(settings.quiet_below_dbfs, -40);
+    assert_eq!(settings.min_stretch.to_string(), "0.5");
+    assert_eq!(settings.min_length.to_string(), "15.0");
+}
+
+#[test]
 fn surveys_on_several_threads_keep_their_own_margins() {
     let session = Session::new("threads");
     thread::scope(|scope| {
