@@ -8,6 +8,7 @@ import ./src/reports { Report, Settings }
 import ./src/session
 import ./src/sheet { SheetFault }
 import ./src/steam { Degrees, LinePressure }
+import ./src/wav
 
 // Why a survey gave no reports. A problem with one trap only makes that trap unreadable.
 pub type SurveyError =
@@ -28,6 +29,9 @@ pub SurveyError is Shown {
     }
   }
 }
+
+// A recording's samples are only ever read while its file is watched for changes.
+claim before wav.window_powers(_) inside io.File.fail_if_changed { true }
 
 // Labels the traps of one session. `folder` has a TRAP.wav and a TRAP.csv for each, and `sheet` is
 // the path of a CSV file with the columns trap and pressure_barg.

@@ -1,0 +1,63 @@
+import system { FakeDisk, OpenFile }
+import tasks
+import ./recorder
+
+with Fs, Disk, FileInfo, FileControl = FakeDisk.new()
+
+// A recorder that's still at work, and writes its file just after the read that's numbered `turn`.
+type Rewriter { path: Text, contents: List<u8>, turn: Int, reads: Int = 0 }
+
+Rewriter is Disk {
+  fn read_at_yielding(edit self, f: OpenFile, at: Int, edit into: [u8]) -> Disk.read_at_yielding {
+    answer = Disk.read_at_yielding(f, at, edit into)
+    @reads += 1
+    if @reads == @turn { Fs.write_file(@path, @contents) }
+    answer
+  }
+
+  forward open, open_like, open_to_change, open_above, save_target, draft, draft_in_turn, draft_like
+  forward create_to_replace, publish, copy_range, read_at, write_at, sync, sync_yielding
+  forward resize, reserve, truncate_and_reopen, size, stat_file, lock, is_locked, sync_parent
+  forward unlink, keep_open, free_space, close, real_path
+}
+
+// Saves a file and lets a second pass, so that the next write has a later time.
+fn session_with(path: Str, contents: [u8]) -> Session {
+  Fs.write_file(path, contents)
+  _ = tasks.sleep(1s)
+  open("day")
+}
+
+fn changed_message(path: Str) -> Text { "couldn't be read ({io.Error { path, reason: :changed }})" }
+
+test "a recording that's rewritten or added to after any of its windows is refused" {
+  files = session_with("day/T1.wav", recorder.sketched("##"))
+  expect files.recording("T1") is :loaded(_)
+
+  turn = each(1..=Disk.read_at_yielding.calls.size)
+  contents = recorder.sketched(each("..", "###"))
+  with Disk = Rewriter { path: "day/T1.wav", contents, turn } {
+    expect files.recording("T1") is :failed(:recording_file(fault))
+      and "{fault}" == changed_message("day/T1.wav")
+  }
+}
+
+test "a recording that's cut with windows still to read is refused" {
+  files = session_with("day/T1.wav", recorder.sketched("##"))
+  with Disk = Rewriter { path: "day/T1.wav", contents: recorder.sketched("#"), turn: each(1..20) } {
+    expect files.recording("T1") is :failed(:recording(:cut_short))
+  }
+}
+
+test "a log that's rewritten, added to or cut after any of its reads is refused" {
+  header = "seconds,upstream_c,downstream_c\n"
+  files = session_with("day/T1.csv", "{header}0,169,100\n")
+  expect files.log("T1") is :loaded(_)
+
+  turn = each(1..=Disk.read_at_yielding.calls.size)
+  contents = concat([header, each("0,169,165\n", "0,169,100\n1,169,165\n", "0,169,10")])
+  with Disk = Rewriter { path: "day/T1.csv", contents, turn } {
+    expect files.log("T1") is :failed(:log_file(fault))
+      and "{fault}" == changed_message("day/T1.csv")
+  }
+}
