@@ -35,24 +35,9 @@ pub data Duty {
 // A burst is a loud stretch of at least `min_stretch`, and a pause is a quiet one. Anything shorter
 // is a knock or a slip of the probe, which neither makes a gap nor splits one in two.
 pub fn measure(is_loud: [Bool], min_stretch: Span, min_length: Span) -> Duty {
+  claim is_duty_of(result, is_loud, min_stretch, min_length)
+
   spec width = min_stretch.units
-  spec loud_count = is_loud.count(loud => loud)
-
-  claim result.length.units == is_loud.size and result.loud_time.units == loud_count
-
-  // **Rule 4.** The gaps are in the recording, and none is counted twice.
-  claim every gap in result.gaps { is_gap(is_loud, gap, width) }
-  claim every i in 1..result.gaps.size { result.gaps[i - 1].end < result.gaps[i].start }
-
-  // **Rule 1.** What continuous means.
-  claim (result.pattern is :continuous)
-    == (is_loud.size >= min_length.units
-      and loud_count * 10 >= is_loud.size * 9
-      and not has_stretch(is_loud, false, width))
-  claim if result.pattern is :silent {
-    loud_count * 10 <= is_loud.size and not has_stretch(is_loud, true, width)
-  }
-
   var gaps = List<Gap>(), run_start = 0
   var burst_end: Size? = none, pause_end: Size? = none
   for at, loud in is_loud {
@@ -62,6 +47,8 @@ pub fn measure(is_loud: [Bool], min_stretch: Span, min_length: Span) -> Duty {
     invariant is_latest_stretch(is_loud, true, width, at, burst_end)
     invariant is_latest_stretch(is_loud, false, width, at, pause_end)
     invariant every gap in gaps { burst_end is some(end) and gap.end.units < end }
+    invariant every gap in gaps { is_gap(is_loud, width, gap.start.units, gap.end.units) }
+    invariant has_every_gap(gaps, is_loud, width, at)
 
     if loud != is_loud[run_start] { run_start = at }
     if at + 1 - run_start < min_stretch.units { continue }
@@ -94,6 +81,29 @@ pub fn measure(is_loud: [Bool], min_stretch: Span, min_length: Span) -> Duty {
   Duty { pattern, length, loud_time, gaps }
 }
 
+// README.md's words for a recording's sound. Just one Duty fits any recording.
+pub spec fn is_duty_of(found: Duty, is_loud: [Bool], min_stretch: Span, min_length: Span) -> Bool {
+  width = min_stretch.units
+  loud_count = is_loud.count(loud => loud)
+  is_long_enough = is_loud.size >= min_length.units
+  found.length.units == is_loud.size
+    and found.loud_time.units == loud_count
+    // **Rule 4.** The gaps are in the recording, none is counted twice, and none is missed.
+    and (every gap in found.gaps { is_gap(is_loud, width, gap.start.units, gap.end.units) })
+    and (every i in 1..found.gaps.size { found.gaps[i - 1].end < found.gaps[i].start })
+    and has_every_gap(found.gaps, is_loud, width, is_loud.size)
+    // **Rule 1.** What continuous means.
+    and (found.pattern is :continuous)
+      == (is_long_enough
+        and loud_count * 10 >= is_loud.size * 9
+        and not has_stretch(is_loud, false, width))
+    and (found.pattern is :silent)
+      == (is_long_enough
+        and loud_count * 10 <= is_loud.size
+        and not has_stretch(is_loud, true, width))
+    and (found.pattern is :too_short) == (not is_long_enough and found.gaps.size < 2)
+}
+
 // Whether the windows from `start` up to `end` exist, and are all loud or all quiet, as `loud`
 // says.
 spec fn is_stretch(is_loud: [Bool], loud: Bool, start: Int, end: Int) -> Bool {
@@ -104,12 +114,25 @@ spec fn has_stretch(is_loud: [Bool], loud: Bool, width: Int) -> Bool {
   any end in 0..=is_loud.size { is_stretch(is_loud, loud, end - width, end) }
 }
 
-spec fn is_gap(is_loud: [Bool], gap: Gap, width: Int) -> Bool {
-  start = gap.start.units
-  end = gap.end.units
+// Whether a burst ends at `start`, the very next one begins at `end`, and there's a pause between.
+spec fn is_gap(is_loud: [Bool], width: Int, start: Int, end: Int) -> Bool {
   is_stretch(is_loud, true, start - width, start)
     and is_stretch(is_loud, true, end, end + width)
+    and (every between in start + 1..end + width {
+      not is_stretch(is_loud, true, between - width, between)
+    })
     and any paused in start + width..=end { is_stretch(is_loud, false, paused - width, paused) }
+}
+
+// Whether `gaps` has each gap that the first `size` windows show.
+spec fn has_every_gap(gaps: [Gap], is_loud: [Bool], width: Int, size: Int) -> Bool {
+  every end in 0..=size - width {
+    every start in 0..end {
+      if is_gap(is_loud, width, start, end) {
+        any gap in gaps { gap.start.units == start and gap.end.units == end }
+      }
+    }
+  }
 }
 
 // Whether `latest` is where the last stretch of `width` windows ends, of those that end by `at`.
