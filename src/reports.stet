@@ -52,9 +52,10 @@ pub fn report(
 ) -> Report {
   claim result.trap == trap
   claim is_justified(result, settings.margin)
-  claim if entry is :unknown(_) or recording is :failed(_) or log is :failed(_) {
-    result.label is :unreadable(_)
-  }
+  claim has_pressure_of(result, entry)
+  claim has_duty_of(result, recording, settings)
+  claim has_means_of(result, recording, log)
+  claim names_first_fault(result.label, entry, recording, log)
 
   pressure: LinePressure? = if entry is :known(bar) { bar } else { none }
   saturation = pressure.map(bar => steam.saturation(bar))
@@ -111,5 +112,52 @@ pub spec fn is_justified(found: Report, margin: Margin) -> Bool {
       and labels.follows_table(found.label, heard, temperatures, saturation, margin)
   } else {
     found.label is :unreadable(_)
+  }
+}
+
+// **Rule 6.** The report has the entry's pressure and the saturation at it, or else neither.
+pub spec fn has_pressure_of(found: Report, entry: Entry) -> Bool {
+  match entry {
+    :known(bar) => found.pressure == bar and found.saturation == steam.saturation(bar)
+    :unknown(_) => found.pressure is none and found.saturation is none
+  }
+}
+
+// **Rule 6.** The report has the recording's duty pattern under these settings, if it was read.
+pub spec fn has_duty_of(found: Report, recording: Loaded<Powers>, settings: Settings) -> Bool {
+  :loaded(powers) = recording else return found.duty is none
+  is_loud = powers.map(power => 10.0 * power.log10() >= F64(settings.quiet_below_dbfs))
+  found.duty is some(heard)
+    and duty.is_duty_of(heard, is_loud, settings.min_stretch, settings.min_length)
+}
+
+// **Rule 6.** The report has the means of this recording and this log, if there are any.
+pub spec fn has_means_of(
+  found: Report,
+  recording: Loaded<Powers>,
+  log: Loaded<List<Logged>>,
+) -> Bool {
+  if recording is :loaded(powers)
+      and log is :loaded(rows)
+      and readings.means(powers, rows) returns means {
+    found.temperatures == means.temperatures
+      and found.sound_dbfs is some(level)
+      and identical(level, means.sound_dbfs)
+  } else {
+    found.temperatures is none and found.sound_dbfs is none
+  }
+}
+
+// A trap with a bad input is unreadable for the first of its pressure, its recording and its log.
+spec fn names_first_fault(
+  label: Label,
+  entry: Entry,
+  recording: Loaded<Powers>,
+  log: Loaded<List<Logged>>,
+) -> Bool {
+  match (entry, recording, log) {
+    (:unknown(fault), _, _) => label == :unreadable(:pressure(fault))
+    (_, :failed(reason), _) | (_, _, :failed(reason)) => label == :unreadable(reason)
+    else => true
   }
 }
