@@ -20,8 +20,18 @@ pub type Entry = known(LinePressure) | unknown(PressureFault)
 
 // Returns each trap's entry, in the sheet's order. A bad pressure only spoils its own trap.
 pub fn parse(bytes: [u8]) -> Map<Text, Entry> fails SheetFault {
+  claim if sheet.rows(bytes, ["trap", "pressure_barg"]) returns rows {
+    fails == rows.any(row => row.cells[0].is_empty())
+      and if succeeds { are_entries_of(result, rows) }
+  } else {
+    fails
+  }
+
   var entries = Map<Text, Entry>()
-  for row in sheet.rows(bytes, ["trap", "pressure_barg"]) {
+  rows = sheet.rows(bytes, ["trap", "pressure_barg"])
+  for at, row in rows {
+    invariant are_entries_of(entries, rows[..at])
+
     trap = row.cells[0]
 
     // Skipping this row could drop a trap from the survey, and no report could name it.
@@ -43,4 +53,25 @@ fn pressure_in(row: Row) -> LinePressure? {
   require row.cells.size == 2
 
   LinePressure.of(try Bar.from_float(try row.number(1), :half_even))
+}
+
+// **Rules 6 and 7.** Every row's trap has an entry, and no other does. A trap has a pressure
+// exactly when all of its rows give that same pressure.
+spec fn are_entries_of(entries: Map<Text, Entry>, rows: [Row]) -> Bool {
+  (every row in rows { row.cells.size == 2 and entries.has(row.cells[0]) })
+    and every trap, entry in entries {
+      match entry {
+        :known(bar) => (any row in rows { row.cells[0] == trap })
+          and every row in rows { row.cells[0] != trap or pressure_in(row) == bar }
+        :unknown(:bad_pressure(line)) => any row in rows {
+          row.cells[0] == trap and row.line == line and pressure_in(row) is none
+        }
+        :unknown(:conflicting(line)) => any row in rows {
+          row.cells[0] == trap and row.line == line and any other in rows {
+            other.cells[0] == trap and pressure_in(other) != pressure_in(row)
+          }
+        }
+        :unknown(:not_listed) => false
+      }
+    }
 }
