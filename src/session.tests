@@ -1,3 +1,4 @@
+import file_details
 import system { FakeDisk, OpenFile }
 import tasks
 import ./recorder
@@ -60,4 +61,28 @@ test "a log that's rewritten, added to or cut after any of its reads is refused"
     expect files.log("T1") is :failed(:log_file(fault))
       and "{fault}" == changed_message("day/T1.csv")
   }
+}
+
+test "a trap's name has to match exactly, and subfolders aren't searched" {
+  Fs.write_file("day/old/T2.wav", recorder.sketched("#"))
+  files = session_with("day/T1.wav", recorder.sketched("#"))
+  expect files.recorded_traps() == ["T1"]
+  trap = each("t1", "T", "T1 ", "T1.wav", "T2", "old/T2")
+  expect files.recording(trap) is :failed(:recording_file(:missing))
+}
+
+test "a link is followed inside the folder, and refused if it leads out" {
+  for path in ["day/inside", "outside"] {
+    Fs.write_file("{path}.sound", recorder.sketched("#"))
+    Fs.write_file("{path}.log", "seconds,upstream_c,downstream_c\n0,169,100\n")
+  }
+
+  file_details.make_symlink("inside.sound", "day/T1.wav")
+  file_details.make_symlink("inside.log", "day/T1.csv")
+  file_details.make_symlink("../outside.sound", "day/T2.wav")
+  file_details.make_symlink("../outside.log", "day/T2.csv")
+  files = open("day")
+  expect files.recording("T1") is :loaded(_) and files.log("T1") is :loaded(_)
+  expect files.recording("T2") is :failed(:recording_file(:failed(_)))
+  expect files.log("T2") is :failed(:log_file(:failed(_)))
 }
