@@ -3,9 +3,9 @@
 import io
 import system
 import tasks
-import ./src/pressures
+import ./src/pressures { Entry }
 import ./src/reports { Report, Settings }
-import ./src/session
+import ./src/session { Session }
 import ./src/sheet { SheetFault }
 import ./src/steam { Degrees, LinePressure }
 import ./src/wav
@@ -51,6 +51,31 @@ export fn survey(folder: Str, sheet: Str, settings: Settings) waits -> List<Repo
     }
   }
 
+  // **Rules 6 and 7.** No trap is left out or made up, and each has its own pressure.
+  claim if succeeds {
+    any io.read(sheet_path, _) returned bytes {
+      sheet_path == system.any_path(sheet)
+        and pressures.parse(bytes) returns listed
+        and follows_sheet(result, listed)
+        and any io.list_names(folder_path) returned names {
+          folder_path == system.any_path(folder) and has_just_the_traps(result, listed, names)
+        }
+    }
+  }
+
+  // **Rule 6.** Each report's evidence is from that trap's files, under the caller's settings.
+  claim if succeeds {
+    any session.open(path) returned files {
+      path == system.any_path(folder)
+        and every report in result { has_own_evidence(report, files, settings) }
+    }
+  }
+
+  // **Rule 7.** Only the folder, the sheet or a cancel can fail the survey, and no trap's file can.
+  claim if fails {
+    io.list_names failed _ or io.read failed _ or pressures.parse failed _ or fails :canceled
+  }
+
   files = session.open(system.any_path(folder)) catch e {
     fail if e.reason is :canceled { :canceled } else { :folder_unreadable("{e}") }
   }
@@ -60,12 +85,28 @@ export fn survey(folder: Str, sheet: Str, settings: Settings) waits -> List<Repo
   }
 
   var entries = pressures.parse(bytes) catch fault { fail :bad_sheet(fault) }
-  for trap in files.recorded_traps() {
+  spec on_sheet = entries
+  recorded = files.recorded_traps()
+  for done, trap in recorded {
+    invariant on_sheet.entry_list().is_prefix_of(entries.entry_list())
+    invariant every at in on_sheet.size..entries.size {
+      entries.entry_list()[at].value is :unknown(:not_listed)
+        and recorded.has(entries.entry_list()[at].key)
+    }
+
+    invariant every at in 0..done { entries.has(recorded[at]) }
+
     if not entries.has(trap) { entries[trap] = :unknown(:not_listed) }
   }
 
   var found = List<Report>()
   for trap, entry in entries {
+    invariant found.size + _rest.size() == entries.size
+    invariant every at, report in found {
+      report.trap == entries.entry_list()[at].key
+        and reports.has_pressure_of(report, entries.entry_list()[at].value)
+    }
+
     found.push(reports.report(trap, entry, files.recording(trap), files.log(trap), settings))
 
     // A cancel makes reads fail, which mustn't be reported as the trap's fault.
@@ -77,3 +118,34 @@ export fn survey(folder: Str, sheet: Str, settings: Settings) waits -> List<Repo
 
 // Returns the temperature of saturated steam in °C, at a pressure in bar gauge.
 export fn saturation_at(pressure: LinePressure) -> Degrees { steam.saturation(pressure) }
+
+// Whether the reports begin with the sheet's traps and their pressures, and any others have none.
+spec fn follows_sheet(found: [Report], listed: Map<Text, Entry>) -> Bool {
+  found.size >= listed.size
+    and (every at, entry in listed.entry_list() {
+      found[at].trap == entry.key and reports.has_pressure_of(found[at], entry.value)
+    })
+    and every at in listed.size..found.size { found[at].pressure is none }
+}
+
+// Whether a trap has a report exactly when it's on the sheet or has a recording among `names`.
+spec fn has_just_the_traps(found: [Report], listed: Map<Text, Entry>, names: [Text]) -> Bool {
+  every trap: Text {
+    found.any(report => report.trap == trap)
+      == (listed.has(trap) or names.any(name => session.is_file_of(name, trap, "wav")))
+  }
+}
+
+// Whether the report's sound and temperatures are from what was read for its own trap.
+spec fn has_own_evidence(report: Report, files: Session, settings: Settings) -> Bool {
+  any Session.recording(heard_in, heard) returned recording {
+    identical(heard_in, files)
+      and heard == report.trap
+      and reports.has_duty_of(report, recording, settings)
+      and any Session.log(logged_in, logged) returned log {
+        identical(logged_in, files)
+          and logged == report.trap
+          and reports.has_means_of(report, recording, log)
+      }
+  }
+}
