@@ -4,6 +4,7 @@ import io
 import system
 import tasks
 import ./src/pressures { Entry }
+import ./src/readings
 import ./src/reports { Report, Settings }
 import ./src/session { Session }
 import ./src/sheet { SheetFault }
@@ -75,6 +76,9 @@ export fn survey(folder: Str, sheet: Str, settings: Settings) waits -> List<Repo
   claim if fails {
     io.list_names failed _ or io.read failed _ or pressures.parse failed _ or fails :canceled
   }
+
+  // **Rule 7.** A panic over one trap's file would lose every trap's report.
+  claim never panics except [readings.rounded]
 
   files = session.open(system.any_path(folder)) catch e {
     fail if e.reason is :canceled { :canceled } else { :folder_unreadable("{e}") }

@@ -29,6 +29,14 @@ test "the ends of the range can be averaged" {
   expect means_of("0,700,-90").temperatures == Temperatures { upstream: 700, downstream: -90 }
 }
 
+// This is the one place where a survey isn't proved never to panic.
+test "rounding can't carry a day's mean out of the range" {
+  (hottest, coldest) = each((700.0, -90.0), (699.999_999_999_999_9, -89.999_999_999_999_99))
+  log = [Logged { seconds: 0.0, upstream: hottest, downstream: coldest }]
+  expect means(List.filled(864_000, 1.0), log).temperatures
+    == Temperatures { upstream: 700, downstream: -90 }
+}
+
 test "a log with a bad line is refused" {
   row = each("1,170", "1,OL,100", "1,999.9,100", "1,170,-127", "inf,170,100", "1,170,5,100,5")
   expect means_of("0,170,100\n{row}") fails :bad_reading(3)
