@@ -34,6 +34,31 @@ test "a steady offset isn't sound, and a last part of a window is left out" {
   expect powers_of(wav_file(format(), pcm16([9000, 9000, 9000, 9000, 1, -1]))) == [0.0]
 }
 
+// A square wave at half of full scale reads the same with its sign bit flipped or its low bytes
+// lost.
+test "every encoding keeps each sample's sign and its lowest bit" {
+  bits = each(8, 16, 24, 32)
+  top = (1 << (bits - 1)) - 1
+  (low, high) =
+    each((-1, 0), (0, 1), (-1, 1), (-top - 1, top), (top / 3, top / 2), (-top / 3, -top / 2))
+  var data = List<u8>()
+  for sample in [low, high, low, high] {
+    stored = if bits == 8 { sample + 128 } else { sample }
+    data.extend(u32.wrap(stored).le_bytes()[..bits / 8])
+  }
+
+  amplitude = F64(high - low) / 2.0 / F64(top + 1)
+  expect powers_of(wav_file(format(bits: u16(bits)), data)) == [amplitude * amplitude]
+}
+
+test "an extensible header's own tag decides the encoding" {
+  floats: List<u8> = [0, 0, 0, 0x3f, 0, 0, 0, 0xbf]
+  extension: List<u8> = [22, 0, 32, 0, 4, 0, 0, 0, 3, 0]
+  header = format(tag: 0xfffe, bits: 32)
+  expect powers_of(wav_file(header + extension + List.filled(14, u8(0)), floats + floats)) == [0.25]
+  expect powers_of(wav_file(header, floats + floats)) fails AudioFault.damaged
+}
+
 test "each window's power is what the plain formula gives" (samples: List<i16>, extra: u8) {
   rate = 20 + Int(extra) % 40
   file = wav_file(format(rate: u32(rate)), pcm16(samples))
@@ -59,6 +84,29 @@ test "a file that's cut anywhere is refused" {
   } else {
     expect powers_of(file[..size]) fails AudioFault.cut_short
   }
+}
+
+test "a file that's only lost a last part of a window is refused too" {
+  file = wav_file(format(), half_scale() + pcm16([1, -1]))
+  expect powers_of(file[..file.size - 1]) fails AudioFault.cut_short
+}
+
+test "a header with one wrong field is refused" {
+  (at, byte, expected) = each(
+    (3, u8('X'), AudioFault.not_wav),  // RIFX, whose samples are big-endian
+    (8, u8('A'), AudioFault.not_wav),
+    (16, u8(14), AudioFault.damaged),             // the format's size
+    (20, u8(6), AudioFault.unsupported_samples),  // A-law
+    (22, u8(0), AudioFault.not_mono),
+    (22, u8(4), AudioFault.not_mono),
+    (24, u8(19), AudioFault.damaged),              // a rate at which a window could have one sample
+    (32, u8(8), AudioFault.damaged),               // the bytes in a frame
+    (34, u8(64), AudioFault.unsupported_samples),  // the bits in a sample
+  )
+  var file = wav_file(format(bits: 32), half_scale() + half_scale())
+  expect powers_of(file) succeeds
+  file[at] = byte
+  expect powers_of(file) fails AudioFault(fault) and fault == expected
 }
 
 test "a file that can't be trusted says why" {
