@@ -28,6 +28,16 @@ test "a trap may be listed twice only with one pressure" {
     == sheet_of([("T1", :known(7)), ("T2", :unknown(:conflicting(5)))])
 }
 
+test "a trap that's listed twice keeps its first place" {
+  expect parse("trap,pressure_barg\nT2,7\nT1,7\nT2,{each("7", "8", "high")}").keys() == ["T2", "T1"]
+}
+
+test "a pressure is rounded to the nearest 0.001 bar, and then has to be in range" {
+  (cell, bar): (Str, LinePressure) =
+    each(("7.0005", 7), ("7.0015", 7.002), ("-1.0074", -1.007), ("219.6264", 219.626))
+  expect parse("trap,pressure_barg\nT1,{cell}") == sheet_of([("T1", :known(bar))])
+}
+
 test "a sheet that can't be trusted is refused" {
   expect parse("") fails :missing_column("trap")
   expect parse("trap,pressure_psig\nT1,100") fails :missing_column("pressure_barg")

@@ -35,6 +35,9 @@ pub fn rows(bytes: [u8], columns: [Str]) -> List<Row> fails SheetFault {
     every row in result { row.cells.size == columns.size }
   }
 
+  // **Rule 7.** The file is read to its end.
+  claim if succeeds { last csv.Reader.next returned false }
+
   // A note in another column may be in an old Windows encoding, which does no harm.
   text = bytes.utf8_lossy()
   separator = csv.guess_separator(text)

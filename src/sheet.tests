@@ -1,0 +1,60 @@
+type Separator = comma | semicolon | tab | bar
+type LineEnd = lf | crlf | cr
+
+// The number in a sheet's only row.
+fn number_in(text: Str) -> F64? {
+  [row] = rows(text, ["name", "size"]) else panic("the sheet has one row")
+  row.number(1)
+}
+
+test "every row reads back in order, with its line, however the sheet is written" (
+  written: List<(u8, i16, Bool)>,
+  separator: Separator,
+  line_end: LineEnd,
+  uses_decimal_comma: Bool,
+) {
+  between = match separator {
+    :comma => ","
+    :semicolon => ";"
+    :tab => "\t"
+    :bar => "|"
+  }
+
+  end = match line_end {
+    :lf => "\n"
+    :crlf => "\r\n"
+    :cr => "\r"
+  }
+
+  point = if uses_decimal_comma and separator != :comma { "," } else { "." }
+  var text = "Size{between}note{between} NAME{end}", line = 1
+  var expected = List<(Int, Text, F64?)>()
+  for (name, whole, follows_blank_row) in written {
+    if follows_blank_row {
+      text.add(" {between}{between} {end}")
+      line += 1
+    }
+
+    text.add("{whole}{point}0{between}\"a{between}b\"{between} T{name} {end}")
+    line += 1
+    expected.push((line, "T{name}", F64(whole)))
+  }
+
+  expect rows(text, ["name", "size"]).map(row => (row.line, row.cells[0], row.number(1)))
+    == expected
+}
+
+test "a decimal comma is only read where commas don't separate the cells" {
+  between = each(";", "\t", "|")
+  expect number_in("name{between}size\nT1{between}7,5") == 7.5
+  expect number_in("name,size\nT1,\"1,250\"") is none
+}
+
+test "a cell past the header's last spoils the row's numbers, unless it's blank" {
+  expect number_in("name,size\nT1,7,5") is none
+  expect number_in("name,size\nT1,7, ,") == 7.0
+}
+
+test "a number has to be finite" {
+  expect number_in("name,size\nT1,{each("inf", "-inf", "NaN", "1e999")}") is none
+}
