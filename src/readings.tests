@@ -22,7 +22,9 @@ test "readings are weighted by time, and not by how many there are" {
 test "readings from outside the recording are left out" {
   expect means_of("-0.1,20,20\n0.5,170,100\n1.1,20,20").temperatures
     == Temperatures { upstream: 170, downstream: 100 }
-  expect means_of(each("", "-1,170,100\n2,170,100")) fails :none_during_recording
+  expect means_of(
+    each("", "-1,170,100\n2,170,100", "-0.001,170,100\n1.001,170,100")
+  ) fails :none_during_recording
 }
 
 test "the ends of the range can be averaged" {
@@ -42,8 +44,14 @@ test "a log with a bad line is refused" {
   expect means_of("0,170,100\n{row}") fails :bad_reading(3)
 }
 
+test "a temperature that's just out of range, on either side, refuses the log" {
+  celsius = each("-90.01", "700.01")
+  expect means_of(each("0,{celsius},100", "0,170,{celsius}")) fails :bad_reading(2)
+}
+
 test "a log that goes back in time, or has other units, is refused" {
   expect means_of("1,170,100\n0,170,100") fails :out_of_order(3)
+  expect means_of("0,170,100\n1,170,100\n0.99,170,100") fails :out_of_order(4)
   expect parse_log("seconds,upstream_f,downstream_f\n0,338,212") fails :bad_csv(
     :missing_column("upstream_c")
   )
@@ -52,12 +60,14 @@ test "a log that goes back in time, or has other units, is refused" {
 test "the means match a search for each window's nearest reading" (
   heats: List<(u8, u8)>,
   size: u8,
+  is_fast: Bool,
 ) {
-  // The times are uneven, and no window's middle is halfway between two of them.
-  var log = List<Logged>(), seconds = 0.0
+  // The times are uneven, and no window's middle is halfway between two of them. A fast logger
+  // writes several times in each window.
+  var log = List<Logged>(), seconds = if is_fast { 0.001 } else { 0.0 }
   for (wait, heat) in heats {
     log.push(Logged { seconds, upstream: F64(heat), downstream: 255.0 - F64(heat) })
-    seconds += 0.2 * F64(1 + wait % 5)
+    seconds += (if is_fast { 0.008 } else { 0.2 }) * F64(1 + wait % 5)
   }
 
   windows = Int(size) + 1
