@@ -121,7 +121,12 @@ export fn survey(folder: Str, sheet: Str, settings: Settings) waits -> List<Repo
 }
 
 // Returns the temperature of saturated steam in °C, at a pressure in bar gauge.
-export fn saturation_at(pressure: LinePressure) -> Degrees { steam.saturation(pressure) }
+export fn saturation_at(pressure: LinePressure) -> Degrees {
+  // It's the one in the reports, so **rule 5** holds of it.
+  claim result == steam.saturation(pressure)
+
+  steam.saturation(pressure)
+}
 
 // Whether the reports begin with the sheet's traps and their pressures, and any others have none.
 spec fn follows_sheet(found: [Report], listed: Map<Text, Entry>) -> Bool {
