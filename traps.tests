@@ -1,4 +1,4 @@
-import system { FakeDisk }
+import system { FakeDisk, OpenFile }
 import ./src/recorder
 
 with Fs, Disk, FileInfo, FileControl = FakeDisk.new()
@@ -36,6 +36,18 @@ fn surveyed() -> List<Text> {
 test "each trap is labeled, in the sheet's order" {
   record_one_of_each()
   expect surveyed() == one_of_each
+}
+
+test "each report has its own trap's evidence, under the caller's settings" {
+  record("A", "#.#.#", 169, 100)
+  record("B", "####", 183, 150)
+  Fs.write_file("sheet.csv", "trap,pressure_barg\nB,10\nA,7\n")
+  found = survey("day", "sheet.csv", Settings { ..usual, min_stretch: 1.1 })
+  expect found.map(report => (report.trap, report.pressure, report.saturation))
+    == [("B", 10, 184.1), ("A", 7, 170.5)]
+  expect found.map(report => report.temperatures?.downstream) == [150, 100]
+  expect found.map(report => (report.duty?.length, report.duty?.pattern))
+    == [(4, :continuous), (5, :irregular)]
 }
 
 test "a trap that's only on the sheet, or only recorded, is still reported" {
@@ -91,6 +103,33 @@ test "a survey with no folder or no usable sheet fails" {
 test "a survey that's out of time says so, and blames no trap" {
   record_one_of_each()
   expect tasks.limit_waits(0s, () => surveyed()) fails :canceled
+}
+
+// A disk that hangs for a minute before one of its reads.
+type SlowDisk { reads_left: Int }
+
+SlowDisk is Disk {
+  fn read_at_yielding(edit self, f: OpenFile, at: Int, edit into: [u8]) -> Disk.read_at_yielding {
+    @reads_left -= 1
+    if @reads_left == 0 { _ = tasks.sleep(1m) }
+    Disk.read_at_yielding(f, at, edit into)
+  }
+
+  forward open, open_like, open_to_change, open_above, save_target, draft, draft_in_turn, draft_like
+  forward create_to_replace, publish, copy_range, read_at, write_at, sync, sync_yielding
+  forward resize, reserve, truncate_and_reopen, size, stat_file, lock, is_locked, sync_parent
+  forward unlink, keep_open, free_space, close, real_path
+}
+
+test "a survey that runs out of time at any read of a trap's files says so, and blames no trap" {
+  record("A", "#", 169, 165)
+  record("B", ".", 40, 25)
+  list_at_7_bar(["A", "B"])
+  expect surveyed().size == 2
+
+  with Disk = SlowDisk { reads_left: each(1..=Disk.read_at_yielding.calls.size) } {
+    expect tasks.limit_waits(10s, () => surveyed()) fails :canceled
+  }
 }
 
 test "whatever the disk does, a trap gets its own label or is unreadable for that reason" {
