@@ -69,7 +69,7 @@ pub fn Session.recorded_traps(self) -> List<Text> {
 pub fn Session.recording(self, trap: Str) -> Loaded<Powers> {
   // **Rule 6.** The sound is from the trap's own file, and is only used if that didn't change.
   claim if result is :loaded(powers) {
-    io.File.fail_if_changed never failed and any wav.window_powers(file) returned measured {
+    @was_unchanged(trap, "wav") and any wav.window_powers(file) returned measured {
       identical(measured, powers) and @is_own_file(file.name, trap, "wav")
     }
   }
@@ -94,7 +94,7 @@ pub fn Session.recording(self, trap: Str) -> Loaded<Powers> {
 pub fn Session.log(self, trap: Str) -> Loaded<List<Logged>> {
   // **Rule 6.** The readings are from the trap's own file, and are only used if that didn't change.
   claim if result is :loaded(rows) {
-    io.File.fail_if_changed never failed and any io.File.read_all(file, _) returned bytes {
+    @was_unchanged(trap, "csv") and any io.File.read_all(file, _) returned bytes {
       readings.parse_log(bytes) returns parsed
         and identical(parsed, rows)
         and @is_own_file(file.name, trap, "csv")
@@ -146,6 +146,12 @@ spec fn Session.is_own_file(self, path: Str, trap: Str, extension: Str) -> Bool 
   @has_one_file(trap, extension) and any name in @names {
     is_file_of(name, trap, extension) and path == @path_to(name).display()
   }
+}
+
+// Whether the trap's file was watched for changes, and none was seen.
+spec fn Session.was_unchanged(self, trap: Str, extension: Str) -> Bool {
+  io.File.fail_if_changed never failed
+    and any io.File.fail_if_changed(file, _) returned _ { @is_own_file(file.name, trap, extension) }
 }
 
 // Whether `files` has just the names with this extension, each under its own trap.
