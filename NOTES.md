@@ -53,5 +53,8 @@
   outside -90 to 700 °C.
 - Each window takes the nearest of the readings that were logged during the recording. If there are
   none, the trap is unreadable.
-- A recording that's shorter than its header says, or changes while it's read, is unreadable. A steady
-  offset isn't sound, but nothing else is filtered out. A last part of a window is ignored.
+- A recording that's shorter than its header says is unreadable. Samples past the header's length are
+  ignored, and so is a last part of a window. A steady offset isn't sound, but nothing else is filtered
+  out.
+- A trap is unreadable if its recording or its log changes while it's read, as judged by the file's size
+  and modification time.

@@ -68,26 +68,39 @@ pause. A *silent* trap is quiet 90% of the time or more, and has no burst.
 | `min_length` | 15 s | The shortest recording that can be continuous or silent |
 
 ## What's proved
-Of the reports that `survey` returns, by the evidence in each:
-- A trap is blowing through only if its sound is continuous and its downstream side is near saturation.
-- Continuous sound with a cool downstream side is leaking or unreadable.
-- A trap is plugged only if its upstream side is cool, and cycling only if it has two gaps or more.
-- Every trap that isn't unreadable has a pressure, the saturation at that pressure, a duty pattern
-  and both temperatures.
-- No trap is listed twice.
+Of the reports that `survey` returns:
+- **Labels.** By the evidence in its report, a trap has one of the four labels exactly when it fits
+  that row of the table. Any other trap is unreadable, as is one that lacks a pressure, a duty pattern
+  or temperatures.
+- **The spec's rules.** A trap is blowing through only if its sound is continuous and its downstream
+  side is near saturation. Continuous sound with a cool downstream side is leaking at most. A trap is
+  plugged only if its upstream side is cool, and cycling only if it has two gaps or more.
+- **Traps.** There's one report for each trap that's on the sheet or has a recording in the folder, and
+  no others. The sheet's traps come first.
+- **Pressure.** A trap has a pressure exactly when it's on the sheet and all of its rows give the same
+  usable one. The report has that pressure, and the saturation at it.
+- **Sound.** A trap's duty pattern is that of its own recording, under the caller's settings. Given
+  each window's power, the loud time, the gaps and the pattern are exactly as described above, so no
+  gap is made up or missed.
+- **Temperatures.** They're worked out from the trap's own log and recording.
+- **Files.** A file is only used if it's the trap's only one of that kind, and passed the check for
+  changes. It's only refused if it's missing, is there twice, or failed to be opened, read or parsed.
 
-Of the steps on the way:
+Of the library as a whole:
 - The saturation temperature never falls as pressure rises.
-- Given which windows are loud, each gap that's reported is really there, and is reported once. In a
-  recording of `min_length` or more, sound is called continuous exactly when it is, and silent only
-  when it is.
-- Given the evidence, a trap that fits one of the table's first four rows gets that label. A trap with
-  two gaps is never called faulty, one that's cool upstream is never called cycling, and one at 100 °C
-  or less downstream is never called blowing through.
-- A trap whose pressure, recording or log couldn't be read is unreadable.
+- A survey only fails over the folder or the sheet, or as canceled. No input makes it panic, apart from
+  one check that's made at run time: that a mean temperature is from -90 to 700 °C.
+
+The proofs rely on Stet's own libraries for files and CSV, and on memory not running out.
 
 ## What's only tested
-Reading the files and matching them to traps, that no trap is left out, deciding which windows are
-loud, that no gap is missed, the means, and the Rust tool. So is saturation's accuracy, against
-IAPWS-IF97 and a steam table. Arithmetic and indexes that aren't proved safe are checked at run time.
-The tests' recordings are all made up, so check the settings on traps that you know.
+The proofs start from what these steps return, so a mistake in one of them would be in the evidence:
+- Reading a WAV file as each window's power, and telling that it's damaged.
+- Turning a CSV file into rows, and its cells into numbers. It's proved to be read to its end, but that
+  each row is kept, and that reports follow the rows' order, is tested.
+- Checking a log's lines, and averaging the temperatures and the sound.
+- Saturation's accuracy, against IAPWS-IF97 and a steam table.
+
+Also only tested are the defaults, the reason that's given for an unreadable trap, that a change to a
+file is noticed, that a link can't lead out of the folder, canceling, and the Rust tool. The tests'
+recordings are all made up, so check the settings on traps that you know.
