@@ -70,6 +70,16 @@ test "one trap's bad file doesn't spoil the others" {
   expect surveyed() == ["D cycling", "C unreadable: {reason}", "B blowing through", "A plugged"]
 }
 
+test "a trap isn't judged on the part that a recorder's stale header covers" {
+  record("A", "#####.#.#", 169, 165)
+  list_at_7_bar(["A"])
+  expect surveyed() == ["A cycling"]
+
+  header = recorder.sketched("#####")[..44]
+  Fs.write_file("day/A.wav", concat([header, recorder.sketched("#####.#.#")[44..]]))
+  expect surveyed() == ["A unreadable: the recording is longer than its header says"]
+}
+
 test "a file that may not be read makes its trap unreadable" {
   record_one_of_each()
   Fs.denied = ["day/C.wav", "day/B.csv"]
