@@ -91,6 +91,36 @@ test "a file that's only lost a last part of a window is refused too" {
   expect powers_of(file[..file.size - 1]) fails AudioFault.cut_short
 }
 
+// What a file has after its first chunk of samples.
+type Rest = bare_samples | second_chunk | second_file
+
+test "however a file holds its samples, it's measured to within a window of their end, or refused" (
+  samples: List<i16>,
+  first_share: u8,
+  rest: Rest,
+) {
+  data = half_scale() + pcm16(samples)
+  split = Int(first_share) % (data.size / 2 + 1) * 2
+  file = wav_file(format(), data[..split]) + match rest {
+    :bare_samples => copy data[split..]
+    :second_chunk => chunk("data", data[split..])
+    :second_file => wav_file(format(), data[split..])
+  }
+
+  whole = powers_of(wav_file(format(), data))
+  powers = powers_of(file) catch AudioFault(_) { return }
+  expect powers.size >= whole.size - 1
+  expect powers == whole[..powers.size]
+}
+
+test "tags, and less than a window of padding, may follow the samples" {
+  bits: u16 = each(8, 16)
+  data = List.filled(801 * bits / 8, u8(0))
+  tags = each([], chunk("LIST", List.filled(901, u8(1))) + chunk("iXML", "<a/>".repeat(500)))
+  padding = List.filled(each(0, 1, 799 * bits / 8), u8(each(0, 0xff)))
+  expect powers_of(wav_file(format(bits: bits, rate: 8000), data) + tags + padding) == [0.0]
+}
+
 test "a header with one wrong field is refused" {
   (at, byte, expected) = each(
     (3, u8('X'), AudioFault.not_wav),  // RIFX, whose samples are big-endian
