@@ -53,8 +53,8 @@
   outside -90 to 700 °C.
 - Each window takes the nearest of the readings that were logged during the recording. If there are
   none, the trap is unreadable.
-- A recording that's shorter than its header says is unreadable. Samples past the header's length are
-  ignored, and so is a last part of a window. A steady offset isn't sound, but nothing else is filtered
-  out.
+- A recording that's shorter or longer than its header says is unreadable. Chunks of tags may follow
+  its samples, and then other bytes that would last less than a window.
+- A last part of a window is ignored. A steady offset isn't sound, but nothing else is filtered out.
 - A trap is unreadable if its recording or its log changes while it's read, as judged by the file's size
   and modification time.

@@ -5,7 +5,14 @@ import math
 import tasks
 
 // What's wrong with a recording.
-pub type AudioFault = not_wav | not_mono | unsupported_samples | cut_short | damaged | empty
+pub type AudioFault =
+  | not_wav
+  | not_mono
+  | unsupported_samples
+  | cut_short
+  | damaged
+  | empty
+  | overlong
 
 pub AudioFault is Shown {
   fn text(self) -> Text {
@@ -16,6 +23,7 @@ pub AudioFault is Shown {
       :cut_short => "was cut short"
       :damaged => "is damaged"
       :empty => "holds less than a tenth of a second"
+      :overlong => "is longer than its header says"
     }
   }
 }
@@ -78,22 +86,51 @@ fn find_track(file: io.File) -> Track {
 
   var at = 12, format: Format? = none
   loop {
-    header = file.read_exact(at, 8) else fail AudioFault.cut_short
-    if not header[..4].all(byte => byte is ' '..='~') { fail AudioFault.damaged }
-    start = at + 8
-    size = Int(header.load_le32(4))
-
-    // What's left of a cut recording might hide the gaps that the rest had.
-    if size > file.size() - start { fail AudioFault.cut_short }
-    if header.starts_with("fmt ") {
-      format = parse_format(file.read_exact(start, min(size, 40)) else fail AudioFault.cut_short)
-    } else if header.starts_with("data") {
+    chunk = chunk_at(file, at)
+    if chunk.name == "fmt " {
+      body = file.read_exact(chunk.start, min(chunk.size, 40)) else fail AudioFault.cut_short
+      format = parse_format(body)
+    } else if chunk.name == "data" {
       known = format else fail AudioFault.damaged
-      return Track { format: known, start, sample_count: size / known.encoding.width }
+      check_no_more_sound(file, chunk, known)
+      return Track {
+        format: known,
+        start: chunk.start,
+        sample_count: chunk.size / known.encoding.width,
+      }
     }
 
-    at = start + size.round_up(2)
+    at = chunk.end()
   }
+}
+
+// A recorder that dies may leave a header that only covers its first samples, and the rest might
+// have gaps. So only tags may follow them, and then padding that's too short to be a window.
+fn check_no_more_sound(file: io.File, samples: Chunk, format: Format) {
+  window_size = format.rate / windows_per_second * format.encoding.width
+  var at = samples.end()
+  while file.size() - at >= window_size {
+    chunk = chunk_at(file, at) catch AudioFault(_) { fail AudioFault.overlong }
+    if chunk.name == "data" or chunk.name == "RIFF" { fail AudioFault.overlong }
+    at = chunk.end()
+  }
+}
+
+// A part of a file. `start` and `size` are those of its body.
+type Chunk { name: List<u8>, start: Size, size: Size }
+
+// A body of an odd size has a byte of padding after it.
+fn Chunk.end(self) -> Int { @start + @size.round_up(2) }
+
+fn chunk_at(file: io.File, at: Int) -> Chunk {
+  header = file.read_exact(at, 8) else fail AudioFault.cut_short
+  if not header[..4].all(byte => byte is ' '..='~') { fail AudioFault.damaged }
+  start = at + 8
+  size = Int(header.load_le32(4))
+
+  // What's left of a cut recording might hide the gaps that the rest had.
+  if size > file.size() - start { fail AudioFault.cut_short }
+  Chunk { name: copy header[..4], start, size }
 }
 
 const pcm_tag = 1
