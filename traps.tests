@@ -80,6 +80,17 @@ test "a trap isn't judged on the part that a recorder's stale header covers" {
   expect surveyed() == ["A unreadable: the recording is longer than its header says"]
 }
 
+test "a damaged sample rate doesn't stretch one discharge into continuous sound" {
+  record("A", "###", 169, 165)
+  list_at_7_bar(["A"])
+  expect surveyed() == ["A unreadable: the recording is too short to judge"]
+
+  var file = recorder.sketched("###")
+  file[24] = 20  // It was 40 samples a second.
+  Fs.write_file("day/A.wav", file)
+  expect surveyed() == ["A unreadable: the recording is damaged"]
+}
+
 test "a file that may not be read makes its trap unreadable" {
   record_one_of_each()
   Fs.denied = ["day/C.wav", "day/B.csv"]
