@@ -139,6 +139,19 @@ test "a header with one wrong field is refused" {
   expect powers_of(file) fails AudioFault(fault) and fault == expected
 }
 
+// It leaves out 32 bits, where the tag alone tells integers from floats.
+test "whichever bit of a header is flipped, the recording reads the same or is refused" {
+  bits: u16 = each(8, 16, 24)
+  var file =
+    wav_file(format(bits: bits, rate: 100), List.filled_by(96 * bits / 8, i => u8.wrap(i * i)))
+  whole = powers_of(file)
+  file[each(0..44)] ^= u8(1 << each(0..8))
+  powers = powers_of(file) catch AudioFault(_) { return }
+
+  // A length that's less than a window too short can't be told from padding.
+  expect powers == whole or powers == whole[..whole.size - 1]
+}
+
 test "a file that can't be trusted says why" {
   expect powers_of("seconds,upstream_c,downstream_c") fails AudioFault.not_wav
   expect powers_of(wav_file(format(channels: 2), half_scale())) fails AudioFault.not_mono
