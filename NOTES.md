@@ -55,6 +55,8 @@
   none, the trap is unreadable.
 - A recording that's shorter or longer than its header says is unreadable. Chunks of tags may follow
   its samples, and then other bytes that would last less than a window.
+- A recording whose header disagrees with itself, as over its rate in samples and in bytes, is
+  unreadable.
 - A last part of a window is ignored. A steady offset isn't sound, but nothing else is filtered out.
 - A trap is unreadable if its recording or its log changes while it's read, as judged by the file's size
   and modification time.

@@ -155,7 +155,11 @@ fn parse_format(chunk: [u8]) -> Format {
   }
 
   if chunk.load_le16(12) != encoding.width { fail AudioFault.damaged }
-  Format { encoding, rate: Rate.of(chunk.load_le32(4)) else fail AudioFault.damaged }
+
+  // The rate is given in samples and in bytes. A wrong one could stretch a discharge to any length.
+  rate = Rate.of(chunk.load_le32(4)) else fail AudioFault.damaged
+  if chunk.load_le32(8) != rate * encoding.width { fail AudioFault.damaged }
+  Format { encoding, rate }
 }
 
 // Converts samples to floats, with full scale at 1.

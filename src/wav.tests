@@ -156,7 +156,7 @@ test "a file that can't be trusted says why" {
   expect powers_of("seconds,upstream_c,downstream_c") fails AudioFault.not_wav
   expect powers_of(wav_file(format(channels: 2), half_scale())) fails AudioFault.not_mono
   expect powers_of(wav_file(format(tag: 2), half_scale())) fails AudioFault.unsupported_samples
-  expect powers_of(wav_file(format(rate: 0), half_scale())) fails AudioFault.damaged
+  expect powers_of(wav_file(format(rate: each(0, 19)), half_scale())) fails AudioFault.damaged
   expect powers_of(wav_file(format(rate: 2_000_000_000), half_scale())) fails AudioFault.empty
   expect powers_of(riff(chunk("data", half_scale()))) fails AudioFault.damaged
   expect powers_of(riff(List.filled(64, u8(0)))) fails AudioFault.damaged
