@@ -91,6 +91,16 @@ test "a damaged sample rate doesn't stretch one discharge into continuous sound"
   expect surveyed() == ["A unreadable: the recording is damaged"]
 }
 
+test "a decimal comma that splits a pressure doesn't turn a leak into blow-through" {
+  record("A", "#####", 128, 112)
+  Fs.write_file("day/sheet.csv", "trap,pressure_barg,note\nA,1.9,\n")
+  expect surveyed() == ["A leaking"]
+
+  Fs.write_file("day/sheet.csv", "trap,pressure_barg,note\nA,1,9,\n")
+  expect survey("day", "day/sheet.csv", usual).map(report => report.label)
+    == [:unreadable(:pressure(:bad_pressure(2)))]
+}
+
 test "a file that may not be read makes its trap unreadable" {
   record_one_of_each()
   Fs.denied = ["day/C.wav", "day/B.csv"]
