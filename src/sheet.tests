@@ -58,3 +58,19 @@ test "a cell past the header's last spoils the row's numbers, unless it's blank"
 test "a number has to be finite" {
   expect number_in("name,size\nT1,{each("inf", "-inf", "NaN", "1e999")}") is none
 }
+
+test "whichever cell a stray separator splits, a number is never taken from the wrong cell" {
+  between = each(",", ";")
+  notes = each(0..=3)
+  var columns = List.filled_by(notes, i => ("note {i}", each("", "3", "east")))
+  columns.insert(each(0..=notes), ("name", "T1"))
+  columns.insert(each(0..=notes + 1), ("size", "7"))
+  header = columns.map(column => column.0).join(between)
+  var cells = columns.map(column => "{column.1}")
+  expect number_in("{header}\n{cells.join(between)}") == 7.0
+
+  split = each(0..cells.size)
+  cells[split].add("{between}5")
+  number = number_in("{header}\n{cells.join(between)}")
+  expect number is none or (number == 7.0 and columns[split].0 != "size")
+}
