@@ -48,7 +48,8 @@
   they're compared, so a label can be checked from its report.
 - CSV columns may be in any order and any case, and others are ignored. Cells may be separated by
   commas, semicolons, tabs or bars, and with the last three a number may have a decimal comma. A row
-  with more cells than the header has no usable numbers, unless the extra ones are blank.
+  with more cells than the header has no usable numbers, unless all of its cells past the last
+  column that's read are blank.
 - One bad line makes a whole log unreadable, as does a time that goes backward or a temperature
   outside -90 to 700 °C.
 - Each window takes the nearest of the readings that were logged during the recording. If there are

@@ -16,14 +16,13 @@ pub SheetFault is Shown {
 }
 
 // `cells` has a trimmed cell for each column that was asked for, in that order.
-pub data Row { line: Int, cells: List<Text>, is_overlong: Bool, has_decimal_commas: Bool }
+pub data Row { line: Int, cells: List<Text>, may_be_shifted: Bool, has_decimal_commas: Bool }
 
-// Returns none unless the cell is a finite number. No number in a row with more cells than the
-// header is trusted, since `7,5` may have been split into a 7 and a 5.
+// Returns none unless the cell is a finite number, in a row whose cells are in their own columns.
 pub fn Row.number(self, column: Size) -> F64? {
   require column < @cells.size
 
-  if @is_overlong { return none }
+  if @may_be_shifted { return none }
   cell = @cells[column]
   number = try if @has_decimal_commas { cell.replace(",", ".").to_float() } else { cell.to_float() }
   if number.is_finite() { number } else { none }
@@ -57,13 +56,21 @@ pub fn rows(bytes: [u8], columns: [Str]) -> List<Row> fails SheetFault {
     found.push(Row {
       line: reader.line,
       cells: positions.map(at => if at < reader.row.size { "{reader.row[at].trim()}" } else { "" }),
-      is_overlong: reader.row.find_last_where(cell => not cell.is_blank()) is some(last)
-        and last >= header.size,
+      may_be_shifted: may_be_shifted(reader.row, header.size, positions),
       has_decimal_commas: separator != ',',
     })
   }
 
   found
+}
+
+// A row may be longer than the header because `7,5` was split into a 7 and a 5, which moved the
+// later cells to the right. If those past the columns that are read are all blank, it's only
+// padded.
+fn may_be_shifted(cells: [Text], header_size: Size, positions: [Size]) -> Bool {
+  cells.size > header_size
+    and cells.find_last_where(cell => not cell.is_blank()) is some(last)
+    and positions.all(at => at < last)
 }
 
 // Moves to the next row that isn't blank, and returns false if there's none.

@@ -50,9 +50,10 @@ test "a decimal comma is only read where commas don't separate the cells" {
   expect number_in("name,size\nT1,\"1,250\"") is none
 }
 
-test "a cell past the header's last spoils the row's numbers, unless it's blank" {
+test "a cell past the header's last spoils the row's numbers, unless it's only padding" {
   expect number_in("name,size\nT1,7,5") is none
   expect number_in("name,size\nT1,7, ,") == 7.0
+  expect number_in("name,size,note\nT1,7,,") == 7.0
 }
 
 test "a number has to be finite" {
