@@ -101,6 +101,16 @@ test "a decimal comma that splits a pressure doesn't turn a leak into blow-throu
     == [:unreadable(:pressure(:bad_pressure(2)))]
 }
 
+test "a row with no pressure doesn't fail the survey, whatever the other rows' notes say" {
+  record("T2", "#.#.#", 169, 100)
+  Fs.write_file("day/sheet.csv", "trap,pressure_barg,note\nT1\nT2,7,old; rusty\nT3,7,new; ok\n")
+  expect surveyed() == [
+    "T1 unreadable: the pressure on line 2 isn't a number from -1.007 to 219.626 bar",
+    "T2 cycling",
+    "T3 unreadable: the recording is missing",
+  ]
+}
+
 test "a file that may not be read makes its trap unreadable" {
   record_one_of_each()
   Fs.denied = ["day/C.wav", "day/B.csv"]
