@@ -1,4 +1,10 @@
-type Separator = comma | semicolon | tab | bar
+table Separator | mark: Str {
+  comma         | ","
+  semicolon     | ";"
+  tab           | "\t"
+  bar           | "|"
+}
+
 type LineEnd = lf | crlf | cr
 
 // The number in a sheet's only row.
@@ -13,13 +19,7 @@ test "every row reads back in order, with its line, however the sheet is written
   line_end: LineEnd,
   uses_decimal_comma: Bool,
 ) {
-  between = match separator {
-    :comma => ","
-    :semicolon => ";"
-    :tab => "\t"
-    :bar => "|"
-  }
-
+  between = separator.mark
   end = match line_end {
     :lf => "\n"
     :crlf => "\r\n"
@@ -42,6 +42,21 @@ test "every row reads back in order, with its line, however the sheet is written
 
   expect rows(text, ["name", "size"]).map(row => (row.line, row.cells[0], row.number(1)))
     == expected
+}
+
+test "a row reads the same, whatever separators the rows above it have or lack" (
+  others: List<List<Separator>>,
+  separator: Separator,
+) {
+  between = separator.mark
+  var text = "name{between}size\n"
+  for marks in others {
+    text.add("x{marks.map(other => "{other.mark}x").join("")}\n")
+  }
+
+  found = rows("{text}T1{between}7\n", ["name", "size"])
+  expect found.size == others.size + 1
+  expect found[others.size].cells == ["T1", "7"]
 }
 
 test "a decimal comma is only read where commas don't separate the cells" {
