@@ -28,6 +28,11 @@ pub fn Row.number(self, column: Size) -> F64? {
   if number.is_finite() { number } else { none }
 }
 
+const separators: List<csv.Separator> = [',', ';', '\t', '|']
+
+// Pipe sizes are written as 3/4", often with no quotes around the cell.
+const leniency = csv.Leniency { quotes: :allow_bare, allow_lone_cr: true }
+
 // Returns the rows under the header, apart from blank ones. `columns` are in lower case.
 pub fn rows(bytes: [u8], columns: [Str]) -> List<Row> fails SheetFault {
   claim if succeeds {
@@ -39,17 +44,10 @@ pub fn rows(bytes: [u8], columns: [Str]) -> List<Row> fails SheetFault {
 
   // A note in another column may be in an old Windows encoding, which does no harm.
   text = bytes.utf8_lossy()
-  separator = csv.guess_separator(text)
-
-  // Pipe sizes are written as 3/4", often with no quotes around the cell.
-  repaired = csv.repair(text, separator, csv.Leniency { quotes: :allow_bare, allow_lone_cr: true })
+  separator = find_separator(text, columns)
+  repaired = csv.repair(text, separator, leniency)
   var reader = csv.reader(repaired, separator)
-  header: List<Text> = if advance(edit reader) {
-    reader.row.map(name => name.trim().lower_ascii())
-  } else {
-    []
-  }
-
+  header = read_header(edit reader)
   positions = columns.map(name => position(header, name))
   var found = List<Row>()
   while advance(edit reader) {
@@ -62,6 +60,23 @@ pub fn rows(bytes: [u8], columns: [Str]) -> List<Row> fails SheetFault {
   }
 
   found
+}
+
+// Goes by the header alone, so that no row can change how the others are read.
+fn find_separator(text: Str, columns: [Str]) -> csv.Separator {
+  for separator in separators {
+    repaired = csv.repair(text, separator, leniency)
+    var reader = csv.reader(repaired, separator)
+    header = read_header(edit reader) catch _ { continue }
+    if columns.all(name => header.has(name)) { return separator }
+  }
+
+  // The file will be refused, and this only decides which fault is reported.
+  csv.guess_separator(text)
+}
+
+fn read_header(edit reader: csv.Reader) -> List<Text> {
+  if advance(edit reader) { reader.row.map(name => name.trim().lower_ascii()) } else { [] }
 }
 
 // A row may be longer than the header because `7,5` was split into a 7 and a 5, which moved the

@@ -59,6 +59,12 @@ test "a row reads the same, whatever separators the rows above it have or lack" 
   expect found[others.size].cells == ["T1", "7"]
 }
 
+test "the header may be quoted, follow blank rows, and have other separators in its names" {
+  expect number_in(`"name";"size"` + "\nT1;7") == 7.0
+  expect number_in(";;\nname;size;area, floor, room, bay\nT1;7") == 7.0
+  expect rows("name;weight\nT1;7", ["name", "size"]) fails :missing_column("size")
+}
+
 test "a decimal comma is only read where commas don't separate the cells" {
   between = each(";", "\t", "|")
   expect number_in("name{between}size\nT1{between}7,5") == 7.5
