@@ -111,6 +111,18 @@ test "a row with no pressure doesn't fail the survey, whatever the other rows' n
   ]
 }
 
+test "traps whose names differ only in bytes that aren't UTF-8 are kept apart" {
+  // These are Ö1 and Ü1 in Windows-1252.
+  first = concat([[0xd6], "1"])
+  second = concat([[0xdc], "1"])
+  Fs.write_file("day/sheet.csv", concat(["trap,pressure_barg\n", first, ",7\n", second, ",7\n"]))
+  expect surveyed().size == 2
+
+  record(system.decode_file_name(second), "#.#.#", 169, 100)
+  expect survey("day", "day/sheet.csv", usual).map(report => report.label)
+    == [:unreadable(:recording_file(:missing)), :cycling]
+}
+
 test "a file that may not be read makes its trap unreadable" {
   record_one_of_each()
   Fs.denied = ["day/C.wav", "day/B.csv"]
