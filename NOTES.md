@@ -46,6 +46,8 @@
 - Gauge pressure is above the standard atmosphere, whatever the plant's altitude.
 - Pressures are rounded to 0.001 bar. Saturation and the mean temperatures are rounded to 0.1 °C before
   they're compared, so a label can be checked from its report.
+- A name on the sheet that isn't UTF-8 only matches files that are named with the same bytes. In a
+  report, those bytes are private-use characters.
 - CSV columns may be in any order and any case, and others are ignored. Cells may be separated by
   commas, semicolons, tabs or bars, and with the last three a number may have a decimal comma. A row
   with more cells than the header has no usable numbers, unless all of its cells past the last

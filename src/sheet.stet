@@ -1,6 +1,7 @@
 // Reads named columns from a CSV file, as a spreadsheet or a logger writes one.
 
 import csv
+import system
 
 // What's wrong with a CSV file. A number is a line's, counted from 1.
 pub type SheetFault = missing_column(Text) | repeated_column(Text) | bad_line(Int)
@@ -42,8 +43,8 @@ pub fn rows(bytes: [u8], columns: [Str]) -> List<Row> fails SheetFault {
   // **Rule 7.** The file is read to its end.
   claim if succeeds { last csv.Reader.next returned false }
 
-  // A note in another column may be in an old Windows encoding, which does no harm.
-  text = bytes.utf8_lossy()
+  // The file may be in an old Windows encoding. This keeps names apart, as a folder's listing does.
+  text = system.decode_file_name(bytes)
   separator = find_separator(text, columns)
   repaired = csv.repair(text, separator, leniency)
   var reader = csv.reader(repaired, separator)
