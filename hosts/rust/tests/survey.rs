@@ -1,4 +1,8 @@
+use std::ffi::OsStr;
 use std::future::Future;
+use std::net::Shutdown;
+use std::os::fd::OwnedFd;
+use std::os::unix::{ffi::OsStrExt, net::UnixStream};
 use std::path::{Path, PathBuf};
 use std::process::Command;
 use std::sync::Arc;
@@ -67,6 +71,30 @@ fn the_tool_prints_each_label_with_its_evidence() {
             "    saturation is 170.5 °C at 7.000 barg",
         ]
     );
+}
+
+/// Runs the tool, and returns its message once it has exited as a failure and not by a panic.
+fn failure_of(tool: &mut Command) -> String {
+    let output = tool.output().unwrap();
+    assert_eq!(output.status.code(), Some(1));
+    String::from_utf8(output.stderr).unwrap()
+}
+
+#[test]
+fn the_tool_says_when_it_cannot_write_its_reports() {
+    let session = Session::new("closed");
+    let (closed, _peer) = UnixStream::pair().unwrap();
+    closed.shutdown(Shutdown::Write).unwrap();
+    let mut tool = Command::new(env!("CARGO_BIN_EXE_survey"));
+    tool.args([&session.folder, &session.sheet, "10"]).stdout(OwnedFd::from(closed));
+    assert_eq!(failure_of(&mut tool), "survey: Broken pipe (os error 32)\n");
+}
+
+#[test]
+fn the_tool_refuses_a_path_that_is_not_utf8() {
+    let mut tool = Command::new(env!("CARGO_BIN_EXE_survey"));
+    tool.arg(OsStr::from_bytes(b"caf\xe9")).args(["pressures.csv", "10"]);
+    assert_eq!(failure_of(&mut tool), "survey: \"caf\\xE9\" isn't UTF-8\n");
 }
 
 #[test]
