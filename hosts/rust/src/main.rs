@@ -1,17 +1,22 @@
 //! Prints the label and the evidence for each trap of a session.
 
+use std::io::{self, Write};
 use std::{env, error::Error, path::Path, process::ExitCode};
 use stet_traps::{stet, Settings};
 
 const USAGE: &str = "usage: survey FOLDER SHEET MARGIN_C, or survey --sample NEW_FOLDER";
 
-fn run(args: &[String]) -> Result<(), Box<dyn Error>> {
-    match args {
+fn run() -> Result<(), Box<dyn Error>> {
+    let args: Vec<String> = env::args_os()
+        .skip(1)
+        .map(|arg| arg.into_string().map_err(|arg| format!("{arg:?} isn't UTF-8")))
+        .collect::<Result<_, _>>()?;
+    match args.as_slice() {
         [flag, folder] if flag == "--sample" => survey::sample::write_session(Path::new(folder))?,
         [folder, sheet, margin] => {
             let settings = Settings::with_defaults(margin.parse()?);
             for report in stet::block_on(stet_traps::survey(folder, sheet, &settings))? {
-                println!("{}", survey::describe(&report));
+                writeln!(io::stdout(), "{}", survey::describe(&report))?;
             }
         }
         _ => return Err(USAGE.into()),
@@ -20,7 +25,7 @@ fn run(args: &[String]) -> Result<(), Box<dyn Error>> {
 }
 
 fn main() -> ExitCode {
-    match run(&env::args().skip(1).collect::<Vec<_>>()) {
+    match run() {
         Ok(()) => ExitCode::SUCCESS,
         Err(error) => {
             eprintln!("survey: {error}");
