@@ -74,7 +74,12 @@ export fn survey(folder: Str, sheet: Str, settings: Settings) waits -> List<Repo
 
   // **Rule 7.** Only the folder, the sheet or a cancel can fail the survey, and no trap's file can.
   claim if fails {
-    io.list_names failed _ or io.read failed _ or pressures.parse failed _ or fails :canceled
+    io.list_names(system.any_path(folder)) failed _
+      or io.read(system.any_path(sheet)) failed _
+      or (any io.read(sheet_path, _) returned bytes {
+        sheet_path == system.any_path(sheet) and pressures.parse(bytes) fails _
+      })
+      or (fails :canceled and may_go_on returned false)
   }
 
   // **Rule 7.** A panic over one trap's file would lose every trap's report.
@@ -114,11 +119,14 @@ export fn survey(folder: Str, sheet: Str, settings: Settings) waits -> List<Repo
     found.push(reports.report(trap, entry, files.recording(trap), files.log(trap), settings))
 
     // A cancel makes reads fail, which mustn't be reported as the trap's fault.
-    if not tasks.yield_now() { fail :canceled }
+    if not may_go_on() { fail :canceled }
   }
 
   found
 }
+
+// Lets other tasks run, and returns false if the survey was canceled or is out of time.
+fn may_go_on() -> Bool { tasks.yield_now() }
 
 // Returns the temperature of saturated steam in °C, at a pressure in bar gauge.
 export fn saturation_at(pressure: LinePressure) -> Degrees {
