@@ -50,8 +50,8 @@
   report, those bytes are private-use characters.
 - CSV columns may be in any order and any case, and others are ignored. Cells may be separated by
   commas, semicolons, tabs or bars, and with the last three a number may have a decimal comma. A row
-  with more cells than the header has no usable numbers, unless all of its cells past the last
-  column that's read are blank.
+  with more cells than the header has no usable numbers, unless the extra ones are blank and there's
+  no digit past the last column that's read.
 - One bad line makes a whole log unreadable, as does a time that goes backward or a temperature
   outside -90 to 700 °C.
 - Each window takes the nearest of the readings that were logged during the recording. If there are

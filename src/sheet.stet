@@ -81,11 +81,11 @@ fn read_header(edit reader: csv.Reader) -> List<Text> {
 }
 
 // A row may be longer than the header because `7,5` was split into a 7 and a 5, which moved the
-// later cells to the right. If those past the columns that are read are all blank, it's only
-// padded.
+// later cells to the right. Blank cells at its end are only padding if no number can have moved.
 fn may_be_shifted(cells: [Text], header_size: Size, positions: [Size]) -> Bool {
-  cells.size > header_size
-    and cells.find_last_where(cell => not cell.is_blank()) is some(last)
+  if cells.size <= header_size { return false }
+  if cells[header_size..].any(cell => not cell.is_blank()) { return true }
+  cells.find_last_where(cell => cell.bytes.any(byte => byte.is_digit())) is some(last)
     and positions.all(at => at < last)
 }
 

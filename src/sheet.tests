@@ -74,7 +74,8 @@ test "a decimal comma is only read where commas don't separate the cells" {
 test "a cell past the header's last spoils the row's numbers, unless it's only padding" {
   expect number_in("name,size\nT1,7,5") is none
   expect number_in("name,size\nT1,7, ,") == 7.0
-  expect number_in("name,size,note\nT1,7,,") == 7.0
+  expect number_in("name,size,note\nT1,7,{each("", "rusty")},") == 7.0
+  expect number_in("name,size,note\nT1,7,old,rusty") is none
 }
 
 test "a number has to be finite" {
