@@ -1,3 +1,4 @@
+import codec
 import system { FakeDisk }
 import ./recorder { chunk, format, pcm16, riff, wav_file }
 
@@ -28,6 +29,13 @@ test "an extensible header, and other chunks around the samples, are accepted" {
   header = chunk("fmt ", format(tag: 0xfffe) + extension + List.filled(14, u8(0)))
   file = riff(chunk("JUNK", "odd") + header + chunk("data", half_scale()) + chunk("LIST", "note"))
   expect powers_of(file) == [0.25]
+}
+
+// It has three 24-bit samples, and lacks the byte of padding that should follow them.
+test "a file that Python's wave module wrote is read" {
+  hex = "524946462d00000057415645666d742010000000010001001e0000005a00000003001800"
+    + "64617461090000000000300000000000d0"
+  expect powers_of(codec.from_hex(hex) else panic("it's hex")) == [0.09375]
 }
 
 test "a steady offset isn't sound, and a last part of a window is left out" {
