@@ -4,23 +4,42 @@
 - **What is a trap that fits no label?** The spec has no label for a hot, silent trap, which may be
   a good one between discharges. It's unreadable, with a reason. So is a trap whose sound and
   temperatures contradict each other.
-- **Can a good trap meet the spec's test for blow-through?** Yes, in three ways, and since the spec
-  says "only when", each is unreadable instead:
-  - The recording is so short that one discharge fills it.
-  - The line's pressure is so low that plain condensate, at 100 °C, is within the margin.
-  - The sheet's pressure is too low, which shows as an upstream side far above saturation.
+- **Can a good trap meet the spec's test for blow-through?** Yes, in three ways. The spec says "only
+  when", so the plain cases are unreadable instead, but others are still called blowing through:
+  - One discharge fills the recording. That's only caught if it's shorter than `min_length`.
+  - The line's pressure is so low that plain condensate is within the margin. That's only caught up to
+    100.0 °C downstream, and not at 100.1. Should there be an allowance for the thermometer?
+  - The sheet's pressure is too low. That's only caught if a side is above saturation by more than the
+    margin.
 
   The price is that real blow-through on a well superheated line, or a vacuum line, is unreadable too.
+- **Should low frequencies be filtered out?** They aren't, so mains hum or pipe rumble over the quiet
+  level hides every gap, and a cycling trap is called leaking or blowing through. The right filter
+  depends on whether the probe records ultrasound as it is, or shifts it down to be heard.
+- **Should one wild reading spoil a log?** It's averaged in if it's from -90 to 700 °C. Two seconds at
+  650 °C, in twenty at 110, make a leak at 7 bar blow-through. The alternative is a limit on the spread.
+- **Does the logger always end its last line?** A last line with no line break is accepted, since
+  people type logs that way. So a log that's cut from 169 to 16 is believed, and a good trap can be
+  called plugged. The alternative is to refuse such a log.
+- **Should readings with the same time be averaged?** They aren't. Earlier windows take the first and
+  later ones the last, so of three readings at 0 seconds, only the last counts.
+- **Is a recording of exact zeros a dead probe?** Here it's quiet, as it may be with a noise gate. So an
+  unplugged probe makes a cool trap plugged, and two dropouts make a blowing trap cycling.
+- **Are sheets typed as plain text?** Some slips are then still valid CSV, and give a trap the wrong
+  pressure: `7,5` in a row that leaves off its last cell, and a ditto mark (") on two rows, which joins
+  them into one. Refusing those would mean refusing short rows, and notes of several lines.
+- **Can a file be rewritten while it's surveyed?** A change that keeps its size and modification time
+  is missed, as within 2 s on a FAT card. The alternative is to read each file twice.
 - **Should the sheet give each trap's type, back pressure and whether it's in service?** The spec
   gives only the line's pressure. So a good float trap that drains without a pause is called leaking,
   or blowing through if its return line is nearly as hot as the steam. A trap that's valved off is
-  called plugged.
+  called plugged, and so is a good, silent one whose pressure is too high on the sheet, as in psi.
 - **Is the quiet at either end of a recording a gap "within" it?** Not here. The probe may have been
   off the trap, and a trap that's blowing through would then pass as cycling.
 - **Which files do the instruments write?** The spec doesn't say. The library reads mono WAV and CSV,
   in °C and bar gauge.
 - **Are the default settings right?** They're guesses, and have met no real recording. The level that
-  counts as quiet depends on the probe's gain.
+  counts as quiet depends on the probe's gain. A trap that shuts for 0.4 s in every 4 is continuous.
 
 ## Rules that must always hold
 1. A trap is called blowing through only when its sound is continuous and its downstream side is
@@ -52,14 +71,15 @@
   commas, semicolons, tabs or bars, and with the last three a number may have a decimal comma. A row
   with more cells than the header has no usable numbers, unless the extra ones are blank and there's
   no digit past the last column that's read.
+- A quote may be inside a cell, as in 3/4". A cell that begins with one, even after a space, has to be
+  quoted strictly, or the whole file is refused. A lone CR only ends a row if it ends the first line.
 - One bad line makes a whole log unreadable, as does a time that goes backward or a temperature
   outside -90 to 700 °C.
 - Each window takes the nearest of the readings that were logged during the recording. If there are
   none, the trap is unreadable.
 - A recording that's shorter or longer than its header says is unreadable. Chunks of tags may follow
   its samples, and then other bytes that would last less than a window.
-- A recording whose header disagrees with itself, as over its rate in samples and in bytes, is
-  unreadable.
+- A recording is unreadable if its header's rate in bytes doesn't match its rate in samples.
 - A last part of a window is ignored. A steady offset isn't sound, but nothing else is filtered out.
 - A trap is unreadable if its recording or its log changes while it's read, as judged by the file's size
   and modification time.

@@ -88,16 +88,18 @@ Of the reports that `survey` returns:
 
 Of the library as a whole:
 - The saturation temperature never falls as pressure rises.
-- A survey only fails over the folder or the sheet, or as canceled. No input makes it panic, apart from
-  one check that's made at run time: that a mean temperature is from -90 to 700 °C.
+- A survey only fails if its folder can't be listed, its sheet can't be read or parsed, or it's told to
+  stop. No input makes it panic, apart from one check that's made at run time: that a mean temperature
+  is from -90 to 700 °C.
 
 The proofs rely on Stet's own libraries for files and CSV, and on memory not running out.
 
 ## What's only tested
 The proofs start from what these steps return, so a mistake in one of them would be in the evidence:
 - Reading a WAV file as each window's power, and telling that it's damaged.
-- Turning a CSV file into rows, and its cells into numbers. It's proved to be read to its end, but that
-  each row is kept, and that reports follow the rows' order, is tested.
+- Turning a CSV file into rows, and its cells into names and numbers. It's proved to be read to its
+  end, but that a good file is accepted, that each row is kept, and that reports follow the rows' order,
+  is tested.
 - Checking a log's lines, and averaging the temperatures and the sound.
 - Saturation's accuracy, against IAPWS-IF97 and a steam table.
 
