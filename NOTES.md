@@ -63,8 +63,8 @@
 - A trap that's on the sheet with two different pressures, or with one that's outside -1.007 to
   219.626 bar, is unreadable. A row with no trap's name fails the survey, unless it's wholly blank.
 - Gauge pressure is above the standard atmosphere, whatever the plant's altitude.
-- Pressures are rounded to 0.001 bar. Saturation and the mean temperatures are rounded to 0.1 °C before
-  they're compared, so a label can be checked from its report.
+- Pressures are rounded to 0.001 bar. Saturation and a report's temperatures are rounded to 0.1 °C
+  before they're compared, so a label can be checked from its report.
 - A name on the sheet that isn't UTF-8 only matches files that are named with the same bytes. In a
   report, those bytes are private-use characters.
 - CSV columns may be in any order and any case, and others are ignored. Cells may be separated by

@@ -15,7 +15,7 @@ It prints five traps, of which this is the first:
 
     ST-101: cycling
         loud for 8.0 of 20.0 s, mean -21 dBFS, gaps at 5.0-10.0, 13.0-18.0 s
-        168.0 °C upstream, 101.0 °C downstream
+        168.0 °C upstream (167.7 to 168.3), 101.0 °C downstream (100.7 to 101.3)
         saturation is 170.5 °C at 7.000 barg
 
 In your own tool, add `stet_traps = { path = "dist/rust" }` to the dependencies:
@@ -47,6 +47,7 @@ Any other problem makes one trap unreadable, with a reason. 500 recordings of a 
 ## The labels
 Sound is measured in windows of 0.1 s, and temperatures are their means across the recording. A side
 is *cool* if it's below saturation by more than the margin, and *near* if it's within the margin.
+With the means come each side's lowest and highest, of every reading logged during the recording.
 
 | Label | Sound | Upstream | Downstream |
 |-|-|-|-|

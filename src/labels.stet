@@ -154,7 +154,7 @@ pub spec fn follows_table(
   saturation: Degrees,
   margin: Degrees,
 ) -> Bool {
-  Temperatures { upstream, downstream } = temperatures
+  Temperatures { upstream, downstream, .. } = temperatures
   low = saturation - margin
   high = saturation + margin
   (label is :cycling) == (duty.gaps.size >= 2 and upstream >= low)

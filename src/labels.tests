@@ -10,7 +10,7 @@ fn label(
   saturation: PipeTemperature = 170.5,
 ) -> Label {
   heard = duty.measure(sketch.bytes.map(mark => mark == '#'), min_stretch: 0.2, min_length: 1)
-  decide(heard, Temperatures { upstream, downstream }, saturation, margin: 10)
+  decide(heard, readings.constant(upstream, downstream), saturation, margin: 10)
 }
 
 test "blow-through takes a downstream side within the margin, on either side" {

@@ -7,8 +7,16 @@ import ./steam { Degrees }
 // error codes, such as -127 and 999.9, are outside this range.
 pub type PipeTemperature = Degrees where -90 <= it <= 700
 
-// The mean temperatures on each side of a trap, across its recording.
-pub data Temperatures { upstream: PipeTemperature, downstream: PipeTemperature }
+// The lowest and highest of one side's readings.
+pub data Extremes { lowest: PipeTemperature, highest: PipeTemperature }
+
+// The temperatures on each side of a trap, across its recording. The first two are the means.
+pub data Temperatures {
+  upstream: PipeTemperature,
+  downstream: PipeTemperature,
+  upstream_extremes: Extremes,
+  downstream_extremes: Extremes,
+}
 
 // What's wrong with a temperature log. A number is a line's, counted from 1.
 pub type LogFault =
@@ -69,13 +77,16 @@ fn logged_in(row: Row) -> Logged? {
   Logged { seconds, upstream, downstream }
 }
 
-// This is PipeTemperature's range. Readings aren't rounded until they've been averaged.
+// This is PipeTemperature's range. Readings are averaged before they're rounded.
 fn is_plausible(celsius: F64) -> Bool { -90.0 <= celsius <= 700.0 }
 
 // Each window takes the reading that's nearest to its middle, so a logger that wrote more often for
-// a while doesn't give that time more weight.
+// a while doesn't give that time more weight. The extremes also count readings that no window
+// takes.
 pub fn means(powers: [F64], log: [Logged]) -> Means fails LogFault {
   require not powers.is_empty()
+
+  claim if succeeds { has_extremes_of(result.temperatures, log, powers.size) }
 
   // Before and after the recording, the thermometers may not have been on the pipe.
   during = log.filter(logged => 0.0 <= logged.seconds <= F64(powers.size) / 10.0)
@@ -99,11 +110,37 @@ pub fn means(powers: [F64], log: [Logged]) -> Means fails LogFault {
     temperatures: Temperatures {
       upstream: rounded(mean.upstream),
       downstream: rounded(mean.downstream),
+      upstream_extremes: extremes(during.map(logged => rounded(logged.upstream))),
+      downstream_extremes: extremes(during.map(logged => rounded(logged.downstream))),
     },
   }
 }
 
-fn rounded(mean: F64) -> PipeTemperature {
-  degrees = Degrees.from_float(mean, :half_even) else panic("a mean of readings is finite")
-  PipeTemperature.of(degrees) else panic("a mean lies between its readings")
+fn extremes(side: [PipeTemperature]) -> Extremes {
+  require not side.is_empty()
+
+  Extremes { lowest: side.min() else never, highest: side.max() else never }
+}
+
+// `celsius` is a plausible reading, or a mean of them.
+fn rounded(celsius: F64) -> PipeTemperature {
+  degrees = Degrees.from_float(celsius, :half_even) else panic("readings and means are finite")
+  PipeTemperature.of(degrees) else panic("a mean lies between its readings, which are in range")
+}
+
+// Whether each side has the lowest and highest of all that was logged during the recording.
+spec fn has_extremes_of(found: Temperatures, log: [Logged], windows: Size) -> Bool {
+  during = log.filter(logged => is_during(logged, windows))
+  are_extremes_of(found.upstream_extremes, during.map(logged => rounded(logged.upstream)))
+    and are_extremes_of(found.downstream_extremes, during.map(logged => rounded(logged.downstream)))
+}
+
+spec fn are_extremes_of(found: Extremes, side: [PipeTemperature]) -> Bool {
+  side.has(found.lowest)
+    and side.has(found.highest)
+    and every reading in side { found.lowest <= reading <= found.highest }
+}
+
+spec fn is_during(logged: Logged, windows: Size) -> Bool {
+  0.0 <= logged.seconds <= F64(windows) / 10.0
 }

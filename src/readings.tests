@@ -3,9 +3,18 @@ fn means_of(rows: Str) -> Means {
   means([0.01; 10], parse_log("seconds,upstream_c,downstream_c\n{rows}"))
 }
 
+// The temperatures of a trap whose thermometers never moved.
+pub fn constant(upstream: PipeTemperature, downstream: PipeTemperature) -> Temperatures {
+  Temperatures {
+    upstream,
+    downstream,
+    upstream_extremes: Extremes { lowest: upstream, highest: upstream },
+    downstream_extremes: Extremes { lowest: downstream, highest: downstream },
+  }
+}
+
 test "one reading stands for the whole recording" {
-  expect means_of("{each("0", "0.5", "1")},169.96,99.04").temperatures
-    == Temperatures { upstream: 170, downstream: 99 }
+  expect means_of("{each("0", "0.5", "1")},169.96,99.04").temperatures == constant(170, 99)
 }
 
 test "the sound's level is that of its mean power" {
@@ -16,27 +25,40 @@ test "the sound's level is that of its mean power" {
 
 test "readings are weighted by time, and not by how many there are" {
   expect means_of("0,100,20\n0,100,20\n0.01,100,20\n0.02,100,20\n0.98,200,40").temperatures
-    == Temperatures { upstream: 150, downstream: 30 }
+    == Temperatures {
+      upstream: 150,
+      downstream: 30,
+      upstream_extremes: Extremes { lowest: 100, highest: 200 },
+      downstream_extremes: Extremes { lowest: 20, highest: 40 },
+    }
+}
+
+test "the extremes are rounded, and count readings that no window takes" {
+  expect means_of("0,16.04,650.06\n0,169,110\n1,169,110\n1,170.25,99.95").temperatures
+    == Temperatures {
+      upstream: 169,
+      downstream: 110,
+      upstream_extremes: Extremes { lowest: 16, highest: 170.2 },
+      downstream_extremes: Extremes { lowest: 100, highest: 650.1 },
+    }
 }
 
 test "readings from outside the recording are left out" {
-  expect means_of("-0.1,20,20\n0.5,170,100\n1.1,20,20").temperatures
-    == Temperatures { upstream: 170, downstream: 100 }
+  expect means_of("-0.1,20,20\n0.5,170,100\n1.1,20,20").temperatures == constant(170, 100)
   expect means_of(
     each("", "-1,170,100\n2,170,100", "-0.001,170,100\n1.001,170,100")
   ) fails :none_during_recording
 }
 
 test "the ends of the range can be averaged" {
-  expect means_of("0,700,-90").temperatures == Temperatures { upstream: 700, downstream: -90 }
+  expect means_of("0,700,-90").temperatures == constant(700, -90)
 }
 
 // This is the one place where a survey isn't proved never to panic.
 test "rounding can't carry a day's mean out of the range" {
   (hottest, coldest) = each((700.0, -90.0), (699.999_999_999_999_9, -89.999_999_999_999_99))
   log = [Logged { seconds: 0.0, upstream: hottest, downstream: coldest }]
-  expect means(List.filled(864_000, 1.0), log).temperatures
-    == Temperatures { upstream: 700, downstream: -90 }
+  expect means(List.filled(864_000, 1.0), log).temperatures == constant(700, -90)
 }
 
 test "a log with a bad line is refused" {

@@ -14,7 +14,7 @@ test "a label comes with all of its evidence" {
     pressure: 7,
     saturation: 170.5,
     duty: Duty { pattern: :continuous, length: 20, loud_time: 20, gaps: [] },
-    temperatures: Temperatures { upstream: 169, downstream: 165 },
+    temperatures: readings.constant(169, 165),
     sound_dbfs: 0.0,
   }
 }

@@ -20,7 +20,11 @@ pub fn describe(report: &Report) -> String {
         lines.push(line);
     }
     if let Some(pipe) = &report.temperatures {
-        lines.push(format!("{} °C upstream, {} °C downstream", pipe.upstream, pipe.downstream));
+        let (up, down) = (&pipe.upstream_extremes, &pipe.downstream_extremes);
+        lines.push(format!(
+            "{} °C upstream ({} to {}), {} °C downstream ({} to {})",
+            pipe.upstream, up.lowest, up.highest, pipe.downstream, down.lowest, down.highest
+        ));
     }
     if let (Some(saturation), Some(pressure)) = (report.saturation, report.pressure) {
         lines.push(format!("saturation is {saturation} °C at {pressure} barg"));

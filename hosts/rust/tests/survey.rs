@@ -67,7 +67,7 @@ fn the_tool_prints_each_label_with_its_evidence() {
         [
             "ST-101: cycling",
             "    loud for 8.0 of 20.0 s, mean -21 dBFS, gaps at 5.0-10.0, 13.0-18.0 s",
-            "    168.0 °C upstream, 101.0 °C downstream",
+            "    168.0 °C upstream (167.7 to 168.3), 101.0 °C downstream (100.7 to 101.3)",
             "    saturation is 170.5 °C at 7.000 barg",
         ]
     );
