@@ -50,6 +50,55 @@ test "each report has its own trap's evidence, under the caller's settings" {
     == [(4, :continuous), (5, :irregular)]
 }
 
+// Recordings of 20 s.
+const continuous = "####################"
+const silent = "...................."
+const three_gaps = "##....##....##....##"
+
+// Surveys one trap, whose log has these rows.
+fn report_on(
+  recording: [u8],
+  rows: Str,
+  bar: LinePressure = 7,
+  settings: Settings = Settings { margin: 10 },
+) -> Report {
+  Fs.write_file("day/A.wav", recording)
+  Fs.write_file("day/A.csv", "seconds,upstream_c,downstream_c\n{rows}")
+  Fs.write_file("sheet.csv", "trap,pressure_barg\nA,{bar}\n")
+  [report] = survey("day", "sheet.csv", settings) else panic("there's one trap")
+  report
+}
+
+fn label_of(sketch: Str, rows: Str) -> Text { "{report_on(recorder.sketched(sketch), rows).label}" }
+
+const not_steady = "unreadable: its temperatures weren't steady"
+
+test "two wild readings don't turn a leak into blow-through" {
+  rows = List.filled_by(21, at => "{at},168,{if at is 9 | 10 { 650 } else { 110 }}\n").join("")
+  found = report_on(recorder.sketched(continuous), rows)
+  expect found.temperatures?.downstream == 164
+  expect found.temperatures?.downstream_extremes == readings.Extremes { lowest: 110, highest: 650 }
+  expect "{found.label}" == not_steady
+}
+
+test "a reading that no window takes can make a trap unsteady" {
+  expect label_of(continuous, "0,168,110\n0,168,110\n0,168,165") == not_steady
+}
+
+test "a side may spread by 20 °C during the recording, and by any amount after it" {
+  expect label_of(continuous, "0,168,155\n20,168,175") == "blowing through"
+  expect label_of(continuous, "0,168,165\n25,168,20") == "blowing through"
+  expect label_of(continuous, "0,168,155\n20,168,175.1") == not_steady
+}
+
+test "a log that's cut in its last number doesn't make a good trap plugged" {
+  expect label_of(silent, "0,169,100\n10,169,100\n20,16,100") == not_steady
+}
+
+test "a cycling trap's temperatures may swing" {
+  expect label_of(three_gaps, "0,168,90\n20,168,130") == "cycling"
+}
+
 test "a trap that's only on the sheet, or only recorded, is still reported" {
   record("unlisted", "#####", 169, 165)
   list_at_7_bar(["skipped", "skipped"])
