@@ -51,6 +51,7 @@
 6. Every label comes with the evidence that it was decided on. A trap with a missing or damaged file,
    or no usable pressure, is unreadable.
 7. No trap is left out or listed twice, and one trap's bad file doesn't spoil the others.
+8. No trap is called leaking, blowing through or plugged on readings that spread more than `max_spread`.
 
 ## Other rules
 - Reports follow the sheet's order. Recordings that aren't on the sheet come after, as unreadable. A

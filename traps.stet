@@ -64,7 +64,8 @@ export fn survey(folder: Str, sheet: Str, settings: Settings) waits -> List<Repo
     }
   }
 
-  // **Rule 6.** Each report's evidence is from that trap's files, under the caller's settings.
+  // **Rules 6 and 8.** Each report's evidence is from that trap's files, under the caller's
+  // settings.
   claim if succeeds {
     any session.open(path) returned files {
       path == system.any_path(folder)
@@ -153,7 +154,8 @@ spec fn has_just_the_traps(found: [Report], listed: Map<Text, Entry>, names: [Te
   }
 }
 
-// Whether the report's sound and temperatures are from what was read for its own trap.
+// Whether the report's sound and temperatures are from what was read for its own trap, and that was
+// fit to give its label.
 spec fn has_own_evidence(report: Report, files: Session, settings: Settings) -> Bool {
   any Session.recording(heard_in, heard) returned recording {
     identical(heard_in, files)
@@ -163,6 +165,7 @@ spec fn has_own_evidence(report: Report, files: Session, settings: Settings) -> 
         identical(logged_in, files)
           and logged == report.trap
           and reports.has_means_of(report, recording, log)
+          and reports.is_steady_if_faulty(report.label, recording, log, settings)
       }
   }
 }

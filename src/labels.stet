@@ -9,6 +9,9 @@ import ./wav { AudioFault }
 // How far from saturation still counts as near it, in °C.
 pub type Margin = Degrees where it >= 0
 
+// A side's highest reading less its lowest, in °C.
+pub type Spread = Degrees where it >= 0
+
 pub type Label = cycling | leaking | blowing_through | plugged | unreadable(Reason)
 
 // Why a trap has no other label.

@@ -128,6 +128,17 @@ fn rounded(celsius: F64) -> PipeTemperature {
   PipeTemperature.of(degrees) else panic("a mean lies between its readings, which are in range")
 }
 
+// Whether no two readings of one side, from during the recording, differ by more than `limit`.
+pub spec fn agree_within(log: [Logged], windows: Size, limit: Degrees) -> Bool {
+  during = log.filter(logged => is_during(logged, windows))
+  every one in during {
+    every other in during {
+      rounded(one.upstream) - rounded(other.upstream) <= limit
+        and rounded(one.downstream) - rounded(other.downstream) <= limit
+    }
+  }
+}
+
 // Whether each side has the lowest and highest of all that was logged during the recording.
 spec fn has_extremes_of(found: Temperatures, log: [Logged], windows: Size) -> Bool {
   during = log.filter(logged => is_during(logged, windows))

@@ -1,7 +1,7 @@
 // Puts one trap's evidence together, and labels it.
 
 import ./duty { Duty, Span }
-import ./labels { Label, Margin, Reason }
+import ./labels { Label, Margin, Reason, Spread }
 import ./pressures { Entry }
 import ./readings { Logged, Means, Temperatures }
 import ./steam { Degrees, LinePressure }
@@ -21,6 +21,8 @@ pub data Settings {
   // It takes a recording of this many seconds to call a trap's sound continuous or silent. Set it
   // to more than a good trap's longest discharge.
   min_length: Span = 15,
+  // No repair is called for if either side's readings spread by more than this, in °C.
+  max_spread: Spread = 20,
 }
 
 // A trap's label and its evidence. An unreadable trap has as much evidence as could be read, and
@@ -55,6 +57,7 @@ pub fn report(
   claim has_pressure_of(result, entry)
   claim has_duty_of(result, recording, settings)
   claim has_means_of(result, recording, log)
+  claim is_steady_if_faulty(result.label, recording, log, settings)
   claim names_first_fault(result.label, entry, recording, log)
 
   pressure: LinePressure? = if entry is :known(bar) { bar } else { none }
@@ -146,6 +149,20 @@ pub spec fn has_means_of(
   } else {
     found.temperatures is none and found.sound_dbfs is none
   }
+}
+
+// **Rule 8.** No fitter is sent on readings that disagree. This goes by the log, and not by what
+// the report says of it.
+pub spec fn is_steady_if_faulty(
+  label: Label,
+  recording: Loaded<Powers>,
+  log: Loaded<List<Logged>>,
+  settings: Settings,
+) -> Bool {
+  if label is not :leaking | :blowing_through | :plugged { return true }
+  recording is :loaded(powers)
+    and log is :loaded(rows)
+    and readings.agree_within(rows, powers.size, settings.max_spread)
 }
 
 // A trap with a bad input is unreadable for the first of its pressure, its recording and its log.
