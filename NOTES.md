@@ -16,11 +16,6 @@
 - **Should low frequencies be filtered out?** They aren't, so mains hum or pipe rumble over the quiet
   level hides every gap, and a cycling trap is called leaking or blowing through. The right filter
   depends on whether the probe records ultrasound as it is, or shifts it down to be heard.
-- **Should one wild reading spoil a log?** It's averaged in if it's from -90 to 700 °C. Two seconds at
-  650 °C, in twenty at 110, make a leak at 7 bar blow-through. The alternative is a limit on the spread.
-- **Does the logger always end its last line?** A last line with no line break is accepted, since
-  people type logs that way. So a log that's cut from 169 to 16 is believed, and a good trap can be
-  called plugged. The alternative is to refuse such a log.
 - **Should readings with the same time be averaged?** They aren't. Earlier windows take the first and
   later ones the last, so of three readings at 0 seconds, only the last counts.
 - **Is a recording of exact zeros a dead probe?** Here it's quiet, as it may be with a noise gate. So an
@@ -78,9 +73,12 @@
   outside -90 to 700 °C.
 - Each window takes the nearest of the readings that were logged during the recording. If there are
   none, the trap is unreadable.
+- Only a trap that would be leaking, blowing through or plugged is unreadable as not steady. One
+  that's unreadable anyway keeps its other reason.
 - A recording that's shorter or longer than its header says is unreadable. Chunks of tags may follow
   its samples, and then other bytes that would last less than a window.
 - A recording is unreadable if its header's rate in bytes doesn't match its rate in samples.
-- A last part of a window is ignored. A steady offset isn't sound, but nothing else is filtered out.
+- A last part of a window is ignored, and so is a reading from during it. A steady offset isn't sound,
+  but nothing else is filtered out.
 - A trap is unreadable if its recording or its log changes while it's read, as judged by the file's size
   and modification time.

@@ -47,15 +47,16 @@ Any other problem makes one trap unreadable, with a reason. 500 recordings of a 
 ## The labels
 Sound is measured in windows of 0.1 s, and temperatures are their means across the recording. A side
 is *cool* if it's below saturation by more than the margin, and *near* if it's within the margin.
-With the means come each side's lowest and highest, of every reading logged during the recording.
+With the means come each side's lowest and highest, of every reading logged during the recording. Their
+difference is that side's *spread*, and a trap is *steady* if neither spread is over `max_spread`.
 
-| Label | Sound | Upstream | Downstream |
-|-|-|-|-|
-| cycling | Two gaps or more | Not cool | Any |
-| leaking | Continuous | Any | Cool |
-| blowing through | Continuous | Near | Near, and over 100 °C |
-| plugged | Silent | Cool | Cool |
-| unreadable | Anything else | | |
+| Label | Sound | Upstream | Downstream | Spread |
+|-|-|-|-|-|
+| cycling | Two gaps or more | Not cool | Any | Any |
+| leaking | Continuous | Any | Cool | Steady |
+| blowing through | Continuous | Near | Near, and over 100 °C | Steady |
+| plugged | Silent | Cool | Cool | Steady |
+| unreadable | Anything else | | | |
 
 A *burst* is a stretch of loud windows, and a *pause* is one of quiet windows. A *gap* is the time
 between two bursts, with a pause in it. *Continuous* sound is loud 90% of the time or more, and has no
@@ -67,6 +68,7 @@ pause. A *silent* trap is quiet 90% of the time or more, and has no burst.
 | `quiet_below_dbfs` | -40 | A window under this level is quiet. Set it for your probe and its gain |
 | `min_stretch` | 0.5 s | The shortest burst or pause |
 | `min_length` | 15 s | The shortest recording that can be continuous or silent |
+| `max_spread` | 20 °C | The largest spread that's steady. It's zero or more |
 
 ## What's proved
 Of the reports that `survey` returns:
@@ -83,15 +85,17 @@ Of the reports that `survey` returns:
 - **Sound.** A trap's duty pattern is that of its own recording, under the caller's settings. Given
   each window's power, the loud time, the gaps and the pattern are exactly as described above, so no
   gap is made up or missed.
-- **Temperatures.** They're worked out from the trap's own log and recording.
+- **Temperatures.** They're worked out from the trap's own log and recording. Each side's lowest and
+  highest are those of all its readings during the recording, rounded. No trap is leaking, blowing
+  through or plugged if two of those readings differ by more than `max_spread`.
 - **Files.** A file is only used if it's the trap's only one of that kind, and passed the check for
   changes. It's only refused if it's missing, is there twice, or failed to be opened, read or parsed.
 
 Of the library as a whole:
 - The saturation temperature never falls as pressure rises.
 - A survey only fails if its folder can't be listed, its sheet can't be read or parsed, or it's told to
-  stop. No input makes it panic, apart from one check that's made at run time: that a mean temperature
-  is from -90 to 700 °C.
+  stop. No input makes it panic, apart from one check that's made at run time: that a temperature,
+  once it's rounded, is still from -90 to 700 °C.
 
 The proofs rely on Stet's own libraries for files and CSV, and on memory not running out.
 
@@ -101,7 +105,7 @@ The proofs start from what these steps return, so a mistake in one of them would
 - Turning a CSV file into rows, and its cells into names and numbers. It's proved to be read to its
   end, but that a good file is accepted, that each row is kept, and that reports follow the rows' order,
   is tested.
-- Checking a log's lines, and averaging the temperatures and the sound.
+- Checking a log's lines, rounding a temperature, and averaging the temperatures and the sound.
 - Saturation's accuracy, against IAPWS-IF97 and a steam table.
 
 Also only tested are the defaults, the reason that's given for an unreadable trap, that a change to a

@@ -42,7 +42,7 @@ claim before wav.window_powers(_) inside io.File.fail_if_changed { true }
 export fn survey(folder: Str, sheet: Str, settings: Settings) waits -> List<Report>
     fails SurveyError {
   claim if succeeds {
-    every report in result { reports.is_justified(report, settings.margin) }
+    every report in result { reports.is_justified(report, settings) }
   }
 
   // **Rule 7.** No trap is listed twice.

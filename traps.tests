@@ -91,6 +91,18 @@ test "a side may spread by 20 °C during the recording, and by any amount after 
   expect label_of(continuous, "0,168,155\n20,168,175.1") == not_steady
 }
 
+test "the largest spread is a setting, and is of readings that were each rounded" {
+  (rows, max_spread, expected): (Str, Degrees, Text) = each(
+    ("0,168,155\n20,168,175.1", 25, "blowing through"),
+    ("0,168,154.96\n20,168,175.04", 20, "blowing through"),
+    ("0,168,155.04\n20,168,175.06", 20, not_steady),
+    ("0,168,165\n20,168.04,165", 0, "blowing through"),
+    ("0,168,165\n20,168.1,165", 0, not_steady),
+  )
+  settings = Settings { margin: 10, max_spread }
+  expect "{report_on(recorder.sketched(continuous), rows, settings: settings).label}" == expected
+}
+
 test "a log that's cut in its last number doesn't make a good trap plugged" {
   expect label_of(silent, "0,169,100\n10,169,100\n20,16,100") == not_steady
 }

@@ -28,6 +28,7 @@ pub type Reason =
   | sides_reversed
   | above_saturation
   | no_hotter_than_condensate
+  | not_steady
 
 // Why one of a trap's files wasn't read. `failed` has the system's message.
 pub type FileFault = missing | ambiguous | failed(Text)
@@ -60,6 +61,7 @@ pub Reason is Shown {
       :above_saturation => "it's hotter than saturation, so check the line's pressure"
       :no_hotter_than_condensate =>
         "at this pressure, condensate would be as hot as it is downstream"
+      :not_steady => "its temperatures weren't steady"
     }
   }
 }
@@ -94,9 +96,10 @@ pub fn decide(
   temperatures: Temperatures,
   saturation: PipeTemperature,
   margin: Margin,
+  max_spread: Spread,
 ) -> Label {
   claim is_supported(result, duty, temperatures, saturation, margin)
-  claim follows_table(result, duty, temperatures, saturation, margin)
+  claim follows_table(result, duty, temperatures, saturation, margin, max_spread)
 
   // No fitter is sent to a trap that cycles, or for heat that condensate explains.
   claim if result is :blowing_through | :leaking | :plugged { duty.gaps.size < 2 }
@@ -110,7 +113,7 @@ pub fn decide(
 
   upstream = heat(temperatures.upstream, saturation, margin)
   downstream = heat(temperatures.downstream, saturation, margin)
-  match (duty.pattern, upstream, downstream) {
+  label: Label = match (duty.pattern, upstream, downstream) {
     (:too_short, _, _) => :unreadable(:too_short)
     (:continuous, _, :cool) => :leaking
     (:silent, :cool, :cool) => :plugged
@@ -126,6 +129,14 @@ pub fn decide(
     }
     (:continuous, _, _) => :unreadable(:above_saturation)
   }
+
+  // One wild reading can carry a mean across the margin. A cycling trap's sides really do swing.
+  spread = max(temperatures.upstream_extremes.spread(), temperatures.downstream_extremes.spread())
+  if label is :leaking | :blowing_through | :plugged and spread > max_spread {
+    return :unreadable(:not_steady)
+  }
+
+  label
 }
 
 // **Rules 1 to 4,** in the spec's words.
@@ -156,16 +167,21 @@ pub spec fn follows_table(
   temperatures: Temperatures,
   saturation: Degrees,
   margin: Degrees,
+  max_spread: Degrees,
 ) -> Bool {
-  Temperatures { upstream, downstream, .. } = temperatures
+  Temperatures { upstream, downstream, upstream_extremes, downstream_extremes } = temperatures
+  is_steady = upstream_extremes.highest - upstream_extremes.lowest <= max_spread
+    and downstream_extremes.highest - downstream_extremes.lowest <= max_spread
   low = saturation - margin
   high = saturation + margin
   (label is :cycling) == (duty.gaps.size >= 2 and upstream >= low)
-    and (label is :leaking) == (duty.pattern is :continuous and downstream < low)
+    and (label is :leaking) == (duty.pattern is :continuous and downstream < low and is_steady)
     and (label is :blowing_through)
       == (duty.pattern is :continuous
         and low <= upstream <= high
         and low <= downstream <= high
-        and downstream > 100)
-    and (label is :plugged) == (duty.pattern is :silent and upstream < low and downstream < low)
+        and downstream > 100
+        and is_steady)
+    and (label is :plugged)
+      == (duty.pattern is :silent and upstream < low and downstream < low and is_steady)
 }

@@ -9,8 +9,17 @@ fn label(
   downstream: PipeTemperature,
   saturation: PipeTemperature = 170.5,
 ) -> Label {
-  heard = duty.measure(sketch.bytes.map(mark => mark == '#'), min_stretch: 0.2, min_length: 1)
-  decide(heard, readings.constant(upstream, downstream), saturation, margin: 10)
+  decide(
+    heard(sketch),
+    readings.constant(upstream, downstream),
+    saturation,
+    margin: 10,
+    max_spread: 20,
+  )
+}
+
+fn heard(sketch: Str) -> Duty {
+  duty.measure(sketch.bytes.map(mark => mark == '#'), min_stretch: 0.2, min_length: 1)
 }
 
 test "blow-through takes a downstream side within the margin, on either side" {
@@ -57,6 +66,24 @@ test "an unreadable trap's reason is true of it" {
     :above_saturation => sketch == continuous and max(upstream, downstream) > 180.5
     else => false
   }
+}
+
+test "too wide a spread, on either side, only changes a label that calls for a repair" {
+  sketch = each(continuous, intermittent, silent, "####..####", "#####")
+  (upstream, downstream, saturation): (PipeTemperature, PipeTemperature, PipeTemperature) =
+    (each(100, 169, 190), each(100, 169, 190), each(170.5, 100))
+  var temperatures = readings.constant(upstream, downstream)
+  spread: Spread = each(20, 20.1)
+  if each(true, false) {
+    temperatures.upstream_extremes.lowest -= spread
+  } else {
+    temperatures.downstream_extremes.highest += spread
+  }
+
+  if_steady = label(sketch, upstream, downstream, saturation)
+  is_refused = spread == 20.1 and if_steady is not :cycling | :unreadable(_)
+  expect decide(heard(sketch), temperatures, saturation, margin: 10, max_spread: 20)
+    == if is_refused { :unreadable(:not_steady) } else { if_steady }
 }
 
 test "swapped thermometers don't condemn a trap" {

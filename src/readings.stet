@@ -10,6 +10,8 @@ pub type PipeTemperature = Degrees where -90 <= it <= 700
 // The lowest and highest of one side's readings.
 pub data Extremes { lowest: PipeTemperature, highest: PipeTemperature }
 
+pub fn Extremes.spread(self) -> Degrees { @highest - @lowest }
+
 // The temperatures on each side of a trap, across its recording. The first two are the means.
 pub data Temperatures {
   upstream: PipeTemperature,

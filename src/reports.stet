@@ -53,7 +53,7 @@ pub fn report(
   settings: Settings,
 ) -> Report {
   claim result.trap == trap
-  claim is_justified(result, settings.margin)
+  claim is_justified(result, settings)
   claim has_pressure_of(result, entry)
   claim has_duty_of(result, recording, settings)
   claim has_means_of(result, recording, log)
@@ -66,8 +66,13 @@ pub fn report(
   label: Label = match (entry, observed) {
     (:unknown(fault), _) => :unreadable(:pressure(fault))
     (_, :partly(_, reason)) => :unreadable(reason)
-    (:known(bar), :fully(heard, means)) =>
-      labels.decide(heard, means.temperatures, steam.saturation(bar), settings.margin)
+    (:known(bar), :fully(heard, means)) => labels.decide(
+      heard,
+      means.temperatures,
+      steam.saturation(bar),
+      settings.margin,
+      settings.max_spread,
+    )
   }
 
   match observed {
@@ -105,14 +110,15 @@ fn listen(powers: [F64], settings: Settings) -> Duty {
 
 // **Rule 6.** If the report holds all of the evidence, its label meets rules 1 to 4 by that
 // evidence, and is the one that the table gives. Otherwise the trap is unreadable.
-pub spec fn is_justified(found: Report, margin: Margin) -> Bool {
+pub spec fn is_justified(found: Report, settings: Settings) -> Bool {
+  Settings { margin, max_spread, .. } = settings
   if found.pressure is some(bar)
       and found.duty is some(heard)
       and found.temperatures is some(temperatures) {
     found.saturation is some(saturation)
       and saturation == steam.saturation(bar)
       and labels.is_supported(found.label, heard, temperatures, saturation, margin)
-      and labels.follows_table(found.label, heard, temperatures, saturation, margin)
+      and labels.follows_table(found.label, heard, temperatures, saturation, margin, max_spread)
   } else {
     found.label is :unreadable(_)
   }

@@ -35,7 +35,13 @@ test "each setting is obeyed" {
 }
 
 test "the defaults are the ones that README.md gives" {
-  expect usual == Settings { margin: 10, quiet_below_dbfs: -40, min_stretch: 0.5, min_length: 15 }
+  expect usual == Settings {
+    margin: 10,
+    quiet_below_dbfs: -40,
+    min_stretch: 0.5,
+    min_length: 15,
+    max_spread: 20,
+  }
 }
 
 test "a window that's exactly at the quiet level is loud, and one just under it is quiet" {

@@ -103,6 +103,22 @@ fn a_rust_caller_gets_the_documented_defaults() {
     assert_eq!(settings.quiet_below_dbfs, -40);
     assert_eq!(settings.min_stretch.to_string(), "0.5");
     assert_eq!(settings.min_length.to_string(), "15.0");
+    assert_eq!(settings.max_spread.to_string(), "20.0");
+}
+
+#[test]
+fn a_rust_caller_may_set_the_spread_to_zero_or_more() {
+    let session = Session::new("spread");
+    let survey = |max_spread: &str| {
+        let mut settings = Settings::with_defaults("10".parse().unwrap());
+        settings.max_spread = max_spread.parse().unwrap();
+        stet::block_on(stet_traps::survey(&session.folder, &session.sheet, &settings))
+    };
+
+    // The sample's readings spread by 0.6 °C.
+    assert_eq!(survey("0.6").unwrap()[2].label, Label::BlowingThrough);
+    assert_eq!(survey("0").unwrap()[2].label, Label::Unreadable(Reason::NotSteady));
+    assert!(matches!(survey("-0.1"), Err(stet::Error::Call(_))));
 }
 
 #[test]
