@@ -1,4 +1,5 @@
 import system { FakeDisk, OpenFile }
+import ./src/labels
 import ./src/recorder
 
 with Fs, Disk, FileInfo, FileControl = FakeDisk.new()
@@ -109,6 +110,17 @@ test "a log that's cut in its last number doesn't make a good trap plugged" {
 
 test "a cycling trap's temperatures may swing" {
   expect label_of(three_gaps, "0,168,90\n20,168,130") == "cycling"
+}
+
+test "a trap that drains boiling condensate isn't blowing through, if a thermometer reads high" {
+  (downstream, expected) = each(
+    ("100.1", labels.Label.unreadable(:no_hotter_than_condensate)),
+    ("105.0", labels.Label.unreadable(:no_hotter_than_condensate)),
+    ("105.1", labels.Label.blowing_through),
+  )
+  found = report_on(recorder.sketched(continuous), "0,107,{downstream}", bar: 0.3)
+  expect found.saturation == 107.4
+  expect found.label == expected
 }
 
 test "a trap that's only on the sheet, or only recorded, is still reported" {
