@@ -101,9 +101,10 @@ pub fn decide(
   claim is_supported(result, duty, temperatures, saturation, margin)
   claim follows_table(result, duty, temperatures, saturation, margin, max_spread)
 
-  // No fitter is sent to a trap that cycles, or for heat that condensate explains.
+  // No fitter is sent to a trap that cycles, or for heat that boiling condensate explains on a
+  // thermometer that reads up to 5 °C high.
   claim if result is :blowing_through | :leaking | :plugged { duty.gaps.size < 2 }
-  claim if result is :blowing_through { temperatures.downstream > 100 }
+  claim if result is :blowing_through { temperatures.downstream - 5 > 100 }
 
   // A trap that has gone cold is never passed as good.
   claim if saturation - temperatures.upstream > margin { result is not :cycling }
