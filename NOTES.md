@@ -7,8 +7,8 @@
 - **Can a good trap meet the spec's test for blow-through?** Yes, in three ways. The spec says "only
   when", so the plain cases are unreadable instead, but others are still called blowing through:
   - One discharge fills the recording. That's only caught if it's shorter than `min_length`.
-  - The line's pressure is so low that plain condensate is within the margin. That's only caught up to
-    100.0 °C downstream, and not at 100.1. Should there be an allowance for the thermometer?
+  - The line's pressure is so low that plain condensate is within the margin. That's caught up to
+    105.0 °C downstream.
   - The sheet's pressure is too low. That's only caught if a side is above saturation by more than the
     margin.
 

@@ -54,7 +54,7 @@ difference is that side's *spread*, and a trap is *steady* if neither spread is 
 |-|-|-|-|-|
 | cycling | Two gaps or more | Not cool | Any | Any |
 | leaking | Continuous | Any | Cool | Steady |
-| blowing through | Continuous | Near | Near, and over 100 °C | Steady |
+| blowing through | Continuous | Near | Near, and over 105 °C | Steady |
 | plugged | Silent | Cool | Cool | Steady |
 | unreadable | Anything else | | | |
 

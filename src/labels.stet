@@ -76,8 +76,9 @@ pub FileFault is Shown {
   }
 }
 
-// A good trap's condensate flashes down to this temperature in an open return line.
-const open_drain_temperature: Degrees = 100
+// A good trap's condensate flashes down to 100 °C in an open return line, and a thermometer may
+// read a little high.
+const hottest_condensate: Degrees = 105
 
 type Heat = cool | near | above
 
@@ -123,7 +124,7 @@ pub fn decide(
     (:intermittent, _, _) => :cycling
     (:silent, _, _) => :unreadable(:silent_but_hot)
     (:irregular, _, _) => :unreadable(:irregular_sound)
-    (:continuous, :near, :near) => if temperatures.downstream > open_drain_temperature {
+    (:continuous, :near, :near) => if temperatures.downstream > hottest_condensate {
       :blowing_through
     } else {
       :unreadable(:no_hotter_than_condensate)
@@ -181,7 +182,7 @@ pub spec fn follows_table(
       == (duty.pattern is :continuous
         and low <= upstream <= high
         and low <= downstream <= high
-        and downstream > 100
+        and downstream > 105
         and is_steady)
     and (label is :plugged)
       == (duty.pattern is :silent and upstream < low and downstream < low and is_steady)

@@ -95,7 +95,8 @@ test "a sheet with too low a pressure doesn't make blow-through" {
 }
 
 test "at low pressure, boiling condensate isn't blow-through" {
-  expect label(continuous, 107, 100, saturation: 107.4) == :unreadable(:no_hotter_than_condensate)
-  expect label(continuous, 107, 100.1, saturation: 107.4) == :blowing_through
-  expect label(continuous, 107, 105, saturation: 107.4) == :blowing_through
+  expect label(continuous, 107, each(100, 100.1, 105), saturation: 107.4)
+    == :unreadable(:no_hotter_than_condensate)
+  expect label(continuous, 107, 105.1, saturation: 107.4) == :blowing_through
+  expect label(continuous, 107, 97.3, saturation: 107.4) == :leaking
 }
