@@ -123,6 +123,23 @@ test "a trap that drains boiling condensate isn't blowing through, if a thermome
   expect found.label == expected
 }
 
+const no_signal = "unreadable: the probe gave no signal"
+
+test "a dead probe doesn't make a cool trap plugged" {
+  var file = recorder.sketched(silent)
+  expect report_on(file, "0,155,150").label == :plugged
+
+  recorder.flatten(edit file, 0, 200, level: each(0, 1000))
+  expect "{report_on(file, "0,155,150").label}" == no_signal
+}
+
+test "two dropouts don't make a blowing trap cycling" {
+  (windows, expected): (Size, Text) = each((4, "blowing through"), (5, no_signal))
+  var file = recorder.sketched(continuous)
+  for start in [50, 120] { recorder.flatten(edit file, start, start + windows) }
+  expect "{report_on(file, "0,168,165").label}" == expected
+}
+
 test "a trap that's only on the sheet, or only recorded, is still reported" {
   record("unlisted", "#####", 169, 165)
   list_at_7_bar(["skipped", "skipped"])

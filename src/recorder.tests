@@ -39,3 +39,10 @@ pub fn sketched(sketch: Str) -> List<u8> {
 
   wav_file(format(rate: 40), pcm16(samples))
 }
+
+// Sets every sample to `level` in a sketched recording's windows from `start` up to `end`.
+pub fn flatten(edit file: List<u8>, start: Size, end: Size, level: i16 = 0) {
+  for window in start..end {
+    for at, byte in pcm16([level; 4]) { file[44 + window * 8 + at] = byte }
+  }
+}
