@@ -47,6 +47,7 @@
    or no usable pressure, is unreadable.
 7. No trap is left out or listed twice, and one trap's bad file doesn't spoil the others.
 8. No trap is called leaking, blowing through or plugged on readings that spread more than `max_spread`.
+9. A trap whose probe went dead for as long as a pause, in whole windows, is unreadable.
 
 ## Other rules
 - Reports follow the sheet's order. Recordings that aren't on the sheet come after, as unreadable. A

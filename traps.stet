@@ -64,7 +64,7 @@ export fn survey(folder: Str, sheet: Str, settings: Settings) waits -> List<Repo
     }
   }
 
-  // **Rules 6 and 8.** Each report's evidence is from that trap's files, under the caller's
+  // **Rules 6, 8 and 9.** Each report's evidence is from that trap's files, under the caller's
   // settings.
   claim if succeeds {
     any session.open(path) returned files {
@@ -161,6 +161,7 @@ spec fn has_own_evidence(report: Report, files: Session, settings: Settings) -> 
     identical(heard_in, files)
       and heard == report.trap
       and reports.has_duty_of(report, recording, settings)
+      and reports.is_unreadable_if_dead(report.label, recording, settings)
       and any Session.log(logged_in, logged) returned log {
         identical(logged_in, files)
           and logged == report.trap

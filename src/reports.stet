@@ -58,6 +58,7 @@ pub fn report(
   claim has_duty_of(result, recording, settings)
   claim has_means_of(result, recording, log)
   claim is_steady_if_faulty(result.label, recording, log, settings)
+  claim is_unreadable_if_dead(result.label, recording, settings)
   claim names_first_fault(result.label, entry, recording, log)
 
   pressure: LinePressure? = if entry is :known(bar) { bar } else { none }
@@ -169,6 +170,24 @@ pub spec fn is_steady_if_faulty(
   recording is :loaded(powers)
     and log is :loaded(rows)
     and readings.agree_within(rows, powers.size, settings.max_spread)
+}
+
+// **Rule 9.** Nothing is concluded from a probe that went dead, wherever in the recording it did.
+pub spec fn is_unreadable_if_dead(
+  label: Label,
+  recording: Loaded<Powers>,
+  settings: Settings,
+) -> Bool {
+  label is :unreadable(_) or not is_dead(recording, settings)
+}
+
+// Whether the recording has flat windows in a row for as long as the shortest pause.
+spec fn is_dead(recording: Loaded<Powers>, settings: Settings) -> Bool {
+  :loaded(powers) = recording else return false
+  width = settings.min_stretch.units
+  any end in width..=powers.size {
+    every at in end - width..end { powers[at] == 0.0 }
+  }
 }
 
 // A trap with a bad input is unreadable for the first of its pressure, its recording and its log.

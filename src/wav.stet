@@ -46,7 +46,8 @@ type Format { encoding: Encoding, rate: Rate }
 // Where a file's samples are.
 type Track { format: Format, start: Int, sample_count: Int }
 
-// The power of each whole window of a recording, where a full-scale square wave's is 1.
+// The power of each whole window of a recording, where a full-scale square wave's is 1. It's 0
+// exactly when the window is flat, which means that its samples are all equal.
 pub type Powers = List<F64> where not it.is_empty()
 
 // It only holds one window's samples at a time, and lets other tasks run between windows.

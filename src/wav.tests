@@ -59,6 +59,29 @@ test "every encoding keeps each sample's sign and its lowest bit" {
   expect powers_of(wav_file(format(bits: u16(bits)), data)) == [amplitude * amplitude]
 }
 
+// The proofs about a dead probe take this as given.
+test "a window has no power exactly when its samples are all equal, in any encoding" (
+  level: u32,
+  extra: u8,
+) {
+  (tag, bits): (u16, u16) = each((1, 8), (1, 16), (1, 24), (1, 32), (3, 32))
+  if tag == 3 and not F32.from_bits(level).is_finite() { return }
+
+  count = 2 + Int(extra)
+  header = format(tag, bits, rate: u32(count * 10))
+  sample = level.le_bytes()
+  var data = List.filled_by(count * bits / 8, at => sample[at % (bits / 8)])
+  expect powers_of(wav_file(header, data)) == [0.0]
+
+  data[each(0, count - 1) * bits / 8] ^= 1
+  expect powers_of(wav_file(header, data))[0] > 0.0
+}
+
+test "a flat window has no power, even if it's too long for its samples to be added exactly" {
+  var samples = List.filled(5_000_001, 1_829_705_869.0 / 2_147_483_648.0)
+  expect variance(edit samples) == 0.0
+}
+
 test "an extensible header's own tag decides the encoding" {
   floats: List<u8> = [0, 0, 0, 0x3f, 0, 0, 0, 0xbf]
   extension: List<u8> = [22, 0, 32, 0, 4, 0, 0, 0, 3, 0]
@@ -171,4 +194,7 @@ test "a file that can't be trusted says why" {
 
   not_numbers = List.filled(16, u8(0xff))
   expect powers_of(wav_file(format(tag: 3, bits: 32), not_numbers)) fails AudioFault.damaged
+
+  infinities = List.filled_by(16, at => u32(0x7f80_0000).le_bytes()[at % 4])
+  expect powers_of(wav_file(format(tag: 3, bits: 32), infinities)) fails AudioFault.damaged
 }
