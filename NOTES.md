@@ -18,8 +18,6 @@
   depends on whether the probe records ultrasound as it is, or shifts it down to be heard.
 - **Should readings with the same time be averaged?** They aren't. Earlier windows take the first and
   later ones the last, so of three readings at 0 seconds, only the last counts.
-- **Is a recording of exact zeros a dead probe?** Here it's quiet, as it may be with a noise gate. So an
-  unplugged probe makes a cool trap plugged, and two dropouts make a blowing trap cycling.
 - **Are sheets typed as plain text?** Some slips are then still valid CSV, and give a trap the wrong
   pressure: `7,5` in a row that leaves off its last cell, and a ditto mark (") on two rows, which joins
   them into one. Refusing those would mean refusing short rows, and notes of several lines.
@@ -76,6 +74,8 @@
   none, the trap is unreadable.
 - Only a trap that would be leaking, blowing through or plugged is unreadable as not steady. One
   that's unreadable anyway keeps its other reason.
+- A dead probe counts as a damaged recording, so its trap has no duty pattern, temperatures or mean
+  level. If the recording has another fault too, that one is the reason.
 - A recording that's shorter or longer than its header says is unreadable. Chunks of tags may follow
   its samples, and then other bytes that would last less than a window.
 - A recording is unreadable if its header's rate in bytes doesn't match its rate in samples.

@@ -62,6 +62,10 @@ A *burst* is a stretch of loud windows, and a *pause* is one of quiet windows. A
 between two bursts, with a pause in it. *Continuous* sound is loud 90% of the time or more, and has no
 pause. A *silent* trap is quiet 90% of the time or more, and has no burst.
 
+A window is *flat* if its samples are all equal, whatever their value. If flat windows in a row last as
+long as the shortest pause, the probe gave no signal, and the trap is unreadable. Shorter flat stretches
+are quiet. So a recorder's noise gate has to be off, and 8 bits may be too coarse for a quiet trap.
+
 | Setting | Default | Meaning |
 |-|-|-|
 | `margin` | None | In °C. Allow for how low a surface thermometer reads |
@@ -85,6 +89,8 @@ Of the reports that `survey` returns:
 - **Sound.** A trap's duty pattern is that of its own recording, under the caller's settings. Given
   each window's power, the loud time, the gaps and the pattern are exactly as described above, so no
   gap is made up or missed.
+- **A dead probe.** If windows with no power last as long as a pause, the trap is unreadable, and has no
+  duty pattern or temperatures. Any other recording that was read gives a duty pattern.
 - **Temperatures.** They're worked out from the trap's own log and recording. Each side's lowest and
   highest are those of all its readings during the recording, rounded. No trap is leaking, blowing
   through or plugged if two of those readings differ by more than `max_spread`.
@@ -101,7 +107,8 @@ The proofs rely on Stet's own libraries for files and CSV, and on memory not run
 
 ## What's only tested
 The proofs start from what these steps return, so a mistake in one of them would be in the evidence:
-- Reading a WAV file as each window's power, and telling that it's damaged.
+- Reading a WAV file as each window's power, and telling that it's damaged. That includes that a window
+  has no power exactly when it's flat.
 - Turning a CSV file into rows, and its cells into names and numbers. It's proved to be read to its
   end, but that a good file is accepted, that each row is kept, and that reports follow the rows' order,
   is tested.

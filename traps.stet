@@ -165,7 +165,7 @@ spec fn has_own_evidence(report: Report, files: Session, settings: Settings) -> 
       and any Session.log(logged_in, logged) returned log {
         identical(logged_in, files)
           and logged == report.trap
-          and reports.has_means_of(report, recording, log)
+          and reports.has_means_of(report, recording, log, settings)
           and reports.is_steady_if_faulty(report.label, recording, log, settings)
       }
   }

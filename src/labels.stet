@@ -19,6 +19,7 @@ pub type Reason =
   | pressure(PressureFault)
   | recording_file(FileFault)
   | recording(AudioFault)
+  | no_signal
   | log_file(FileFault)
   | log(LogFault)
   | too_short
@@ -51,6 +52,7 @@ pub Reason is Shown {
       :pressure(fault) => "the pressure {fault}"
       :recording_file(fault) => "the recording {fault}"
       :recording(fault) => "the recording {fault}"
+      :no_signal => "the probe gave no signal"
       :log_file(fault) => "the temperature log {fault}"
       :log(fault) => "the temperature log {fault}"
       :too_short => "the recording is too short to judge"

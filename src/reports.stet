@@ -56,10 +56,10 @@ pub fn report(
   claim is_justified(result, settings)
   claim has_pressure_of(result, entry)
   claim has_duty_of(result, recording, settings)
-  claim has_means_of(result, recording, log)
+  claim has_means_of(result, recording, log, settings)
   claim is_steady_if_faulty(result.label, recording, log, settings)
   claim is_unreadable_if_dead(result.label, recording, settings)
-  claim names_first_fault(result.label, entry, recording, log)
+  claim names_first_fault(result.label, entry, recording, log, settings)
 
   pressure: LinePressure? = if entry is :known(bar) { bar } else { none }
   saturation = pressure.map(bar => steam.saturation(bar))
@@ -96,12 +96,34 @@ type Observed = fully(Duty, Means) | partly(Duty?, Reason)
 fn observe(recording: Loaded<Powers>, log: Loaded<List<Logged>>, settings: Settings) -> Observed {
   match (recording, log) {
     (:failed(reason), _) => :partly(none, reason)
+    (:loaded(powers), _) if has_dropout(powers, settings.min_stretch) => :partly(none, :no_signal)
     (:loaded(powers), :failed(reason)) => :partly(listen(powers, settings), reason)
     (:loaded(powers), :loaded(rows)) => {
       heard = listen(powers, settings)
       :fully(heard, readings.means(powers, rows) catch fault { return :partly(heard, :log(fault)) })
     }
   }
+}
+
+// Even a shut trap makes faint noise, so flat windows would make a pause that the trap never took.
+fn has_dropout(powers: [F64], min_stretch: Span) -> Bool {
+  claim result == has_flat_stretch(powers, min_stretch.units)
+
+  width = min_stretch.units
+  var flat_count = 0
+  for at, power in powers {
+    invariant 0 <= flat_count < width and is_flat(powers, at - flat_count, at)
+    invariant flat_count == at or powers[at - flat_count - 1] != 0.0
+    invariant every end in width..=at { not is_flat(powers, end - width, end) }
+
+    flat_count = if power == 0.0 { flat_count + 1 } else { 0 }
+    if flat_count == width {
+      prove is_flat(powers, at + 1 - width, at + 1)
+      return true
+    }
+  }
+
+  false
 }
 
 fn listen(powers: [F64], settings: Settings) -> Duty {
@@ -133,9 +155,10 @@ pub spec fn has_pressure_of(found: Report, entry: Entry) -> Bool {
   }
 }
 
-// **Rule 6.** The report has the recording's duty pattern under these settings, if it was read.
+// **Rule 6.** The report has the recording's duty pattern under these settings, if it was usable.
 pub spec fn has_duty_of(found: Report, recording: Loaded<Powers>, settings: Settings) -> Bool {
   :loaded(powers) = recording else return found.duty is none
+  if is_dead(recording, settings) { return found.duty is none }
   is_loud = powers.map(power => 10.0 * power.log10() >= F64(settings.quiet_below_dbfs))
   found.duty is some(heard)
     and duty.is_duty_of(heard, is_loud, settings.min_stretch, settings.min_length)
@@ -146,8 +169,10 @@ pub spec fn has_means_of(
   found: Report,
   recording: Loaded<Powers>,
   log: Loaded<List<Logged>>,
+  settings: Settings,
 ) -> Bool {
   if recording is :loaded(powers)
+      and not is_dead(recording, settings)
       and log is :loaded(rows)
       and readings.means(powers, rows) returns means {
     found.temperatures == means.temperatures
@@ -183,11 +208,15 @@ pub spec fn is_unreadable_if_dead(
 
 // Whether the recording has flat windows in a row for as long as the shortest pause.
 spec fn is_dead(recording: Loaded<Powers>, settings: Settings) -> Bool {
-  :loaded(powers) = recording else return false
-  width = settings.min_stretch.units
-  any end in width..=powers.size {
-    every at in end - width..end { powers[at] == 0.0 }
-  }
+  recording is :loaded(powers) and has_flat_stretch(powers, settings.min_stretch.units)
+}
+
+spec fn has_flat_stretch(powers: [F64], width: Int) -> Bool {
+  any end in width..=powers.size { is_flat(powers, end - width, end) }
+}
+
+spec fn is_flat(powers: [F64], start: Int, end: Int) -> Bool {
+  0 <= start and end <= powers.size and every at in start..end { powers[at] == 0.0 }
 }
 
 // A trap with a bad input is unreadable for the first of its pressure, its recording and its log.
@@ -196,10 +225,12 @@ spec fn names_first_fault(
   entry: Entry,
   recording: Loaded<Powers>,
   log: Loaded<List<Logged>>,
+  settings: Settings,
 ) -> Bool {
   match (entry, recording, log) {
     (:unknown(fault), _, _) => label == :unreadable(:pressure(fault))
+    _ if is_dead(recording, settings) => label == :unreadable(:no_signal)
     (_, :failed(reason), _) | (_, _, :failed(reason)) => label == :unreadable(reason)
-    else => true
+    else => label != :unreadable(:no_signal)
   }
 }

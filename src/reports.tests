@@ -21,7 +21,7 @@ test "a label comes with all of its evidence" {
 
 test "each setting is obeyed" {
   var powers = List.filled(200, 0.001)
-  for window in 100..104 { powers[window] = 0.0 }
+  for window in 100..104 { powers[window] = 1e-9 }
   (settings, expected) = each(
     (usual, Label.blowing_through),
     (Settings { margin: 5 }, Label.leaking),
@@ -78,4 +78,26 @@ test "with no recording, only saturation is reported" {
     pressure: 7,
     saturation: 170.5,
   }
+}
+
+test "flat windows are a dead probe if they last as long as a pause, anywhere, and otherwise quiet" {
+  min_stretch: Span = each(0.1, 0.5, 1.2)
+  flat_count = min_stretch.units - each(0, 1)
+  start = each(0, 77, 200 - flat_count)
+  powers = List.filled_by(200, at => if start <= at < start + flat_count { 0.0 } else { 1.0 })
+  found = report("T1", :known(7), :loaded(powers), log_of(165.0), Settings { ..usual, min_stretch })
+  if flat_count == min_stretch.units {
+    expect found.label == :unreadable(:no_signal)
+  } else {
+    expect found.label == :blowing_through
+    expect found.duty?.loud_time == duty.Seconds.units(200 - flat_count)
+  }
+}
+
+test "a dead probe ranks after the pressure and before the log, and leaves only saturation" {
+  log = each(log_of(165.0), log_of(165.0, seconds: 21.0), :failed(:log_file(:missing)))
+  expect report("T1", :known(7), steady(0.0), log, usual)
+    == Report { trap: "T1", label: :unreadable(:no_signal), pressure: 7, saturation: 170.5 }
+  expect report("T1", :unknown(:not_listed), steady(0.0), log, usual)
+    == Report { trap: "T1", label: :unreadable(:pressure(:not_listed)) }
 }

@@ -187,7 +187,11 @@ simd fn decode(encoding: Encoding, bytes: [u8], edit samples: [F64]) {
 
 // Takes the mean out of the samples first, since a recorder's steady offset isn't sound.
 simd fn variance(edit samples: [F64]) -> F64 {
-  mean = math.sum(samples) / F64(samples.size)
+  require not samples.is_empty()
+
+  // A long sum is rounded, which could leave a flat window with a little power.
+  is_flat = samples.all(sample => sample == samples[0])
+  mean = if is_flat { samples[0] } else { math.sum(samples) / F64(samples.size) }
   for edit sample in samples { sample -= mean }
   math.dot(samples, samples) / F64(samples.size)
 }
