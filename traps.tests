@@ -201,6 +201,33 @@ test "a row with no pressure doesn't fail the survey, whatever the other rows' n
   ]
 }
 
+fn pressures_from(sheet: Str) -> List<(Text, LinePressure?)> {
+  Fs.write_file("day/sheet.csv", sheet)
+  survey("day", "day/sheet.csv", usual).map(report => (report.trap, report.pressure))
+}
+
+test "ditto marks don't give one trap another's pressure" {
+  sheet = "trap,note,pressure_barg\nT1,\",7\nT2,\",2\n"
+  expect pressures_from(sheet) fails :bad_sheet(:bad_line(2))
+}
+
+test "a quoted note may have a line break, or the separator" {
+  sheet = "trap,note,pressure_barg\nT1,\"rusty\nreplace soon\",7\nT2,\"wet, loud\",2\n"
+  expect pressures_from(sheet) == [("T1", 7), ("T2", 2)]
+}
+
+test "ditto marks in a log make just its trap unreadable" {
+  record_one_of_each()
+  Fs.write_file("day/C.csv", "seconds,note,upstream_c,downstream_c\n0,\",169,110\n1,\",169,165\n")
+  unreadable = "C unreadable: the temperature log can't be read at line 2"
+  expect surveyed() == ["D cycling", unreadable, "B blowing through", "A plugged"]
+}
+
+test "a lone carriage return doesn't lose a trap" {
+  expect pressures_from("trap,pressure_barg\nT1,7\rT2,2\nT3,4\r\n")
+    == [("T1", 7), ("T2", 2), ("T3", 4)]
+}
+
 test "traps whose names differ only in bytes that aren't UTF-8 are kept apart" {
   // These are Ö1 and Ü1 in Windows-1252.
   first = concat([[0xd6], "1"])
