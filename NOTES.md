@@ -46,6 +46,7 @@
 7. No trap is left out or listed twice, and one trap's bad file doesn't spoil the others.
 8. No trap is called leaking, blowing through or plugged on readings that spread more than `max_spread`.
 9. A trap whose probe went dead for as long as a pause, in whole windows, is unreadable.
+10. The kind of line ending never changes a report.
 
 ## Other rules
 - Reports follow the sheet's order. Recordings that aren't on the sheet come after, as unreadable. A

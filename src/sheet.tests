@@ -5,7 +5,11 @@ table Separator | mark: Str {
   bar           | "|"
 }
 
-type LineEnd = lf | crlf | cr
+table LineEnd | mark: Str {
+  lf          | "\n"
+  crlf        | "\r\n"
+  cr          | "\r"
+}
 
 // The number in a sheet's only row.
 fn number_in(text: Str) -> F64? {
@@ -20,12 +24,7 @@ test "every row reads back in order, with its line, however the sheet is written
   uses_decimal_comma: Bool,
 ) {
   between = separator.mark
-  end = match line_end {
-    :lf => "\n"
-    :crlf => "\r\n"
-    :cr => "\r"
-  }
-
+  end = line_end.mark
   point = if uses_decimal_comma and separator != :comma { "," } else { "." }
   var text = "Size{between}note{between} NAME{end}", line = 1
   var expected = List<(Int, Text, F64?)>()
@@ -42,6 +41,72 @@ test "every row reads back in order, with its line, however the sheet is written
 
   expect rows(text, ["name", "size"]).map(row => (row.line, row.cells[0], row.number(1)))
     == expected
+}
+
+test "every row reads back with its line, whatever mix of line endings is around it and inside it" (
+  written: List<(LineEnd, LineEnd?)>,
+  last_end: LineEnd?,
+  separator: Separator,
+) {
+  between = separator.mark
+  var text = "name{between}size", line = 1
+  var expected = List<(Int, List<Text>)>()
+  for at, (end, inner_break) in written {
+    line += 1
+    if inner_break is some(inner) {
+      text.add("{end.mark}\"T{inner.mark}{at}\"{between}{at}")
+      expected.push((line, ["T\n{at}", "{at}"]))
+      line += 1
+    } else {
+      text.add("{end.mark}T{at}{between}{at}")
+      expected.push((line, ["T{at}", "{at}"]))
+    }
+  }
+
+  text.add(last_end?.mark else "")
+  expect rows(text, ["name", "size"]).map(row => (row.line, row.cells)) == expected
+}
+
+type Note = first | middle | last
+
+// Two ditto marks on one row can't be told from a quoted cell that holds the separator.
+test "whichever rows have a ditto mark, each keeps its own number, or the file is refused" (
+  dittos: List<Note?>,
+  separator: Separator,
+  line_end: LineEnd,
+) {
+  var lines: List<Text> = [["area", "name", "type", "size", "note"].join(separator.mark)]
+  for at, ditto in dittos {
+    notes = Note.all.map(note => if ditto == note { "\"" } else { "x" })
+    lines.push([notes[0], "T{at}", notes[1], "{at}", notes[2]].join(separator.mark))
+  }
+
+  found = rows(lines.join(line_end.mark), ["name", "size"]) catch fault {
+    expect fault is :bad_line(_) and dittos.any(ditto => ditto is not none)
+    return
+  }
+
+  expect found.map(row => (row.cells[0], row.number(1)))
+    == List.filled_by(dittos.size, at => ("T{at}", some(F64(at))))
+}
+
+test "a quoted cell is refused, at its row's first line, if it has a line break and the separator" {
+  between = each(Separator.all).mark
+  inside = each(Separator.all).mark
+  end = each(LineEnd.all).mark
+  cell = each("\"{inside}{end}\"", "\"a{end}b{end}c{inside}\"")
+  header = "name{between}size{between}"
+  (text, line) = each(
+    ("{end}{header}{cell}{end}T1{between}7", 2),
+    ("{header}{end}{cell}{end}T1{between}7", 2),
+    ("{header}{end}T1{between}7{end}T2{between}7{between}{cell}", 3),
+    ("{header}{end}\"T{end}1\"{between}7{between}{between}{cell}{end}", 2),
+  )
+  if inside == between {
+    expect rows(text, ["name", "size"]) fails :bad_line(at) and at == line
+  } else {
+    expect rows(text, ["name", "size"]) succeeds
+  }
 }
 
 test "a row reads the same, whatever separators the rows above it have or lack" (
