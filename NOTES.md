@@ -68,7 +68,8 @@
   with more cells than the header has no usable numbers, unless the extra ones are blank and there's
   no digit past the last column that's read.
 - A quote may be inside a cell, as in 3/4". A cell that begins with one, even after a space, has to be
-  quoted strictly, or the whole file is refused. A lone CR only ends a row if it ends the first line.
+  quoted strictly, or the whole file is refused.
+- A CR, an LF or a CR LF is one line break. It's read as an LF inside quotes, and counts as a line.
 - One bad line makes a whole log unreadable, as does a time that goes backward or a temperature
   outside -90 to 700 °C.
 - Each window takes the nearest of the readings that were logged during the recording. If there are

@@ -44,6 +44,8 @@ Any other problem makes one trap unreadable, with a reason. 500 recordings of a 
 | TRAP.wav | The probe's sound, in mono. It's PCM of 8, 16, 24 or 32 bits, or floats of 32 |
 | TRAP.csv | The columns `seconds`, `upstream_c` and `downstream_c`. `seconds` counts from the start of the recording, and one row is enough |
 
+A CSV file's rows may end in a carriage return, a line feed or the two together, in any mix.
+
 ## The labels
 Sound is measured in windows of 0.1 s, and temperatures are their means across the recording. A side
 is *cool* if it's below saturation by more than the margin, and *near* if it's within the margin.

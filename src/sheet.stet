@@ -32,7 +32,7 @@ pub fn Row.number(self, column: Size) -> F64? {
 const separators: List<csv.Separator> = [',', ';', '\t', '|']
 
 // Pipe sizes are written as 3/4", often with no quotes around the cell.
-const leniency = csv.Leniency { quotes: :allow_bare, allow_lone_cr: true }
+const leniency = csv.Leniency { quotes: :allow_bare }
 
 // Returns the rows under the header, apart from blank ones. `columns` are in lower case.
 pub fn rows(bytes: [u8], columns: [Str]) -> List<Row> fails SheetFault {
@@ -44,7 +44,7 @@ pub fn rows(bytes: [u8], columns: [Str]) -> List<Row> fails SheetFault {
   claim if succeeds { last csv.Reader.next returned false }
 
   // The file may be in an old Windows encoding. This keeps names apart, as a folder's listing does.
-  text = system.decode_file_name(bytes)
+  text = with_line_feeds(system.decode_file_name(bytes))
   separator = find_separator(text, columns)
   repaired = csv.repair(text, separator, leniency)
   var reader = csv.reader(repaired, separator)
@@ -62,6 +62,9 @@ pub fn rows(bytes: [u8], columns: [Str]) -> List<Row> fails SheetFault {
 
   found
 }
+
+// Breaks inside quotes change too, so that no name or line number depends on their kind.
+fn with_line_feeds(text: Str) -> Text { text.replace("\r\n", "\n").replace("\r", "\n") }
 
 // Goes by the header alone, so that no row can change how the others are read.
 fn find_separator(text: Str, columns: [Str]) -> csv.Separator {
