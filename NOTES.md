@@ -18,9 +18,10 @@
   depends on whether the probe records ultrasound as it is, or shifts it down to be heard.
 - **Should readings with the same time be averaged?** They aren't. Earlier windows take the first and
   later ones the last, so of three readings at 0 seconds, only the last counts.
-- **Are sheets typed as plain text?** Some slips are then still valid CSV, and give a trap the wrong
-  pressure: `7,5` in a row that leaves off its last cell, and a ditto mark (") on two rows, which joins
-  them into one. Refusing those would mean refusing short rows, and notes of several lines.
+- **Should other ditto marks be refused?** Two kinds are still valid quoted cells. Two marks on one row,
+  as in `T1,",",7,3`, move its later cells left, so the trap can get the wrong pressure. Marks that end
+  one row and begin the next make the first trap unreadable, and take the second off the sheet. Refusing
+  them would mean refusing a cell that's only separators, or only a line break.
 - **Can a file be rewritten while it's surveyed?** A change that keeps its size and modification time
   is missed, as within 2 s on a FAT card. The alternative is to read each file twice.
 - **Should the sheet give each trap's type, back pressure and whether it's in service?** The spec

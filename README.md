@@ -44,7 +44,10 @@ Any other problem makes one trap unreadable, with a reason. 500 recordings of a 
 | TRAP.wav | The probe's sound, in mono. It's PCM of 8, 16, 24 or 32 bits, or floats of 32 |
 | TRAP.csv | The columns `seconds`, `upstream_c` and `downstream_c`. `seconds` counts from the start of the recording, and one row is enough |
 
-A CSV file's rows may end in a carriage return, a line feed or the two together, in any mix.
+A CSV file's rows may end in a carriage return, a line feed or the two together, in any mix. A quoted
+cell that holds both a line break and the file's separator is refused, since that's what ditto marks (")
+on two rows look like. On the sheet that fails the survey, and in a log it makes the trap unreadable.
+The message names the line on which the row begins.
 
 ## The labels
 Sound is measured in windows of 0.1 s, and temperatures are their means across the recording. A side

@@ -47,6 +47,8 @@ pub fn rows(bytes: [u8], columns: [Str]) -> List<Row> fails SheetFault {
   text = with_line_feeds(system.decode_file_name(bytes))
   separator = find_separator(text, columns)
   repaired = csv.repair(text, separator, leniency)
+  if first_joined_line(repaired, separator) is some(line) { fail SheetFault.bad_line(line) }
+
   var reader = csv.reader(repaired, separator)
   header = read_header(edit reader)
   positions = columns.map(name => position(header, name))
@@ -77,6 +79,20 @@ fn find_separator(text: Str, columns: [Str]) -> csv.Separator {
 
   // The file will be refused, and this only decides which fault is reported.
   csv.guess_separator(text)
+}
+
+// Ditto marks (") on two rows quote all that's between them, which joins the rows into one. So a
+// cell with both a line break and the separator can't be trusted, in the header or in any row.
+fn first_joined_line(text: Str, separator: csv.Separator) -> Size? {
+  if not text.has('"') { return none }
+
+  // Text that isn't CSV is refused when its rows are read.
+  var reader = csv.reader(text, separator)
+  while (reader.next() catch _ { return none }) {
+    if reader.row.any(cell => cell.has('\n') and cell.has(separator)) { return reader.line }
+  }
+
+  none
 }
 
 fn read_header(edit reader: csv.Reader) -> List<Text> {

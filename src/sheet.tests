@@ -70,7 +70,7 @@ test "every row reads back with its line, whatever mix of line endings is around
 type Note = first | middle | last
 
 // Two ditto marks on one row can't be told from a quoted cell that holds the separator.
-test "whichever rows have a ditto mark, each keeps its own number, or the file is refused" (
+test "whichever rows have a ditto mark, none gets another's number" (
   dittos: List<Note?>,
   separator: Separator,
   line_end: LineEnd,
@@ -86,8 +86,24 @@ test "whichever rows have a ditto mark, each keeps its own number, or the file i
     return
   }
 
-  expect found.map(row => (row.cells[0], row.number(1)))
-    == List.filled_by(dittos.size, at => ("T{at}", some(F64(at))))
+  // Marks that end one row and begin the next only quote a line break, which is allowed. The row
+  // that they make is too long to have a number.
+  var expected = List<(Text, F64?)>()
+  for at, ditto in dittos {
+    if ditto == :first and expected.size > 0 and dittos[at - 1] == :last {
+      expected[expected.size - 1].1 = none
+    } else {
+      expected.push(("T{at}", F64(at)))
+    }
+  }
+
+  expect found.map(row => (row.cells[0], row.number(1))) == expected
+}
+
+test "ditto marks that only quote a line break, or only separators, are read as a quoted cell" {
+  found = rows("area,name,size,note\nx,T1,7,\"\n\",T2,2,x", ["name", "size"])
+  expect found.map(row => (row.cells[0], row.number(1))) == [("T1", none)]
+  expect number_in("name,type,make,size,age\nT1,\",\",7,3") == 3.0
 }
 
 test "a quoted cell is refused, at its row's first line, if it has a line break and the separator" {
