@@ -1,39 +1,19 @@
 # Notes
 
 ## Open questions
-- **What is a trap that fits no label?** The spec has no label for a hot, silent trap, which may be
-  a good one between discharges. It's unreadable, with a reason. So is a trap whose sound and
-  temperatures contradict each other.
-- **Can a good trap meet the spec's test for blow-through?** Yes, in three ways. The spec says "only
-  when", so the plain cases are unreadable instead, but others are still called blowing through:
-  - One discharge fills the recording. That's only caught if it's shorter than `min_length`.
-  - The line's pressure is so low that plain condensate is within the margin. That's caught up to
-    105.0 °C downstream.
-  - The sheet's pressure is too low. That's only caught if a side is above saturation by more than the
-    margin.
-
-  The price is that real blow-through on a well superheated line, or a vacuum line, is unreadable too.
-- **Should low frequencies be filtered out?** They aren't, so mains hum or pipe rumble over the quiet
-  level hides every gap, and a cycling trap is called leaking or blowing through. The right filter
-  depends on whether the probe records ultrasound as it is, or shifts it down to be heard.
-- **Should readings with the same time be averaged?** They aren't. Earlier windows take the first and
-  later ones the last, so of three readings at 0 seconds, only the last counts.
 - **Should other ditto marks be refused?** Two kinds are still valid quoted cells. Two marks on one row,
   as in `T1,",",7,3`, move its later cells left, so the trap can get the wrong pressure. Marks that end
   one row and begin the next make the first trap unreadable, and take the second off the sheet. Refusing
   them would mean refusing a cell that's only separators, or only a line break.
-- **Can a file be rewritten while it's surveyed?** A change that keeps its size and modification time
-  is missed, as within 2 s on a FAT card. The alternative is to read each file twice.
 - **Should the sheet give each trap's type, back pressure and whether it's in service?** The spec
   gives only the line's pressure. So a good float trap that drains without a pause is called leaking,
   or blowing through if its return line is nearly as hot as the steam. A trap that's valved off is
   called plugged, and so is a good, silent one whose pressure is too high on the sheet, as in psi.
-- **Is the quiet at either end of a recording a gap "within" it?** Not here. The probe may have been
-  off the trap, and a trap that's blowing through would then pass as cycling.
-- **Which files do the instruments write?** The spec doesn't say. The library reads mono WAV and CSV,
-  in °C and bar gauge.
-- **Are the default settings right?** They're guesses, and have met no real recording. The level that
-  counts as quiet depends on the probe's gain. A trap that shuts for 0.4 s in every 4 is continuous.
+- **Should a dropout be timed by its samples?** It's timed by whole flat windows, so one of 0.5 s that
+  begins partway through a window counts as 0.4 s, and is quiet. Only one that's a window longer than
+  the shortest pause is sure to be caught.
+- **Should a line break in a quoted name keep its kind?** Other quoted cells are to be read as before,
+  but the kind of line ending may never change a report. The second wins, so it's always a line feed.
 
 ## Rules that must always hold
 1. A trap is called blowing through only when its sound is continuous and its downstream side is
@@ -59,9 +39,11 @@
   keeps the evidence that could be read, but has no temperatures or mean level unless both files were.
 - A trap that's on the sheet with two different pressures, or with one that's outside -1.007 to
   219.626 bar, is unreadable. A row with no trap's name fails the survey, unless it's wholly blank.
+- The quiet at either end of a recording isn't a gap, since the probe may have been off the trap.
 - Gauge pressure is above the standard atmosphere, whatever the plant's altitude.
 - Pressures are rounded to 0.001 bar. Saturation and a report's temperatures are rounded to 0.1 °C
-  before they're compared, so a label can be checked from its report.
+  before they're compared, so a label can be checked from its report. A mean that's halfway between two
+  tenths may round either way, and so be 0.1 °C outside its side's lowest and highest.
 - A name on the sheet that isn't UTF-8 only matches files that are named with the same bytes. In a
   report, those bytes are private-use characters.
 - CSV columns may be in any order and any case, and others are ignored. Cells may be separated by
@@ -74,7 +56,10 @@
 - One bad line makes a whole log unreadable, as does a time that goes backward or a temperature
   outside -90 to 700 °C.
 - Each window takes the nearest of the readings that were logged during the recording. If there are
-  none, the trap is unreadable.
+  none, the trap is unreadable. Readings with the same time aren't averaged: earlier windows take the
+  first, and later ones the last.
+- A trap that fits no label is unreadable, with a reason. That includes a hot, silent one, and one
+  whose sound and temperatures contradict each other.
 - Only a trap that would be leaking, blowing through or plugged is unreadable as not steady. One
   that's unreadable anyway keeps its other reason.
 - A dead probe counts as a damaged recording, so its trap has no duty pattern, temperatures or mean

@@ -61,7 +61,7 @@ difference is that side's *spread*, and a trap is *steady* if neither spread is 
 | leaking | Continuous | Any | Cool | Steady |
 | blowing through | Continuous | Near | Near, and over 105 °C | Steady |
 | plugged | Silent | Cool | Cool | Steady |
-| unreadable | Anything else | | | |
+| unreadable | Anything else, or no signal | | | |
 
 A *burst* is a stretch of loud windows, and a *pause* is one of quiet windows. A *gap* is the time
 between two bursts, with a pause in it. *Continuous* sound is loud 90% of the time or more, and has no
@@ -78,6 +78,16 @@ are quiet. So a recorder's noise gate has to be off, and 8 bits may be too coars
 | `min_stretch` | 0.5 s | The shortest burst or pause |
 | `min_length` | 15 s | The shortest recording that can be continuous or silent |
 | `max_spread` | 20 °C | The largest spread that's steady. It's zero or more |
+
+## Limits
+- Hum isn't filtered out. Mains hum or pipe rumble over the quiet level hides every gap, so a cycling
+  trap can be called leaking or blowing through.
+- A wrong pressure on the sheet is believed. So is `7,5` in a row that leaves off its last cell, which
+  is read as 7 in a sheet of commas.
+- A number that's cut short, as from 169 to 16, is believed in a log of one row.
+- A file that's rewritten during a survey is missed if it keeps its size and modification time.
+- A good trap's discharge that fills a recording of `min_length` or more is continuous sound.
+- Real blow-through on a well superheated line, or at 105 °C or less, is unreadable.
 
 ## What's proved
 Of the reports that `survey` returns:
@@ -116,7 +126,7 @@ The proofs start from what these steps return, so a mistake in one of them would
   has no power exactly when it's flat.
 - Turning a CSV file into rows, and its cells into names and numbers. It's proved to be read to its
   end, but that a good file is accepted, that each row is kept, and that reports follow the rows' order,
-  is tested.
+  is tested. So are that the kind of line ending changes nothing, and that joined rows are refused.
 - Checking a log's lines, rounding a temperature, and averaging the temperatures and the sound.
 - Saturation's accuracy, against IAPWS-IF97 and a steam table.
 
