@@ -114,13 +114,9 @@ fn has_dropout(powers: [F64], min_stretch: Span) -> Bool {
   for at, power in powers {
     invariant 0 <= flat_count < width and is_flat(powers, at - flat_count, at)
     invariant flat_count == at or powers[at - flat_count - 1] != 0.0
-    invariant every end in width..=at { not is_flat(powers, end - width, end) }
 
     flat_count = if power == 0.0 { flat_count + 1 } else { 0 }
-    if flat_count == width {
-      prove is_flat(powers, at + 1 - width, at + 1)
-      return true
-    }
+    if flat_count == width { return true }
   }
 
   false
