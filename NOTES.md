@@ -1,19 +1,11 @@
 # Notes
 
 ## Open questions
-- **Should other ditto marks be refused?** Two kinds are still valid quoted cells. Two marks on one row,
-  as in `T1,",",7,3`, move its later cells left, so the trap can get the wrong pressure. Marks that end
-  one row and begin the next make the first trap unreadable, and take the second off the sheet. Refusing
-  them would mean refusing a cell that's only separators, or only a line break.
-- **Should the sheet give each trap's type, back pressure and whether it's in service?** The spec
-  gives only the line's pressure. So a good float trap that drains without a pause is called leaking,
-  or blowing through if its return line is nearly as hot as the steam. A trap that's valved off is
-  called plugged, and so is a good, silent one whose pressure is too high on the sheet, as in psi.
-- **Should a dropout be timed by its samples?** It's timed by whole flat windows, so one of 0.5 s that
-  begins partway through a window counts as 0.4 s, and is quiet. Only one that's a window longer than
-  the shortest pause is sure to be caught.
-- **Should a line break in a quoted name keep its kind?** Other quoted cells are to be read as before,
-  but the kind of line ending may never change a report. The second wins, so it's always a line feed.
+- **Should a padded row be allowed a return pressure or an orifice after its pressure?** Under
+  `trap,pressure_barg,orifice_mm`, the row `T1,7,5,` may be 7 bar and 5 mm, or 7,5 bar and no orifice.
+  It was unreadable before the column was read, so by rule 12 it still is.
+- **Should a thermostatic trap with continuous sound be called leaking?** Only float traps are excused,
+  but a good thermostatic one may also drain without a pause. It's on the repair list as leaking.
 
 ## Rules that must always hold
 1. A trap is called blowing through only when its sound is continuous and its downstream side is
@@ -28,6 +20,12 @@
 8. No trap is called leaking, blowing through or plugged on readings that spread more than `max_spread`.
 9. A trap whose probe went dead for as long as a pause, in whole windows, is unreadable.
 10. The kind of line ending never changes a report.
+11. The repair list has each leaking, blowing through or plugged trap exactly once, in the order that
+    README.md gives, and no other.
+12. A trap is only leaking, blowing through or plugged if it would have that label without the columns
+    `trap_type`, `in_service`, `return_barg` and `orifice_mm`, which are its details.
+13. A trap whose rows all say that it's out of service is unreadable for that reason, and is never on
+    the repair list.
 
 ## Other rules
 - Reports follow the sheet's order. Recordings that aren't on the sheet come after, as unreadable. A
@@ -35,8 +33,13 @@
 - A trap's name has to match its files' exactly, but an extension may be in any case. With both T1.wav
   and T1.WAV, the trap is unreadable. Subfolders aren't searched, names that begin with `._` are
   ignored, and a link that leads out of the folder is refused.
-- If several of a trap's inputs are bad, its reason is the first of pressure, recording and log. It
-  keeps the evidence that could be read, but has no temperatures or mean level unless both files were.
+- If several things are wrong with a trap, its reason is the first of: out of service, its pressure, its
+  details, can't drain, its recording and its log. It keeps the evidence that could be read, but has no
+  temperatures or mean level unless both files were.
+- A bad detail, or one on which a trap's rows differ, makes it unreadable, and a blank differs from any
+  value. The reason names the first such line, and on it the first of `trap_type`, `in_service`,
+  `return_barg` and `orifice_mm`. The report keeps each detail on which all of the rows agree.
+- A trap can't drain, and is unreadable, if its return pressure is given and isn't below its line's.
 - A trap that's on the sheet with two different pressures, or with one that's outside -1.007 to
   219.626 bar, is unreadable. A row with no trap's name fails the survey, unless it's wholly blank.
 - The quiet at either end of a recording isn't a gap, since the probe may have been off the trap.
@@ -44,12 +47,15 @@
 - Pressures are rounded to 0.001 bar. Saturation and a report's temperatures are rounded to 0.1 °C
   before they're compared, so a label can be checked from its report. A mean that's halfway between two
   tenths may round either way, and so be 0.1 °C outside its side's lowest and highest.
+- A pressure, an orifice or a loss that's exactly halfway rounds to the even digit. So an orifice of
+  0.05 mm is 0.0, and is bad.
 - A name on the sheet that isn't UTF-8 only matches files that are named with the same bytes. In a
   report, those bytes are private-use characters.
 - CSV columns may be in any order and any case, and others are ignored. Cells may be separated by
   commas, semicolons, tabs or bars, and with the last three a number may have a decimal comma. A row
   with more cells than the header has no usable numbers, unless the extra ones are blank and there's
-  no digit past the last column that's read.
+  no digit past the last column that the file must have. Its words are still read where they stand,
+  so a `no` under `in_service` counts.
 - A quote may be inside a cell, as in 3/4". A cell that begins with one, even after a space, has to be
   quoted strictly, or the whole file is refused.
 - A CR, an LF or a CR LF is one line break. It's read as an LF inside quotes, and counts as a line.
@@ -61,7 +67,13 @@
 - A trap that fits no label is unreadable, with a reason. That includes a hot, silent one, and one
   whose sound and temperatures contradict each other.
 - Only a trap that would be leaking, blowing through or plugged is unreadable as not steady. One
-  that's unreadable anyway keeps its other reason.
+  that's unreadable anyway keeps its other reason, as does one that's no hotter than its return line's
+  condensate. But a float trap that would be leaking is not steady first, and is otherwise unreadable
+  because a good one also drains without a pause.
+- A thermostatic trap whose upstream side is below the margin, but within the subcooling, is neither
+  cool nor near there. With continuous sound and a downstream side that isn't cool, its reason is that
+  the sides may be reversed. With any other sound, it's judged as a hot trap.
+- The repair list goes by the labels in the reports that it's given, and doesn't judge them again.
 - A dead probe counts as a damaged recording, so its trap has no duty pattern, temperatures or mean
   level. If the recording has another fault too, that one is the reason.
 - A recording that's shorter or longer than its header says is unreadable. Chunks of tags may follow
