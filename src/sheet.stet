@@ -34,10 +34,11 @@ const separators: List<csv.Separator> = [',', ';', '\t', '|']
 // Pipe sizes are written as 3/4", often with no quotes around the cell.
 const leniency = csv.Leniency { quotes: :allow_bare }
 
-// Returns the rows under the header, apart from blank ones. `columns` are in lower case.
-pub fn rows(bytes: [u8], columns: [Str]) -> List<Row> fails SheetFault {
+// Returns the rows under the header, apart from blank ones. The `optional` columns follow
+// `columns` in each row, and are blank if the file lacks them. All the names are in lower case.
+pub fn rows(bytes: [u8], columns: [Str], optional: [Str] = []) -> List<Row> fails SheetFault {
   claim if succeeds {
-    every row in result { row.cells.size == columns.size }
+    every row in result { row.cells.size == columns.size + optional.size }
   }
 
   // **Rule 7.** The file is read to its end.
@@ -51,18 +52,25 @@ pub fn rows(bytes: [u8], columns: [Str]) -> List<Row> fails SheetFault {
 
   var reader = csv.reader(repaired, separator)
   header = read_header(edit reader)
-  positions = columns.map(name => position(header, name))
+  required = columns.map(name => position(header, name) else fail SheetFault.missing_column(name))
+  positions: List<Size?> =
+    required.map(at => some(at)) + optional.map(name => position(header, name))
   var found = List<Row>()
   while advance(edit reader) {
     found.push(Row {
       line: reader.line,
-      cells: positions.map(at => if at < reader.row.size { "{reader.row[at].trim()}" } else { "" }),
-      may_be_shifted: may_be_shifted(reader.row, header.size, positions),
+      cells: positions.map(at => cell_at(reader.row, at)),
+      // A number in an optional column may be the second half of a required one.
+      may_be_shifted: may_be_shifted(reader.row, header.size, required),
       has_decimal_commas: separator != ',',
     })
   }
 
   found
+}
+
+fn cell_at(cells: [Text], position: Size?) -> Text {
+  if position is some(at) and at < cells.size { "{cells[at].trim()}" } else { "" }
 }
 
 // Breaks inside quotes change too, so that no name or line number depends on their kind.
@@ -116,7 +124,7 @@ fn advance(edit reader: csv.Reader) -> Bool {
   }
 }
 
-fn position(header: [Text], name: Str) -> Size {
+fn position(header: [Text], name: Str) -> Size? {
   if header.count(each_name => each_name == name) > 1 { fail SheetFault.repeated_column(name) }
-  header.find_where(each_name => each_name == name) else fail SheetFault.missing_column(name)
+  header.find_where(each_name => each_name == name)
 }

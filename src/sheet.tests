@@ -178,3 +178,20 @@ test "whichever cell a stray separator splits, a number is never taken from the 
   number = number_in("{header}\n{cells.join(between)}")
   expect number is none or (number == 7.0 and columns[split].0 != "size")
 }
+
+fn with_optional(text: Str) -> List<Row> { rows(text, ["name", "size"], ["age", "make"]) }
+
+test "an optional column is read wherever it is, and is blank if it's absent" {
+  expect with_optional(" MAKE ;name;size\n x ;T1;7")[0].cells == ["T1", "7", "", "x"]
+  expect with_optional("name,size,make,age\nT1,7,x")[0].cells == ["T1", "7", "", "x"]
+  expect with_optional("name,size\nT1,7,x,y")[0].cells == ["T1", "7", "", ""]
+}
+
+test "an optional column can't be repeated" {
+  expect with_optional("name,age,size,Age\nT1,3,7,3") fails :repeated_column("age")
+}
+
+test "a number that's split into an optional column isn't read as two" {
+  expect with_optional("name,size,age\nT1,7,5,")[0].number(each(1, 2)) is none
+  expect with_optional("name,age,size,make\nT1,5,7,x,")[0].number(1) == 7.0
+}
