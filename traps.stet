@@ -35,7 +35,8 @@ pub SurveyError is Shown {
 claim before wav.window_powers(_) inside io.File.fail_if_changed { true }
 
 // Labels the traps of one session. `folder` has a TRAP.wav and a TRAP.csv for each, and `sheet` is
-// the path of a CSV file with the columns trap and pressure_barg.
+// the path of a CSV file with the columns trap and pressure_barg. It may also have trap_type,
+// in_service, return_barg and orifice_mm.
 //
 // Returns a report for each trap on the sheet, in its order, and then one for each recording that
 // isn't on it.
@@ -52,7 +53,7 @@ export fn survey(folder: Str, sheet: Str, settings: Settings) waits -> List<Repo
     }
   }
 
-  // **Rules 6 and 7.** No trap is left out or made up, and each has its own pressure.
+  // **Rules 6 and 7.** No trap is left out or made up, and each has its own pressure and details.
   claim if succeeds {
     any io.read(sheet_path, _) returned bytes {
       sheet_path == system.any_path(sheet)
@@ -100,13 +101,13 @@ export fn survey(folder: Str, sheet: Str, settings: Settings) waits -> List<Repo
   for done, trap in recorded {
     invariant on_sheet.entry_list().is_prefix_of(entries.entry_list())
     invariant every at in on_sheet.size..entries.size {
-      entries.entry_list()[at].value is :unknown(:not_listed)
+      entries.entry_list()[at].value.pressure is :unknown(:not_listed)
         and recorded.has(entries.entry_list()[at].key)
     }
 
     invariant every at in 0..done { entries.has(recorded[at]) }
 
-    if not entries.has(trap) { entries[trap] = :unknown(:not_listed) }
+    if not entries.has(trap) { entries[trap] = Entry { pressure: :unknown(:not_listed) } }
   }
 
   var found = List<Report>()
@@ -114,7 +115,7 @@ export fn survey(folder: Str, sheet: Str, settings: Settings) waits -> List<Repo
     invariant found.size + _rest.size() == entries.size
     invariant every at, report in found {
       report.trap == entries.entry_list()[at].key
-        and reports.has_pressure_of(report, entries.entry_list()[at].value)
+        and reports.has_entry(report, entries.entry_list()[at].value)
     }
 
     found.push(reports.report(trap, entry, files.recording(trap), files.log(trap), settings))
@@ -137,11 +138,12 @@ export fn saturation_at(pressure: LinePressure) -> Degrees {
   steam.saturation(pressure)
 }
 
-// Whether the reports begin with the sheet's traps and their pressures, and any others have none.
+// Whether the reports begin with the sheet's traps and their entries, and any others have no
+// pressure.
 spec fn follows_sheet(found: [Report], listed: Map<Text, Entry>) -> Bool {
   found.size >= listed.size
     and (every at, entry in listed.entry_list() {
-      found[at].trap == entry.key and reports.has_pressure_of(found[at], entry.value)
+      found[at].trap == entry.key and reports.has_entry(found[at], entry.value)
     })
     and every at in listed.size..found.size { found[at].pressure is none }
 }

@@ -140,6 +140,47 @@ test "two dropouts don't make a blowing trap cycling" {
   expect "{report_on(file, "0,168,165").label}" == expected
 }
 
+// Surveys these traps, each with continuous sound and 165 °C downstream.
+fn survey_of_blowing(traps: [Str], sheet_lines: [Str]) -> List<Report> {
+  for trap in traps { record(trap, continuous, 168, 165) }
+  Fs.write_file("sheet.csv", sheet_lines.join("\n"))
+  survey("day", "sheet.csv", Settings { margin: 10 })
+}
+
+test "a bad or conflicting detail makes just its trap unreadable" {
+  found = survey_of_blowing(
+    ["T1", "T2", "T3", "T4"],
+    [
+      "trap,pressure_barg,trap_type,orifice_mm,in_service",
+      "T1,7,flaot,3,",
+      "T2,7,disc,0.04,",
+      "T3,7,disc,3,no",
+      "T3,7,disc,3,",
+      "T4,7,DISC,3,",
+      "T4,7,disc,3.04,",
+    ],
+  )
+  expect found.map(report => "{report.label}") == [
+    "unreadable: the trap_type on line 2 isn't disc, bucket, float or thermostatic",
+    "unreadable: the orifice_mm on line 3 isn't a number from 0.1 to 50 mm",
+    "unreadable: the in_service on line 5 differs from an earlier line's",
+    "blowing through",
+  ]
+}
+
+test "a sheet with two orifice columns fails the survey" {
+  expect survey_of_blowing(
+    ["T1"],
+    ["trap,pressure_barg,orifice_mm,orifice_mm", "T1,7,3,3"],
+  ) fails :bad_sheet(:repeated_column("orifice_mm"))
+}
+
+test "a decimal comma that splits a pressure doesn't give an orifice" {
+  found = survey_of_blowing(["T1"], ["trap,pressure_barg,orifice_mm", "T1,7,5,"])
+  expect found[0].label == :unreadable(:pressure(:bad_pressure(2)))
+  expect found[0].details.orifice is none
+}
+
 test "a trap that's only on the sheet, or only recorded, is still reported" {
   record("unlisted", "#####", 169, 165)
   list_at_7_bar(["skipped", "skipped"])

@@ -1,5 +1,6 @@
 // Decides a trap's label from its evidence.
 
+import ./details { DetailFault }
 import ./duty { Duty }
 import ./pressures { PressureFault }
 import ./readings { LogFault, PipeTemperature, Temperatures }
@@ -17,6 +18,7 @@ pub type Label = cycling | leaking | blowing_through | plugged | unreadable(Reas
 // Why a trap has no other label.
 pub type Reason =
   | pressure(PressureFault)
+  | detail(DetailFault)
   | recording_file(FileFault)
   | recording(AudioFault)
   | no_signal
@@ -50,6 +52,7 @@ pub Reason is Shown {
   fn text(self) -> Text {
     match self {
       :pressure(fault) => "the pressure {fault}"
+      :detail(fault) => "the {fault}"
       :recording_file(fault) => "the recording {fault}"
       :recording(fault) => "the recording {fault}"
       :no_signal => "the probe gave no signal"

@@ -1,7 +1,8 @@
-// Reads the sheet of line pressures.
+// Reads the sheet of line pressures and traps' details.
 
+import ./details { DetailFault, Details }
 import ./sheet { Row, SheetFault }
-import ./steam { Bar, LinePressure }
+import ./steam { LinePressure }
 
 // Why a trap has no pressure. A number is a line of the sheet, counted from 1.
 pub type PressureFault = not_listed | bad_pressure(Int) | conflicting(Int)
@@ -16,11 +17,15 @@ pub PressureFault is Shown {
   }
 }
 
-pub type Entry = known(LinePressure) | unknown(PressureFault)
+pub type Pressure = known(LinePressure) | unknown(PressureFault)
 
-// Returns each trap's entry, in the sheet's order. A bad pressure only spoils its own trap.
+// What the sheet says of one trap. `fault` is the first in its details.
+pub data Entry { pressure: Pressure, details: Details = Details {}, fault: DetailFault? = none }
+
+// Returns each trap's entry, in the sheet's order. A bad pressure or detail only spoils its own
+// trap.
 pub fn parse(bytes: [u8]) -> Map<Text, Entry> fails SheetFault {
-  claim if sheet.rows(bytes, ["trap", "pressure_barg"]) returns rows {
+  claim if sheet.rows(bytes, ["trap", "pressure_barg"], details.columns) returns rows {
     fails == rows.any(row => row.cells[0].is_empty())
       and if succeeds { are_entries_of(result, rows) }
   } else {
@@ -28,7 +33,7 @@ pub fn parse(bytes: [u8]) -> Map<Text, Entry> fails SheetFault {
   }
 
   var entries = Map<Text, Entry>()
-  rows = sheet.rows(bytes, ["trap", "pressure_barg"])
+  rows = sheet.rows(bytes, ["trap", "pressure_barg"], details.columns)
   for at, row in rows {
     invariant are_entries_of(entries, rows[..at])
 
@@ -37,41 +42,61 @@ pub fn parse(bytes: [u8]) -> Map<Text, Entry> fails SheetFault {
     // Skipping this row could drop a trap from the survey, and no report could name it.
     if trap.is_empty() { fail :bad_line(row.line) }
 
-    entries[trap] = match (entries.get(trap), pressure_in(row)) {
-      (some(:unknown(fault)), _) => :unknown(fault)
-      (_, none) => :unknown(:bad_pressure(row.line))
-      (some(:known(earlier)), some(pressure)) if earlier != pressure =>
-        :unknown(:conflicting(row.line))
-      (_, some(pressure)) => :known(pressure)
-    }
+    entries[trap] = with_row(entries.get(trap), row)
   }
 
   entries
 }
 
-fn pressure_in(row: Row) -> LinePressure? {
-  require row.cells.size == 2
+// `earlier` is what the trap's earlier rows gave, if it has any.
+fn with_row(earlier: Entry?, row: Row) -> Entry {
+  require row.cells.size == 6
 
-  LinePressure.of(try Bar.from_float(try row.number(1), :half_even))
+  pressure: Pressure = match (earlier?.pressure, pressure_in(row)) {
+    (some(:unknown(fault)), _) => :unknown(fault)
+    (_, none) => :unknown(:bad_pressure(row.line))
+    (some(:known(first)), some(bar)) if first != bar => :unknown(:conflicting(row.line))
+    (_, some(bar)) => :known(bar)
+  }
+
+  given = details.given_in(row)
+  agreed = earlier?.details else given
+  Entry {
+    pressure,
+    details: agreed.shared_with(given),
+    fault: earlier?.fault else details.fault_in(row, agreed),
+  }
 }
 
-// **Rules 6 and 7.** Every row's trap has an entry, and no other does. A trap has a pressure
-// exactly when all of its rows give that same pressure.
+fn pressure_in(row: Row) -> LinePressure? {
+  require row.cells.size == 6
+
+  steam.line_pressure(try row.number(1))
+}
+
+// **Rules 6 and 7.** Every row's trap has an entry, which is from its own rows, and no other does.
 spec fn are_entries_of(entries: Map<Text, Entry>, rows: [Row]) -> Bool {
-  (every row in rows { row.cells.size == 2 and entries.has(row.cells[0]) })
+  (every row in rows { row.cells.size == 6 and entries.has(row.cells[0]) })
     and every trap, entry in entries {
-      match entry {
-        :known(bar) => (any row in rows { row.cells[0] == trap })
-          and every row in rows { row.cells[0] != trap or pressure_in(row) == bar }
-        :unknown(:bad_pressure(line)) => any row in rows {
-          row.cells[0] == trap and row.line == line and pressure_in(row) is none
-        }
-        :unknown(:conflicting(line)) => any row in rows {
-          row.cells[0] == trap and row.line == line and any other in rows {
-            other.cells[0] == trap and pressure_in(other) != pressure_in(row)
-          }
-        }
-        :unknown(:not_listed) => false
+      is_pressure_of(entry.pressure, trap, rows)
+        and details.are_details_of(entry.details, trap, rows)
+        and details.is_fault_of(entry.fault, entry.details, trap, rows)
+    }
+}
+
+// A trap has a pressure exactly when all of its rows give that same pressure.
+spec fn is_pressure_of(pressure: Pressure, trap: Str, rows: [Row]) -> Bool {
+  match pressure {
+    :known(bar) => (any row in rows { row.cells[0] == trap })
+      and every row in rows { row.cells[0] != trap or pressure_in(row) == bar }
+    :unknown(:bad_pressure(line)) => any row in rows {
+      row.cells[0] == trap and row.line == line and pressure_in(row) is none
+    }
+    :unknown(:conflicting(line)) => any row in rows {
+      row.cells[0] == trap and row.line == line and any other in rows {
+        other.cells[0] == trap and pressure_in(other) != pressure_in(row)
       }
     }
+    :unknown(:not_listed) => false
+  }
 }

@@ -1,4 +1,6 @@
-fn sheet_of(pairs: [(Text, Entry)]) -> Map<Text, Entry> { Map.of_pairs(pairs) }
+fn sheet_of(pairs: [(Text, Pressure)]) -> Map<Text, Entry> {
+  Map.of(pairs, ((trap, pressure)) => (trap, Entry { pressure }))
+}
 
 test "columns are found by name, and traps keep the sheet's order" {
   entries =
@@ -48,4 +50,66 @@ test "a sheet that can't be trusted is refused" {
 
 test "an inch mark in a cell is plain text" {
   expect parse("trap,size,pressure_barg\nT1,3/4\",7") == sheet_of([("T1", :known(7))])
+}
+
+// The entry of a trap that has a row at 7 bar with each of these details.
+fn entry_with(rows: [Str]) -> Entry {
+  header = "trap;pressure_barg;trap_type;in_service;return_barg;orifice_mm\n"
+  parse(header + rows.map(row => "T1;7;{row}\n").join(""))["T1"]
+}
+
+test "details may be in any case, and are rounded before they're checked or compared" {
+  (row, expected) = each(
+    (";;;", Details {}),
+    (
+      "Disc;YES;0;3",
+      Details { trap_type: :disc, in_service: true, return_pressure: 0, orifice: 3 },
+    ),
+    (" BUCKET ;No", Details { trap_type: :bucket, in_service: false }),
+    ("float;;-1,0074;0,051", Details { trap_type: :float, return_pressure: -1.007, orifice: 0.1 }),
+    ("thermoStatic;;2.0015", Details { trap_type: :thermostatic, return_pressure: 2.002 }),
+    (";;219.6264;50.05", Details { return_pressure: 219.626, orifice: 50 }),
+  )
+  expect entry_with([row]) == Entry { pressure: :known(7), details: expected }
+  expect entry_with([row, row.upper_ascii()]) == entry_with([row])
+  expect entry_with([";;2;3", ";;2.0004;3.04"]).fault is none
+}
+
+test "a bad detail is named by its column and line, and isn't given" {
+  (row, column) = each(
+    ("{each("flaot", "float trap", "1")};;;", details.Column.trap_type),
+    (";{each("y", "true", "0")};;", details.Column.in_service),
+    (";;{each("low", "NaN", "-1.008", "219.627")};", details.Column.return_barg),
+    (";;;{each("0", "0.05", "50.06", "-3", "3mm", "1e300")}", details.Column.orifice_mm),
+  )
+  expect entry_with([row]) == Entry { pressure: :known(7), fault: :bad_cell(column, 2) }
+  expect entry_with([";;;", row]) == Entry { pressure: :known(7), fault: :bad_cell(column, 3) }
+}
+
+test "rows that differ in a detail, even by a blank, lose just that detail" {
+  row = "disc;no;2;3"
+  all = entry_with([row]).details
+  (other, column, kept) = each(
+    ("{each("float", "")};no;2;3", details.Column.trap_type, Details { ..all, trap_type: none }),
+    ("disc;{each("yes", "")};2;3", details.Column.in_service, Details { ..all, in_service: none }),
+    (
+      "disc;no;{each("0", "")};3",
+      details.Column.return_barg,
+      Details { ..all, return_pressure: none },
+    ),
+    ("disc;no;2;{each("3.1", "")}", details.Column.orifice_mm, Details { ..all, orifice: none }),
+  )
+  expected = Entry { pressure: :known(7), details: kept, fault: :conflicting(column, 3) }
+  expect entry_with([row, other, row]) == expected
+  expect entry_with([other, row, row]) == expected
+}
+
+test "of several faults, the first line's first is named" {
+  expect entry_with(["disc;;;0", "flaot;;;"]).fault == :bad_cell(:orifice_mm, 2)
+  expect entry_with(["disc;yes;;", "disc;no;low;0"]).fault == :conflicting(:in_service, 3)
+}
+
+test "a detail's column can't be repeated" {
+  name = each(details.Column.all).name
+  expect parse("trap,{name},pressure_barg,{name}\nT1,,7,") fails :repeated_column(it) and it == name
 }

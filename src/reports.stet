@@ -1,5 +1,6 @@
 // Puts one trap's evidence together, and labels it.
 
+import ./details { Details }
 import ./duty { Duty, Span }
 import ./labels { Label, Margin, Reason, Spread }
 import ./pressures { Entry }
@@ -34,6 +35,9 @@ pub data Report {
   pressure: LinePressure? = none,
   // The saturation temperature at that pressure, in °C.
   saturation: Degrees? = none,
+  details: Details = Details {},
+  // The saturation temperature at the return line's pressure, in °C.
+  return_saturation: Degrees? = none,
   duty: Duty? = none,
   temperatures: Temperatures? = none,
   // The mean level of the sound. It's minus infinity if there was none at all.
@@ -43,8 +47,8 @@ pub data Report {
 // What came of reading one of a trap's files.
 pub type Loaded<T> = loaded(T) | failed(Reason)
 
-// If several things are wrong, the label names the first of the pressure, the recording and the
-// log.
+// If several things are wrong, the label names the first of the pressure, the details, the
+// recording and the log.
 pub fn report(
   trap: Str,
   entry: Entry,
@@ -54,20 +58,22 @@ pub fn report(
 ) -> Report {
   claim result.trap == trap
   claim is_justified(result, settings)
-  claim has_pressure_of(result, entry)
+  claim has_entry(result, entry)
   claim has_duty_of(result, recording, settings)
   claim has_means_of(result, recording, log, settings)
   claim is_steady_if_faulty(result.label, recording, log, settings)
   claim is_unreadable_if_dead(result.label, recording, settings)
   claim names_first_fault(result.label, entry, recording, log, settings)
 
-  pressure: LinePressure? = if entry is :known(bar) { bar } else { none }
+  pressure: LinePressure? = if entry.pressure is :known(bar) { bar } else { none }
   saturation = pressure.map(bar => steam.saturation(bar))
+  return_saturation = entry.details.return_pressure.map(bar => steam.saturation(bar))
   observed = observe(recording, log, settings)
-  label: Label = match (entry, observed) {
-    (:unknown(fault), _) => :unreadable(:pressure(fault))
-    (_, :partly(_, reason)) => :unreadable(reason)
-    (:known(bar), :fully(heard, means)) => labels.decide(
+  label: Label = match (entry.pressure, entry.fault, observed) {
+    (:unknown(fault), _, _) => :unreadable(:pressure(fault))
+    (_, some(fault), _) => :unreadable(:detail(fault))
+    (_, _, :partly(_, reason)) => :unreadable(reason)
+    (:known(bar), none, :fully(heard, means)) => labels.decide(
       heard,
       means.temperatures,
       steam.saturation(bar),
@@ -76,13 +82,11 @@ pub fn report(
     )
   }
 
+  listed = Report { trap, label, pressure, saturation, details: entry.details, return_saturation }
   match observed {
-    :partly(heard, _) => Report { trap, label, pressure, saturation, duty: heard }
+    :partly(heard, _) => Report { ..listed, duty: heard }
     :fully(heard, Means { temperatures, sound_dbfs }) => Report {
-      trap,
-      label,
-      pressure,
-      saturation,
+      ..listed,
       duty: heard,
       temperatures,
       sound_dbfs,
@@ -127,13 +131,15 @@ fn listen(powers: [F64], settings: Settings) -> Duty {
   duty.measure(is_loud, settings.min_stretch, settings.min_length)
 }
 
-// **Rule 6.** If the report holds all of the evidence, its label meets rules 1 to 4 by that
-// evidence, and is the one that the table gives. Otherwise the trap is unreadable.
+// **Rule 6.** If the report holds all of the evidence, and its details had no fault, its label
+// meets rules 1 to 4 by that evidence, and is the one that the table gives. Otherwise the trap is
+// unreadable.
 pub spec fn is_justified(found: Report, settings: Settings) -> Bool {
   Settings { margin, max_spread, .. } = settings
   if found.pressure is some(bar)
       and found.duty is some(heard)
-      and found.temperatures is some(temperatures) {
+      and found.temperatures is some(temperatures)
+      and found.label is not :unreadable(:detail(_)) {
     found.saturation is some(saturation)
       and saturation == steam.saturation(bar)
       and labels.is_supported(found.label, heard, temperatures, saturation, margin)
@@ -143,12 +149,19 @@ pub spec fn is_justified(found: Report, settings: Settings) -> Bool {
   }
 }
 
-// **Rule 6.** The report has the entry's pressure and the saturation at it, or else neither.
-pub spec fn has_pressure_of(found: Report, entry: Entry) -> Bool {
-  match entry {
+// **Rule 6.** The report has the entry's pressure and details, and saturation at each pressure that
+// it has. A fault in the details makes the trap unreadable, and none is made up.
+pub spec fn has_entry(found: Report, entry: Entry) -> Bool {
+  has_pressure = match entry.pressure {
     :known(bar) => found.pressure == bar and found.saturation == steam.saturation(bar)
     :unknown(_) => found.pressure is none and found.saturation is none
   }
+
+  has_pressure
+    and found.details == entry.details
+    and found.return_saturation == entry.details.return_pressure.map(bar => steam.saturation(bar))
+    and (entry.fault is none or found.label is :unreadable(_))
+    and if found.label is :unreadable(:detail(fault)) { entry.fault == fault } else { true }
 }
 
 // **Rule 6.** The report has the recording's duty pattern under these settings, if it was usable.
@@ -215,7 +228,8 @@ spec fn is_flat(powers: [F64], start: Int, end: Int) -> Bool {
   0 <= start and end <= powers.size and every at in start..end { powers[at] == 0.0 }
 }
 
-// A trap with a bad input is unreadable for the first of its pressure, its recording and its log.
+// A trap with a bad input is unreadable for the first of its pressure, its details, its recording
+// and its log.
 spec fn names_first_fault(
   label: Label,
   entry: Entry,
@@ -223,8 +237,9 @@ spec fn names_first_fault(
   log: Loaded<List<Logged>>,
   settings: Settings,
 ) -> Bool {
-  match (entry, recording, log) {
+  match (entry.pressure, recording, log) {
     (:unknown(fault), _, _) => label == :unreadable(:pressure(fault))
+    _ if entry.fault is some(fault) => label == :unreadable(:detail(fault))
     _ if is_dead(recording, settings) => label == :unreadable(:no_signal)
     (_, :failed(reason), _) | (_, _, :failed(reason)) => label == :unreadable(reason)
     else => label != :unreadable(:no_signal)

@@ -1,4 +1,6 @@
 const usual = Settings { margin: 10 }
+const at_7_bar = Entry { pressure: :known(7) }
+const unlisted = Entry { pressure: :unknown(:not_listed) }
 
 // Twenty seconds at one level.
 fn steady(power: F64) -> Loaded<Powers> { :loaded(List.filled(200, power)) }
@@ -8,7 +10,7 @@ fn log_of(downstream: F64, seconds: F64 = 1.0) -> Loaded<List<Logged>> {
 }
 
 test "a label comes with all of its evidence" {
-  expect report("T1", :known(7), steady(1.0), log_of(165.0), usual) == Report {
+  expect report("T1", at_7_bar, steady(1.0), log_of(165.0), usual) == Report {
     trap: "T1",
     label: :blowing_through,
     pressure: 7,
@@ -31,7 +33,7 @@ test "each setting is obeyed" {
     (Settings { ..usual, min_length: 20 }, Label.blowing_through),
     (Settings { ..usual, min_length: 20.1 }, Label.unreadable(:too_short)),
   )
-  expect report("T1", :known(7), :loaded(powers), log_of(165.0), settings).label == expected
+  expect report("T1", at_7_bar, :loaded(powers), log_of(165.0), settings).label == expected
 }
 
 test "the defaults are the ones that README.md gives" {
@@ -56,14 +58,14 @@ test "digital silence is quiet, however low the level is set" {
 }
 
 test "with no pressure, the sound and the temperatures are still reported" {
-  found = report("T1", :unknown(:not_listed), steady(1.0), log_of(165.0), usual)
+  found = report("T1", unlisted, steady(1.0), log_of(165.0), usual)
   expect "{found.label}" == "unreadable: the pressure isn't on the sheet"
   expect found.saturation is none and found.duty is not none and found.temperatures is not none
 }
 
 test "with no usable log, the sound and saturation are still reported" {
-  missing = report("T1", :known(7), steady(1.0), :failed(:log_file(:missing)), usual)
-  late = report("T1", :known(7), steady(1.0), log_of(165.0, seconds: 21.0), usual)
+  missing = report("T1", at_7_bar, steady(1.0), :failed(:log_file(:missing)), usual)
+  late = report("T1", at_7_bar, steady(1.0), log_of(165.0, seconds: 21.0), usual)
   expect missing.label == :unreadable(:log_file(:missing))
   expect late.label == :unreadable(:log(:none_during_recording))
   for found in [missing, late] {
@@ -72,7 +74,7 @@ test "with no usable log, the sound and saturation are still reported" {
 }
 
 test "with no recording, only saturation is reported" {
-  expect report("T1", :known(7), :failed(:recording(:cut_short)), log_of(165.0), usual) == Report {
+  expect report("T1", at_7_bar, :failed(:recording(:cut_short)), log_of(165.0), usual) == Report {
     trap: "T1",
     label: :unreadable(:recording(:cut_short)),
     pressure: 7,
@@ -85,7 +87,7 @@ test "flat windows are a dead probe if they last as long as a pause, anywhere, a
   flat_count = min_stretch.units - each(0, 1)
   start = each(0, 77, 200 - flat_count)
   powers = List.filled_by(200, at => if start <= at < start + flat_count { 0.0 } else { 1.0 })
-  found = report("T1", :known(7), :loaded(powers), log_of(165.0), Settings { ..usual, min_stretch })
+  found = report("T1", at_7_bar, :loaded(powers), log_of(165.0), Settings { ..usual, min_stretch })
   if flat_count == min_stretch.units {
     expect found.label == :unreadable(:no_signal)
   } else {
@@ -96,8 +98,29 @@ test "flat windows are a dead probe if they last as long as a pause, anywhere, a
 
 test "a dead probe ranks after the pressure and before the log, and leaves only saturation" {
   log = each(log_of(165.0), log_of(165.0, seconds: 21.0), :failed(:log_file(:missing)))
-  expect report("T1", :known(7), steady(0.0), log, usual)
+  expect report("T1", at_7_bar, steady(0.0), log, usual)
     == Report { trap: "T1", label: :unreadable(:no_signal), pressure: 7, saturation: 170.5 }
-  expect report("T1", :unknown(:not_listed), steady(0.0), log, usual)
+  expect report("T1", unlisted, steady(0.0), log, usual)
     == Report { trap: "T1", label: :unreadable(:pressure(:not_listed)) }
+}
+
+test "a bad detail ranks after the pressure and before the files, and the evidence is kept" {
+  details = Details { return_pressure: 6, orifice: 3 }
+  entry = Entry { ..at_7_bar, details, fault: :bad_cell(:trap_type, 2) }
+  (recording, log) =
+    (each(steady(1.0), steady(0.0)), each(log_of(165.0), :failed(:log_file(:missing))))
+  expect report("T1", entry, recording, log, usual) == Report {
+    ..report("T1", at_7_bar, recording, log, usual),
+    label: :unreadable(:detail(:bad_cell(:trap_type, 2))),
+    details,
+    return_saturation: 165,
+  }
+
+  expect report(
+    "T1",
+    Entry { ..entry, pressure: :unknown(:conflicting(9)) },
+    recording,
+    log,
+    usual,
+  ).label == :unreadable(:pressure(:conflicting(9)))
 }

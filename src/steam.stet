@@ -10,6 +10,11 @@ pub type Bar = Decimal(3)
 // triple point and its critical point.
 pub type LinePressure = Bar where -1.007 <= it <= 219.626
 
+// Returns none unless the pressure is in range once it's rounded.
+pub fn line_pressure(bar: F64) -> LinePressure? {
+  LinePressure.of(try Bar.from_float(bar, :half_even))
+}
+
 const atmosphere_pascals = 101_325
 const pascals_per_millibar = 100
 const critical_tenths = 3739
