@@ -181,6 +181,39 @@ test "a decimal comma that splits a pressure doesn't give an orifice" {
   expect found[0].details.orifice is none
 }
 
+// Surveys trap A, with whatever files it has. `cells` are its pressure and then the named details.
+fn report_with(columns: Str, cells: Str, settings: Settings = Settings { margin: 10 }) -> Report {
+  Fs.write_file("day/sheet.csv", "trap,pressure_barg,{columns}\nA,{cells}\n")
+  [report] = survey("day", "day/sheet.csv", settings) else panic("there's one trap")
+  report
+}
+
+test "a trap that's valved off isn't plugged, and keeps its evidence" {
+  record("A", silent, 20, 20)
+  found = report_with("in_service", "7,NO")
+  expect "{found.label}" == "unreadable: it's out of service"
+  expect found.duty?.pattern == :silent and found.temperatures == readings.constant(20, 20)
+  expect report_with("in_service", each("7,yes", "7,")).label == :plugged
+}
+
+test "a trap is out of service whatever else is wrong or missing" {
+  cells = each(",no,,", "7,no,flaot,", "7,no,,8", "7,no,,,old,rusty", "7,no,disc,\nA,8,No,float,1")
+  expect report_with("in_service,trap_type,return_barg", cells).label
+    == :unreadable(:out_of_service)
+}
+
+test "a trap whose return pressure isn't below its line's can't drain, with or without files" {
+  expect report_with("return_barg", "7,7").label == :unreadable(:cannot_drain)
+  expect report_with("return_barg,orifice_mm", "7,7,0").label
+    == :unreadable(:detail(:bad_cell(:orifice_mm, 2)))
+
+  record("A", silent, 20, 20)
+  found = report_with("return_barg", each("7,7", "7,6.9996", "7,8"))
+  expect found.label == :unreadable(:cannot_drain)
+  expect found.duty is not none and found.temperatures is not none
+  expect report_with("return_barg", "7,6.999").label == :plugged
+}
+
 test "a trap that's only on the sheet, or only recorded, is still reported" {
   record("unlisted", "#####", 169, 165)
   list_at_7_bar(["skipped", "skipped"])

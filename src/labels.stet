@@ -17,8 +17,10 @@ pub type Label = cycling | leaking | blowing_through | plugged | unreadable(Reas
 
 // Why a trap has no other label.
 pub type Reason =
+  | out_of_service
   | pressure(PressureFault)
   | detail(DetailFault)
+  | cannot_drain
   | recording_file(FileFault)
   | recording(AudioFault)
   | no_signal
@@ -51,8 +53,10 @@ pub Label is Shown {
 pub Reason is Shown {
   fn text(self) -> Text {
     match self {
+      :out_of_service => "it's out of service"
       :pressure(fault) => "the pressure {fault}"
       :detail(fault) => "the {fault}"
+      :cannot_drain => "it can't drain, since its return pressure isn't below its line's"
       :recording_file(fault) => "the recording {fault}"
       :recording(fault) => "the recording {fault}"
       :no_signal => "the probe gave no signal"

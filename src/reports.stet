@@ -47,8 +47,8 @@ pub data Report {
 // What came of reading one of a trap's files.
 pub type Loaded<T> = loaded(T) | failed(Reason)
 
-// If several things are wrong, the label names the first of the pressure, the details, the
-// recording and the log.
+// If several things are wrong, the label names the first: what the sheet says, then the recording,
+// and then the log.
 pub fn report(
   trap: Str,
   entry: Entry,
@@ -70,8 +70,10 @@ pub fn report(
   return_saturation = entry.details.return_pressure.map(bar => steam.saturation(bar))
   observed = observe(recording, log, settings)
   label: Label = match (entry.pressure, entry.fault, observed) {
+    _ if entry.details.in_service == false => :unreadable(:out_of_service)
     (:unknown(fault), _, _) => :unreadable(:pressure(fault))
     (_, some(fault), _) => :unreadable(:detail(fault))
+    (:known(bar), _, _) if not can_drain(bar, entry.details) => :unreadable(:cannot_drain)
     (_, _, :partly(_, reason)) => :unreadable(reason)
     (:known(bar), none, :fully(heard, means)) => labels.decide(
       heard,
@@ -92,6 +94,10 @@ pub fn report(
       sound_dbfs,
     }
   }
+}
+
+fn can_drain(line: LinePressure, details: Details) -> Bool {
+  if details.return_pressure is some(back) { back < line } else { true }
 }
 
 // How much a trap's two files showed.
@@ -131,12 +137,15 @@ fn listen(powers: [F64], settings: Settings) -> Duty {
   duty.measure(is_loud, settings.min_stretch, settings.min_length)
 }
 
-// **Rule 6.** If the report holds all of the evidence, and its details had no fault, its label
-// meets rules 1 to 4 by that evidence, and is the one that the table gives. Otherwise the trap is
-// unreadable.
+// **Rules 6 and 13.** A trap is unreadable as out of service exactly when its details say so. If
+// it can drain, has no bad detail and has all of its evidence, its label meets rules 1 to 4 by that
+// evidence, and is the one that the table gives. Any other trap is unreadable.
 pub spec fn is_justified(found: Report, settings: Settings) -> Bool {
   Settings { margin, max_spread, .. } = settings
+  if found.details.in_service == false { return found.label is :unreadable(:out_of_service) }
+  if found.label is :unreadable(:out_of_service) { return false }
   if found.pressure is some(bar)
+      and not is_backed_up(bar, found.details)
       and found.duty is some(heard)
       and found.temperatures is some(temperatures)
       and found.label is not :unreadable(:detail(_)) {
@@ -147,6 +156,10 @@ pub spec fn is_justified(found: Report, settings: Settings) -> Bool {
   } else {
     found.label is :unreadable(_)
   }
+}
+
+spec fn is_backed_up(line: LinePressure, details: Details) -> Bool {
+  details.return_pressure is some(back) and back >= line
 }
 
 // **Rule 6.** The report has the entry's pressure and details, and saturation at each pressure that
@@ -228,8 +241,7 @@ spec fn is_flat(powers: [F64], start: Int, end: Int) -> Bool {
   0 <= start and end <= powers.size and every at in start..end { powers[at] == 0.0 }
 }
 
-// A trap with a bad input is unreadable for the first of its pressure, its details, its recording
-// and its log.
+// A trap is unreadable for the first thing that's wrong with it, in this order.
 spec fn names_first_fault(
   label: Label,
   entry: Entry,
@@ -238,10 +250,12 @@ spec fn names_first_fault(
   settings: Settings,
 ) -> Bool {
   match (entry.pressure, recording, log) {
+    _ if entry.details.in_service == false => label == :unreadable(:out_of_service)
     (:unknown(fault), _, _) => label == :unreadable(:pressure(fault))
     _ if entry.fault is some(fault) => label == :unreadable(:detail(fault))
+    (:known(bar), _, _) if is_backed_up(bar, entry.details) => label == :unreadable(:cannot_drain)
     _ if is_dead(recording, settings) => label == :unreadable(:no_signal)
     (_, :failed(reason), _) | (_, _, :failed(reason)) => label == :unreadable(reason)
-    else => label != :unreadable(:no_signal)
+    else => label is not :unreadable(:no_signal | :cannot_drain)
   }
 }
