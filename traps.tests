@@ -214,6 +214,41 @@ test "a trap whose return pressure isn't below its line's can't drain, with or w
   expect report_with("return_barg", "7,6.999").label == :plugged
 }
 
+// Records trap A for 20 s, with these temperatures.
+fn record_readings(sketch: Str, upstream: Degrees, downstream: Degrees) {
+  Fs.write_file("day/A.wav", recorder.sketched(sketch))
+  Fs.write_file("day/A.csv", "seconds,upstream_c,downstream_c\n0,{upstream},{downstream}\n")
+}
+
+test "condensate in a return line under pressure isn't blow-through" {
+  (downstream, expected): (Degrees, labels.Label) = each(
+    (163, :unreadable(:no_hotter_than_condensate)),
+    (170, :unreadable(:no_hotter_than_condensate)),
+    (170.1, :blowing_through),
+    (150, :leaking),
+  )
+  record_readings(continuous, 168, downstream)
+  found = report_with("return_barg", "7,6")
+  expect found.return_saturation == 165
+  expect found.label == expected
+}
+
+test "a return line under vacuum doesn't lower the bar for blow-through" {
+  (downstream, expected): (Degrees, labels.Label) =
+    each((105, :unreadable(:no_hotter_than_condensate)), (105.1, :blowing_through))
+  record_readings(continuous, 107, downstream)
+  found = report_with("return_barg", "0.3,-0.5")
+  expect found.return_saturation == 82
+  expect found.label == expected
+}
+
+test "an unsteady trap that's no hotter than its return line's condensate keeps that reason" {
+  record("A", continuous, 168, 165)
+  Fs.write_file("day/A.csv", "seconds,upstream_c,downstream_c\n0,168,150\n20,168,180")
+  expect report_with("return_barg", "7,").label == :unreadable(:not_steady)
+  expect report_with("return_barg", "7,6").label == :unreadable(:no_hotter_than_condensate)
+}
+
 test "a trap that's only on the sheet, or only recorded, is still reported" {
   record("unlisted", "#####", 169, 165)
   list_at_7_bar(["skipped", "skipped"])

@@ -85,9 +85,11 @@ pub FileFault is Shown {
   }
 }
 
-// A good trap's condensate flashes down to 100 °C in an open return line, and a thermometer may
-// read a little high.
-const hottest_condensate: Degrees = 105
+// A good trap's condensate flashes down to saturation in its return line, which is 100 °C in an
+// open one, and a thermometer may read 5 °C high.
+fn hottest_condensate(return_saturation: PipeTemperature?) -> Degrees {
+  max(return_saturation else 100, 100) + 5
+}
 
 type Heat = cool | near | above
 
@@ -107,14 +109,19 @@ pub fn decide(
   saturation: PipeTemperature,
   margin: Margin,
   max_spread: Spread,
+  return_saturation: PipeTemperature? = none,
 ) -> Label {
   claim is_supported(result, duty, temperatures, saturation, margin)
-  claim follows_table(result, duty, temperatures, saturation, margin, max_spread)
+  claim follows_table(result, duty, temperatures, saturation, margin, max_spread, return_saturation)
+  claim is_faulty_without_details(result, duty, temperatures, saturation, margin, max_spread)
 
   // No fitter is sent to a trap that cycles, or for heat that boiling condensate explains on a
   // thermometer that reads up to 5 °C high.
   claim if result is :blowing_through | :leaking | :plugged { duty.gaps.size < 2 }
   claim if result is :blowing_through { temperatures.downstream - 5 > 100 }
+  claim if result is :blowing_through and return_saturation is some(condensate) {
+    temperatures.downstream - 5 > condensate
+  }
 
   // A trap that has gone cold is never passed as good.
   claim if saturation - temperatures.upstream > margin { result is not :cycling }
@@ -124,6 +131,7 @@ pub fn decide(
 
   upstream = heat(temperatures.upstream, saturation, margin)
   downstream = heat(temperatures.downstream, saturation, margin)
+  is_hotter_than_condensate = temperatures.downstream > hottest_condensate(return_saturation)
   label: Label = match (duty.pattern, upstream, downstream) {
     (:too_short, _, _) => :unreadable(:too_short)
     (:continuous, _, :cool) => :leaking
@@ -133,11 +141,8 @@ pub fn decide(
     (:intermittent, _, _) => :cycling
     (:silent, _, _) => :unreadable(:silent_but_hot)
     (:irregular, _, _) => :unreadable(:irregular_sound)
-    (:continuous, :near, :near) => if temperatures.downstream > hottest_condensate {
-      :blowing_through
-    } else {
-      :unreadable(:no_hotter_than_condensate)
-    }
+    (:continuous, :near, :near) if is_hotter_than_condensate => :blowing_through
+    (:continuous, :near, :near) => :unreadable(:no_hotter_than_condensate)
     (:continuous, _, _) => :unreadable(:above_saturation)
   }
 
@@ -179,6 +184,7 @@ pub spec fn follows_table(
   saturation: Degrees,
   margin: Degrees,
   max_spread: Degrees,
+  return_saturation: Degrees?,
 ) -> Bool {
   Temperatures { upstream, downstream, upstream_extremes, downstream_extremes } = temperatures
   is_steady = upstream_extremes.highest - upstream_extremes.lowest <= max_spread
@@ -192,7 +198,21 @@ pub spec fn follows_table(
         and low <= upstream <= high
         and low <= downstream <= high
         and downstream > 105
+        and not (return_saturation is some(condensate) and downstream <= condensate + 5)
         and is_steady)
     and (label is :plugged)
       == (duty.pattern is :silent and upstream < low and downstream < low and is_steady)
+}
+
+// **Rule 12.** A label that calls for a repair is also the table's for a trap with no details.
+pub spec fn is_faulty_without_details(
+  label: Label,
+  duty: Duty,
+  temperatures: Temperatures,
+  saturation: Degrees,
+  margin: Degrees,
+  max_spread: Degrees,
+) -> Bool {
+  label is :cycling | :unreadable(_)
+    or follows_table(label, duty, temperatures, saturation, margin, max_spread, none)
 }

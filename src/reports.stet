@@ -81,6 +81,7 @@ pub fn report(
       steam.saturation(bar),
       settings.margin,
       settings.max_spread,
+      return_saturation,
     )
   }
 
@@ -137,9 +138,9 @@ fn listen(powers: [F64], settings: Settings) -> Duty {
   duty.measure(is_loud, settings.min_stretch, settings.min_length)
 }
 
-// **Rules 6 and 13.** A trap is unreadable as out of service exactly when its details say so. If
-// it can drain, has no bad detail and has all of its evidence, its label meets rules 1 to 4 by that
-// evidence, and is the one that the table gives. Any other trap is unreadable.
+// **Rules 6, 12 and 13.** A trap is unreadable as out of service exactly when its details say so.
+// If it can drain, has no bad detail and has all of its evidence, its label meets rules 1 to 4 by
+// that evidence, and is the one that the table gives. Any other trap is unreadable.
 pub spec fn is_justified(found: Report, settings: Settings) -> Bool {
   Settings { margin, max_spread, .. } = settings
   if found.details.in_service == false { return found.label is :unreadable(:out_of_service) }
@@ -152,7 +153,12 @@ pub spec fn is_justified(found: Report, settings: Settings) -> Bool {
     found.saturation is some(saturation)
       and saturation == steam.saturation(bar)
       and labels.is_supported(found.label, heard, temperatures, saturation, margin)
-      and labels.follows_table(found.label, heard, temperatures, saturation, margin, max_spread)
+      and labels.follows_table(
+        found.label, heard, temperatures, saturation, margin, max_spread, found.return_saturation,
+      )
+      and labels.is_faulty_without_details(
+        found.label, heard, temperatures, saturation, margin, max_spread,
+      )
   } else {
     found.label is :unreadable(_)
   }
