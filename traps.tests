@@ -249,6 +249,25 @@ test "an unsteady trap that's no hotter than its return line's condensate keeps 
   expect report_with("return_barg", "7,6").label == :unreadable(:no_hotter_than_condensate)
 }
 
+test "a float trap that drains without a pause isn't leaking, and any other is" {
+  record("A", continuous, 168, 100)
+  expect "{report_with("trap_type", "7,Float").label}"
+    == "unreadable: a good float trap also drains without a pause"
+  expect report_with("trap_type", "7,{each("disc", "bucket", "thermostatic", "")}").label
+    == :leaking
+}
+
+test "a float trap can still blow through, be plugged or be unsteady" {
+  record("A", silent, 20, 20)
+  expect report_with("trap_type", "7,float").label == :plugged
+
+  record("A", continuous, 168, 165)
+  expect report_with("trap_type", "7,float").label == :blowing_through
+
+  Fs.write_file("day/A.csv", "seconds,upstream_c,downstream_c\n0,168,90\n20,168,130")
+  expect report_with("trap_type", "7,float").label == :unreadable(:not_steady)
+}
+
 test "a trap that's only on the sheet, or only recorded, is still reported" {
   record("unlisted", "#####", 169, 165)
   list_at_7_bar(["skipped", "skipped"])

@@ -1,6 +1,6 @@
 // Decides a trap's label from its evidence.
 
-import ./details { DetailFault }
+import ./details { DetailFault, TrapType }
 import ./duty { Duty }
 import ./pressures { PressureFault }
 import ./readings { LogFault, PipeTemperature, Temperatures }
@@ -34,6 +34,7 @@ pub type Reason =
   | above_saturation
   | no_hotter_than_condensate
   | not_steady
+  | drains_without_pause
 
 // Why one of a trap's files wasn't read. `failed` has the system's message.
 pub type FileFault = missing | ambiguous | failed(Text)
@@ -71,6 +72,7 @@ pub Reason is Shown {
       :no_hotter_than_condensate =>
         "at this pressure, condensate would be as hot as it is downstream"
       :not_steady => "its temperatures weren't steady"
+      :drains_without_pause => "a good float trap also drains without a pause"
     }
   }
 }
@@ -110,9 +112,12 @@ pub fn decide(
   margin: Margin,
   max_spread: Spread,
   return_saturation: PipeTemperature? = none,
+  trap_type: TrapType? = none,
 ) -> Label {
   claim is_supported(result, duty, temperatures, saturation, margin)
-  claim follows_table(result, duty, temperatures, saturation, margin, max_spread, return_saturation)
+  claim follows_table(
+    result, duty, temperatures, saturation, margin, max_spread, return_saturation, trap_type,
+  )
   claim is_faulty_without_details(result, duty, temperatures, saturation, margin, max_spread)
 
   // No fitter is sent to a trap that cycles, or for heat that boiling condensate explains on a
@@ -122,6 +127,9 @@ pub fn decide(
   claim if result is :blowing_through and return_saturation is some(condensate) {
     temperatures.downstream - 5 > condensate
   }
+
+  // Nor is one sent to a float trap for draining as a good one does.
+  claim if trap_type == :float { result is not :leaking }
 
   // A trap that has gone cold is never passed as good.
   claim if saturation - temperatures.upstream > margin { result is not :cycling }
@@ -151,6 +159,8 @@ pub fn decide(
   if label is :leaking | :blowing_through | :plugged and spread > max_spread {
     return :unreadable(:not_steady)
   }
+
+  if label is :leaking and trap_type == :float { return :unreadable(:drains_without_pause) }
 
   label
 }
@@ -185,6 +195,7 @@ pub spec fn follows_table(
   margin: Degrees,
   max_spread: Degrees,
   return_saturation: Degrees?,
+  trap_type: TrapType?,
 ) -> Bool {
   Temperatures { upstream, downstream, upstream_extremes, downstream_extremes } = temperatures
   is_steady = upstream_extremes.highest - upstream_extremes.lowest <= max_spread
@@ -192,7 +203,8 @@ pub spec fn follows_table(
   low = saturation - margin
   high = saturation + margin
   (label is :cycling) == (duty.gaps.size >= 2 and upstream >= low)
-    and (label is :leaking) == (duty.pattern is :continuous and downstream < low and is_steady)
+    and (label is :leaking)
+      == (duty.pattern is :continuous and downstream < low and is_steady and trap_type != :float)
     and (label is :blowing_through)
       == (duty.pattern is :continuous
         and low <= upstream <= high
@@ -214,5 +226,5 @@ pub spec fn is_faulty_without_details(
   max_spread: Degrees,
 ) -> Bool {
   label is :cycling | :unreadable(_)
-    or follows_table(label, duty, temperatures, saturation, margin, max_spread, none)
+    or follows_table(label, duty, temperatures, saturation, margin, max_spread, none, none)
 }

@@ -82,6 +82,7 @@ pub fn report(
       settings.margin,
       settings.max_spread,
       return_saturation,
+      entry.details.trap_type,
     )
   }
 
@@ -155,6 +156,7 @@ pub spec fn is_justified(found: Report, settings: Settings) -> Bool {
       and labels.is_supported(found.label, heard, temperatures, saturation, margin)
       and labels.follows_table(
         found.label, heard, temperatures, saturation, margin, max_spread, found.return_saturation,
+        found.details.trap_type,
       )
       and labels.is_faulty_without_details(
         found.label, heard, temperatures, saturation, margin, max_spread,
