@@ -268,6 +268,28 @@ test "a float trap can still blow through, be plugged or be unsteady" {
   expect report_with("trap_type", "7,float").label == :unreadable(:not_steady)
 }
 
+test "a quiet thermostatic trap is only plugged once it's colder than its subcooling explains" {
+  (upstream, expected): (Degrees, labels.Label) = each(
+    (150, :unreadable(:silent_but_hot)),
+    (130.5, :unreadable(:silent_but_hot)),
+    (130.4, :plugged),
+  )
+  record_readings(silent, upstream, 80)
+  expect report_with("trap_type", "7,thermostatic").label == expected
+  expect report_with("trap_type", "7,thermostatic", Settings { margin: 10, subcooling: 0 }).label
+    == :plugged
+}
+
+test "a thermostatic trap may cycle on subcooled condensate, but not blow through on it" {
+  record("A", three_gaps, 150, 80)
+  expect report_with("trap_type", "7,thermostatic").label == :cycling
+  expect report_with("trap_type", "7,{each("disc", "bucket", "float", "")}").label
+    == :unreadable(:cold_but_sounding)
+
+  record("A", continuous, 150, 165)
+  expect report_with("trap_type", "7,thermostatic").label == :unreadable(:sides_reversed)
+}
+
 test "a trap that's only on the sheet, or only recorded, is still reported" {
   record("unlisted", "#####", 169, 165)
   list_at_7_bar(["skipped", "skipped"])

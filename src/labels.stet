@@ -13,6 +13,9 @@ pub type Margin = Degrees where it >= 0
 // A side's highest reading less its lowest, in °C.
 pub type Spread = Degrees where it >= 0
 
+// How far below saturation a thermostatic trap lets condensate cool before it opens, in °C.
+pub type Subcooling = Degrees where it >= 0
+
 pub type Label = cycling | leaking | blowing_through | plugged | unreadable(Reason)
 
 // Why a trap has no other label.
@@ -93,11 +96,17 @@ fn hottest_condensate(return_saturation: PipeTemperature?) -> Degrees {
   max(return_saturation else 100, 100) + 5
 }
 
-type Heat = cool | near | above
+// A subcooled side is below the margin, but no colder than the condensate that its trap holds back.
+type Heat = cool | subcooled | near | above
 
-fn heat(temperature: PipeTemperature, saturation: PipeTemperature, margin: Margin) -> Heat {
+fn heat(
+  temperature: PipeTemperature,
+  saturation: PipeTemperature,
+  margin: Margin,
+  subcooling: Subcooling,
+) -> Heat {
   if saturation - temperature > margin {
-    :cool
+    if saturation - temperature - margin > subcooling { :cool } else { :subcooled }
   } else if temperature - saturation > margin {
     :above
   } else {
@@ -113,10 +122,12 @@ pub fn decide(
   max_spread: Spread,
   return_saturation: PipeTemperature? = none,
   trap_type: TrapType? = none,
+  subcooling: Subcooling = 0,
 ) -> Label {
   claim is_supported(result, duty, temperatures, saturation, margin)
   claim follows_table(
     result, duty, temperatures, saturation, margin, max_spread, return_saturation, trap_type,
+    subcooling,
   )
   claim is_faulty_without_details(result, duty, temperatures, saturation, margin, max_spread)
 
@@ -131,21 +142,29 @@ pub fn decide(
   // Nor is one sent to a float trap for draining as a good one does.
   claim if trap_type == :float { result is not :leaking }
 
-  // A trap that has gone cold is never passed as good.
-  claim if saturation - temperatures.upstream > margin { result is not :cycling }
+  // Or to a thermostatic one for holding back condensate that hasn't cooled yet.
+  claim if trap_type == :thermostatic and result is :plugged {
+    temperatures.upstream + margin + subcooling < saturation
+  }
+
+  // A trap that has gone cold is never passed as good. Only a thermostatic one may run cooler.
+  claim if saturation - temperatures.upstream > margin and result is :cycling {
+    trap_type == :thermostatic and saturation - temperatures.upstream <= margin + subcooling
+  }
 
   // A trap that's heard to pass something is never called plugged.
   claim if result is :plugged { duty.pattern is :silent }
 
-  upstream = heat(temperatures.upstream, saturation, margin)
-  downstream = heat(temperatures.downstream, saturation, margin)
+  held_back: Subcooling = if trap_type == :thermostatic { subcooling } else { 0 }
+  upstream = heat(temperatures.upstream, saturation, margin, subcooling: held_back)
+  downstream = heat(temperatures.downstream, saturation, margin, subcooling: 0)
   is_hotter_than_condensate = temperatures.downstream > hottest_condensate(return_saturation)
   label: Label = match (duty.pattern, upstream, downstream) {
     (:too_short, _, _) => :unreadable(:too_short)
     (:continuous, _, :cool) => :leaking
     (:silent, :cool, :cool) => :plugged
-    (_, :cool, :near | :above) => :unreadable(:sides_reversed)
-    (_, :cool, :cool) => :unreadable(:cold_but_sounding)
+    (_, :cool, :near | :above) | (:continuous, :subcooled, _) => :unreadable(:sides_reversed)
+    (_, :cool, _) => :unreadable(:cold_but_sounding)
     (:intermittent, _, _) => :cycling
     (:silent, _, _) => :unreadable(:silent_but_hot)
     (:irregular, _, _) => :unreadable(:irregular_sound)
@@ -196,13 +215,15 @@ pub spec fn follows_table(
   max_spread: Degrees,
   return_saturation: Degrees?,
   trap_type: TrapType?,
+  subcooling: Degrees,
 ) -> Bool {
   Temperatures { upstream, downstream, upstream_extremes, downstream_extremes } = temperatures
   is_steady = upstream_extremes.highest - upstream_extremes.lowest <= max_spread
     and downstream_extremes.highest - downstream_extremes.lowest <= max_spread
   low = saturation - margin
   high = saturation + margin
-  (label is :cycling) == (duty.gaps.size >= 2 and upstream >= low)
+  is_cool_upstream = upstream < if trap_type == :thermostatic { low - subcooling } else { low }
+  (label is :cycling) == (duty.gaps.size >= 2 and not is_cool_upstream)
     and (label is :leaking)
       == (duty.pattern is :continuous and downstream < low and is_steady and trap_type != :float)
     and (label is :blowing_through)
@@ -213,7 +234,7 @@ pub spec fn follows_table(
         and not (return_saturation is some(condensate) and downstream <= condensate + 5)
         and is_steady)
     and (label is :plugged)
-      == (duty.pattern is :silent and upstream < low and downstream < low and is_steady)
+      == (duty.pattern is :silent and is_cool_upstream and downstream < low and is_steady)
 }
 
 // **Rule 12.** A label that calls for a repair is also the table's for a trap with no details.
@@ -226,5 +247,5 @@ pub spec fn is_faulty_without_details(
   max_spread: Degrees,
 ) -> Bool {
   label is :cycling | :unreadable(_)
-    or follows_table(label, duty, temperatures, saturation, margin, max_spread, none, none)
+    or follows_table(label, duty, temperatures, saturation, margin, max_spread, none, none, 0)
 }

@@ -100,3 +100,42 @@ test "at low pressure, boiling condensate isn't blow-through" {
   expect label(continuous, 107, 105.1, saturation: 107.4) == :blowing_through
   expect label(continuous, 107, 97.3, saturation: 107.4) == :leaking
 }
+
+fn thermostatic_label(
+  sketch: Str,
+  upstream: PipeTemperature,
+  downstream: PipeTemperature,
+  subcooling: Subcooling = 30,
+) -> Label {
+  temperatures = readings.constant(upstream, downstream)
+  decide(
+    heard(sketch),
+    temperatures,
+    170.5,
+    10,
+    20,
+    trap_type: :thermostatic,
+    subcooling: subcooling,
+  )
+}
+
+test "a subcooled trap is judged as a hot one, unless its sound is continuous" {
+  upstream: PipeTemperature = each(130.5, 160.4)
+  downstream: PipeTemperature = each(80, 150, 165, 190)
+  sketch = each(intermittent, silent, "####..####", "#####")
+  expect thermostatic_label(sketch, upstream, downstream) == label(sketch, 169, downstream)
+  expect thermostatic_label(continuous, upstream, downstream)
+    == label(continuous, upstream, downstream)
+}
+
+test "a thermostatic trap that isn't subcooled is judged as any other" {
+  upstream: PipeTemperature = each(130.4, 160.5, 180.6)
+  downstream: PipeTemperature = each(80, 150, 165, 190)
+  sketch = each(continuous, intermittent, silent, "####..####", "#####")
+  expect thermostatic_label(sketch, upstream, downstream) == label(sketch, upstream, downstream)
+}
+
+test "the subcooling may be as large as its type allows" {
+  expect thermostatic_label(silent, -90, -90, Degrees.units(Int.max_value()))
+    == :unreadable(:silent_but_hot)
+}

@@ -2,7 +2,7 @@
 
 import ./details { Details }
 import ./duty { Duty, Span }
-import ./labels { Label, Margin, Reason, Spread }
+import ./labels { Label, Margin, Reason, Spread, Subcooling }
 import ./pressures { Entry }
 import ./readings { Logged, Means, Temperatures }
 import ./steam { Degrees, LinePressure }
@@ -24,6 +24,8 @@ pub data Settings {
   min_length: Span = 15,
   // No repair is called for if either side's readings spread by more than this, in °C.
   max_spread: Spread = 20,
+  // How far below saturation a thermostatic trap lets condensate cool before it opens, in °C.
+  subcooling: Subcooling = 30,
 }
 
 // A trap's label and its evidence. An unreadable trap has as much evidence as could be read, and
@@ -83,6 +85,7 @@ pub fn report(
       settings.max_spread,
       return_saturation,
       entry.details.trap_type,
+      settings.subcooling,
     )
   }
 
@@ -143,7 +146,7 @@ fn listen(powers: [F64], settings: Settings) -> Duty {
 // If it can drain, has no bad detail and has all of its evidence, its label meets rules 1 to 4 by
 // that evidence, and is the one that the table gives. Any other trap is unreadable.
 pub spec fn is_justified(found: Report, settings: Settings) -> Bool {
-  Settings { margin, max_spread, .. } = settings
+  Settings { margin, max_spread, subcooling, .. } = settings
   if found.details.in_service == false { return found.label is :unreadable(:out_of_service) }
   if found.label is :unreadable(:out_of_service) { return false }
   if found.pressure is some(bar)
@@ -156,7 +159,7 @@ pub spec fn is_justified(found: Report, settings: Settings) -> Bool {
       and labels.is_supported(found.label, heard, temperatures, saturation, margin)
       and labels.follows_table(
         found.label, heard, temperatures, saturation, margin, max_spread, found.return_saturation,
-        found.details.trap_type,
+        found.details.trap_type, subcooling,
       )
       and labels.is_faulty_without_details(
         found.label, heard, temperatures, saturation, margin, max_spread,

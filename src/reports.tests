@@ -43,6 +43,7 @@ test "the defaults are the ones that README.md gives" {
     min_stretch: 0.5,
     min_length: 15,
     max_spread: 20,
+    subcooling: 30,
   }
 }
 

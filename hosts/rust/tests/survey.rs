@@ -104,6 +104,7 @@ fn a_rust_caller_gets_the_documented_defaults() {
     assert_eq!(settings.min_stretch.to_string(), "0.5");
     assert_eq!(settings.min_length.to_string(), "15.0");
     assert_eq!(settings.max_spread.to_string(), "20.0");
+    assert_eq!(settings.subcooling.to_string(), "30.0");
 }
 
 #[test]
