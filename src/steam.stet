@@ -28,9 +28,11 @@ const thresholds: List<Int> = List.filled_by(critical_tenths, i => {
 // Returns the temperature of saturated steam, to the nearest tenth of a degree.
 pub fn saturation(pressure: LinePressure) -> Degrees {
   // Counting can't fall as the pressure rises, however the formula's floats were rounded.
-  Degrees.units(
-    count_reached(thresholds, pressure.units * pascals_per_millibar + atmosphere_pascals)
-  )
+  Degrees.units(count_reached(thresholds, absolute_pascals(pressure)))
+}
+
+pub fn absolute_pascals(pressure: LinePressure) -> Int {
+  pressure.units * pascals_per_millibar + atmosphere_pascals
 }
 
 fn count_reached(levels: [Int], pascals: Int) -> Size { levels.count(level => level <= pascals) }
