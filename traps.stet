@@ -5,6 +5,7 @@ import system
 import tasks
 import ./src/pressures { Entry }
 import ./src/readings
+import ./src/repairs { RepairList }
 import ./src/reports { Report, Settings }
 import ./src/session { Session }
 import ./src/sheet { SheetFault }
@@ -129,6 +130,28 @@ export fn survey(folder: Str, sheet: Str, settings: Settings) waits -> List<Repo
 
 // Lets other tasks run, and returns false if the survey was canceled or is out of time.
 fn may_go_on() -> Bool { tasks.yield_now() }
+
+// Turns a survey's reports into a list of its leaking, blowing through and plugged traps.
+//
+// Plugged traps come first, and then those with an estimated loss, largest first. The rest follow,
+// blowing through before leaking. Ties keep the reports' order.
+export fn repair_list(found: [Report]) -> RepairList {
+  // **Rule 11.**
+  claim repairs.is_list_of(result, found)
+
+  // **Rule 13.** Whichever settings the survey had, no fitter is sent to a trap that's valved off.
+  claim every settings: Settings {
+    if every report in found { reports.is_justified(report, settings) } {
+      every repair in result.repairs {
+        any report in found {
+          report.trap == repair.trap and report.details.in_service != false
+        }
+      }
+    }
+  }
+
+  repairs.list(found)
+}
 
 // Returns the temperature of saturated steam in °C, at a pressure in bar gauge.
 export fn saturation_at(pressure: LinePressure) -> Degrees {

@@ -1,5 +1,6 @@
 import system { FakeDisk, OpenFile }
 import ./src/labels
+import ./src/losses
 import ./src/recorder
 
 with Fs, Disk, FileInfo, FileControl = FakeDisk.new()
@@ -166,6 +167,13 @@ test "a bad or conflicting detail makes just its trap unreadable" {
     "unreadable: the in_service on line 5 differs from an earlier line's",
     "blowing through",
   ]
+
+  expect repair_list(found) == RepairList {
+    repairs: [repairs.Repair { trap: "T4", label: :blowing_through, loss: 17.8 }],
+    total_loss: 17.8,
+    unestimated_count: 0,
+    unreadable_count: 3,
+  }
 }
 
 test "a sheet with two orifice columns fails the survey" {
@@ -288,6 +296,50 @@ test "a thermostatic trap may cycle on subcooled condensate, but not blow throug
 
   record("A", continuous, 150, 165)
   expect report_with("trap_type", "7,thermostatic").label == :unreadable(:sides_reversed)
+}
+
+test "a trap's loss is from its own line, return and orifice" {
+  (upstream, downstream, cells, label, loss): (Int, Int, Str, labels.Label, losses.Loss?) = each(
+    (168, 165, "7,,3", :blowing_through, 17.8),
+    (168, 165, "7,2,3", :blowing_through, 17.8),
+    (168, 165, "7,5,3", :blowing_through, 13.6),
+    (168, 100, "7,,3", :leaking, 4.5),
+    (90, 40, "-0.3,,3", :leaking, none),
+  )
+  record("A", continuous, upstream, downstream)
+  expect repair_list([report_with("return_barg,orifice_mm", cells)]).repairs
+    == [repairs.Repair { trap: "A", label, loss }]
+}
+
+test "plugged traps are listed first, then the largest losses, and then the rest" {
+  for trap in ["A", "B", "G"] { record(trap, continuous, 168, 100) }
+  for trap in ["E", "H"] { record(trap, silent, 20, 20) }
+  record("C", three_gaps, 168, 100)
+  listed = repair_list(
+    survey_of_blowing(
+      ["D", "F"],
+      [
+        "trap,pressure_barg,orifice_mm,in_service",
+        "A,7,,", "B,7,6,", "C,7,,", "D,7,3,", "E,7,3,", "F,7,,", "G,7,8,", "H,7,,no", "I,7,,",
+      ],
+    )
+  )
+  expect listed.repairs.map(repair => (repair.trap, repair.label, repair.loss)) == [
+    ("E", :plugged, none),
+    ("G", :leaking, 31.6),
+    ("B", :leaking, 17.8),
+    ("D", :blowing_through, 17.8),
+    ("F", :blowing_through, none),
+    ("A", :leaking, none),
+  ]
+  expect (listed.total_loss, listed.unestimated_count, listed.unreadable_count) == (67.2, 2, 1)
+}
+
+test "a survey whose traps are all cycling has nothing to repair" {
+  for trap in ["A", "B"] { record(trap, three_gaps, 168, 100) }
+  list_at_7_bar(["A", "B"])
+  expect repair_list(survey("day", "day/sheet.csv", Settings { margin: 10 }))
+    == RepairList { repairs: [], total_loss: 0, unestimated_count: 0, unreadable_count: 0 }
 }
 
 test "a trap that's only on the sheet, or only recorded, is still reported" {
