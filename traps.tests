@@ -1,4 +1,5 @@
 import system { FakeDisk, OpenFile }
+import ./src/details
 import ./src/labels
 import ./src/losses
 import ./src/recorder
@@ -340,6 +341,42 @@ test "a survey whose traps are all cycling has nothing to repair" {
   list_at_7_bar(["A", "B"])
   expect repair_list(survey("day", "day/sheet.csv", Settings { margin: 10 }))
     == RepairList { repairs: [], total_loss: 0, unestimated_count: 0, unreadable_count: 0 }
+}
+
+table Cell | typed: Str     | serviced: Str | numbered: Str {
+  blank    | ""             | ""            | ""
+  first    | "float"        | "yes"         | "3"
+  second   | "thermostatic" | "no"          | "6"
+  third    | "disc"         | "YES"         | "7"
+  split    | "disc"         | "yes"         | "1,5"
+  bad      | "flaot"        | "maybe"       | "999"
+}
+
+type Sampled = cycling | leaking | blowing | plugged | subcooled
+
+// The proof starts from the rows, and this from the sheet's text. A cell that's split in two makes
+// its row longer than the header.
+test "details never call for a repair that the sheet wouldn't without them, or on a shut trap" (
+  rows: List<(Sampled, [Cell; 5])>,
+) {
+  record("cycling", "#.#.#", 150, 80)
+  record("leaking", "#####", 168, 100)
+  record("blowing", "#####", 168, 165)
+  record("plugged", ".....", 20, 20)
+  record("subcooled", ".....", 150, 80)
+  var lines = ""
+  for (trap, [line, kind, service, back, bore]) in rows {
+    lines.add("{trap.name},{if line == :split { "7,5" } else { "7" }},")
+    lines.add("{kind.typed},{service.serviced},{back.numbered},{bore.numbered}\n")
+  }
+
+  Fs.write_file("plain.csv", "trap,pressure_barg,a,b,c,d\n{lines}")
+  Fs.write_file("full.csv", "trap,pressure_barg,{details.columns.join(",")}\n{lines}")
+  plain = survey("day", "plain.csv", usual).map(report => (report.trap, report.label))
+  for repair in repair_list(survey("day", "full.csv", usual)).repairs {
+    expect plain.has((repair.trap, repair.label))
+    expect not rows.any(row => row.0.name == repair.trap and row.1[2].serviced == "no")
+  }
 }
 
 test "a trap that's only on the sheet, or only recorded, is still reported" {
