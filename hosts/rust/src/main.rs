@@ -1,4 +1,4 @@
-//! Prints the label and the evidence for each trap of a session.
+//! Prints the label and the evidence for each trap of a session, and then the repair list.
 
 use std::io::{self, Write};
 use std::{env, error::Error, path::Path, process::ExitCode};
@@ -15,9 +15,12 @@ fn run() -> Result<(), Box<dyn Error>> {
         [flag, folder] if flag == "--sample" => survey::sample::write_session(Path::new(folder))?,
         [folder, sheet, margin] => {
             let settings = Settings::with_defaults(margin.parse()?);
-            for report in stet::block_on(stet_traps::survey(folder, sheet, &settings))? {
-                writeln!(io::stdout(), "{}", survey::describe(&report))?;
+            let reports = stet::block_on(stet_traps::survey(folder, sheet, &settings))?;
+            for report in &reports {
+                writeln!(io::stdout(), "{}", survey::describe(report))?;
             }
+            let repairs = stet_traps::repair_list(&reports)?;
+            writeln!(io::stdout(), "\n{}", survey::describe_repairs(&repairs))?;
         }
         _ => return Err(USAGE.into()),
     }

@@ -42,17 +42,18 @@ pub fn log(seconds: usize, upstream: f64, downstream: f64) -> String {
 /// Creates a folder that has one trap of each kind, and their sheet, pressures.csv.
 pub fn write_session(folder: &Path) -> io::Result<()> {
     fs::create_dir(folder)?; // This refuses an existing folder, which might hold a real session.
-    let mut sheet = String::from("trap,pressure_barg\n");
-    for (trap, sketch, bar, upstream, downstream) in [
-        ("ST-101", "..###.....###.....##", 7.0, 168.0, 101.0),
-        ("ST-102", "####################", 7.0, 167.5, 118.0),
-        ("ST-103", "####################", 10.0, 182.0, 178.5),
-        ("ST-104", "....................", 7.0, 46.0, 28.0),
-        ("ST-105", "....................", 3.5, 145.0, 92.0),
+    let mut sheet =
+        String::from("trap,pressure_barg,trap_type,in_service,return_barg,orifice_mm\n");
+    for (trap, sketch, bar, upstream, downstream, details) in [
+        ("ST-101", "..###.....###.....##", 7.0, 168.0, 101.0, "disc,yes,0,3"),
+        ("ST-102", "####################", 7.0, 167.5, 118.0, "bucket,,,"),
+        ("ST-103", "####################", 10.0, 182.0, 178.5, "disc,yes,2,4"),
+        ("ST-104", "....................", 7.0, 46.0, 28.0, ",,,3"),
+        ("ST-105", "....................", 3.5, 145.0, 92.0, ",,,"),
     ] {
         fs::write(folder.join(format!("{trap}.wav")), recording(sketch, 44_100))?;
         fs::write(folder.join(format!("{trap}.csv")), log(sketch.len(), upstream, downstream))?;
-        sheet += &format!("{trap},{bar}\n");
+        sheet += &format!("{trap},{bar},{details}\n");
     }
     fs::write(folder.join("pressures.csv"), sheet)
 }

@@ -52,25 +52,78 @@ const SAMPLE_LABELS: [Label; 5] = [
     Label::Unreadable(Reason::SilentButHot),
 ];
 
-#[test]
-fn the_tool_prints_each_label_with_its_evidence() {
-    let session = Session::new("tool");
+/// Runs the tool with a margin of 10 °C, and returns what it printed.
+fn printed_for(session: &Session) -> String {
     let output = Command::new(env!("CARGO_BIN_EXE_survey"))
         .args([&session.folder, &session.sheet, "10"])
         .output()
         .unwrap();
-    let text = String::from_utf8(output.stdout).unwrap();
     assert!(output.status.success());
-    assert_eq!(text.lines().count(), 20);
+    String::from_utf8(output.stdout).unwrap()
+}
+
+#[test]
+fn the_tool_prints_each_label_with_its_evidence() {
+    let text = printed_for(&Session::new("tool"));
+    assert_eq!(text.lines().count(), 32);
     assert_eq!(
-        text.lines().take(4).collect::<Vec<_>>(),
+        text.lines().take(5).collect::<Vec<_>>(),
         [
             "ST-101: cycling",
             "    loud for 8.0 of 20.0 s, mean -21 dBFS, gaps at 5.0-10.0, 13.0-18.0 s",
             "    168.0 °C upstream (167.7 to 168.3), 101.0 °C downstream (100.7 to 101.3)",
             "    saturation is 170.5 °C at 7.000 barg",
+            "    disc trap, in service, 3.0 mm orifice, return at 0.000 barg (saturation 100.0 °C)",
         ]
     );
+}
+
+#[test]
+fn the_tool_ends_with_the_repair_list() {
+    let text = printed_for(&Session::new("list"));
+    assert_eq!(
+        text.lines().skip(24).collect::<Vec<_>>(),
+        [
+            "",
+            "Repair list",
+            "    ST-104: plugged, no estimate",
+            "    ST-103: blowing through, 43.5 kg/h",
+            "    ST-102: leaking, no estimate",
+            "Estimated loss: 43.5 kg/h",
+            "Leaking or blowing through with no estimate: 1",
+            "Unreadable, apart from those out of service: 1",
+        ]
+    );
+}
+
+#[test]
+fn the_tool_neither_lists_nor_counts_a_trap_that_is_out_of_service() {
+    let session = Session::new("shut");
+    fs::write(&session.sheet, "trap,pressure_barg,in_service\nST-104,7,no\n").unwrap();
+    let text = printed_for(&session);
+    let lines: Vec<_> = text.lines().collect();
+    assert_eq!(lines[0], "ST-104: unreadable: it's out of service");
+    assert_eq!(lines[4], "    out of service");
+
+    // The other four are unreadable, since they aren't on this sheet.
+    assert_eq!(
+        lines[lines.len() - 4..],
+        [
+            "Repair list",
+            "Estimated loss: 0.0 kg/h",
+            "Leaking or blowing through with no estimate: 0",
+            "Unreadable, apart from those out of service: 4",
+        ]
+    );
+}
+
+#[test]
+fn a_negative_subcooling_is_rejected() {
+    let session = Session::new("subcooling");
+    let mut settings = Settings::with_defaults("10".parse().unwrap());
+    settings.subcooling = "-0.1".parse().unwrap();
+    let outcome = stet::block_on(stet_traps::survey(&session.folder, &session.sheet, &settings));
+    assert!(matches!(outcome, Err(stet::Error::Call(_))));
 }
 
 /// Runs the tool, and returns its message once it has exited as a failure and not by a panic.
