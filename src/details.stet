@@ -89,6 +89,11 @@ fn orifice_in(row: Row) -> Orifice? {
 
 // Returns the details that both give alike.
 pub fn Details.shared_with(self, other: Details) -> Details {
+  claim every column: Column {
+    result.value(column)
+      == if @value(column) == other.value(column) { @value(column) } else { none }
+  }
+
   Details {
     trap_type: if @trap_type == other.trap_type { @trap_type } else { none },
     in_service: if @in_service == other.in_service { @in_service } else { none },
@@ -104,6 +109,13 @@ pub fn Details.shared_with(self, other: Details) -> Details {
 // Returns the row's first cell that's bad, or that differs from what the trap's first row gave.
 pub fn fault_in(row: Row, first: Details) -> DetailFault? {
   require row.cells.size == 6
+
+  claim match result {
+    none => given_in(row) == first and every column: Column { not is_bad(row, column) }
+    some(:bad_cell(column, line)) => line == row.line and is_bad(row, column)
+    some(:conflicting(column, line)) =>
+      line == row.line and given_in(row).value(column) != first.value(column)
+  }
 
   given = given_in(row)
   for column in Column.all {
@@ -168,4 +180,41 @@ spec fn is_contradicted(row: Row, column: Column, rows: [Row]) -> Bool {
   any other in rows {
     other.cells[0] == row.cells[0] and given_in(other).value(column) != given_in(row).value(column)
   }
+}
+
+// A row of another trap's changes nothing.
+pub proof fn skip_row(found: Details, fault: DetailFault?, trap: Str, rows: [Row], at: Size) {
+  require at < rows.size, every row in rows { row.cells.size == 6 }, rows[at].cells[0] != trap
+  require are_details_of(found, trap, rows[..at]), is_fault_of(fault, found, trap, rows[..at])
+
+  claim are_details_of(found, trap, rows[..at + 1])
+  claim is_fault_of(fault, found, trap, rows[..at + 1])
+}
+
+pub proof fn first_row(rows: [Row], at: Size) {
+  require at < rows.size, every row in rows { row.cells.size == 6 }
+  require every row in rows[..at] { row.cells[0] != rows[at].cells[0] }
+
+  claim are_details_of(given_in(rows[at]), rows[at].cells[0], rows[..at + 1])
+  claim is_fault_of(
+    fault_in(rows[at], given_in(rows[at])),
+    given_in(rows[at]),
+    rows[at].cells[0],
+    rows[..at + 1],
+  )
+}
+
+pub proof fn later_row(found: Details, fault: DetailFault?, rows: [Row], at: Size) {
+  require at < rows.size, every row in rows { row.cells.size == 6 }
+  require any row in rows[..at] { row.cells[0] == rows[at].cells[0] }
+  require are_details_of(found, rows[at].cells[0], rows[..at])
+  require is_fault_of(fault, found, rows[at].cells[0], rows[..at])
+
+  claim are_details_of(found.shared_with(given_in(rows[at])), rows[at].cells[0], rows[..at + 1])
+  claim is_fault_of(
+    fault else fault_in(rows[at], found),
+    found.shared_with(given_in(rows[at])),
+    rows[at].cells[0],
+    rows[..at + 1],
+  )
 }

@@ -42,6 +42,13 @@ pub fn parse(bytes: [u8]) -> Map<Text, Entry> fails SheetFault {
     // Skipping this row could drop a trap from the survey, and no report could name it.
     if trap.is_empty() { fail :bad_line(row.line) }
 
+    prove every other, entry in entries {
+      other == trap or is_entry_of(entry, other, rows[..at + 1])
+    } by {
+      skip_row(entry, other, rows, at)
+    }
+
+    proof own_row(entries.get(trap), rows, at)
     entries[trap] = with_row(entries.get(trap), row)
   }
 
@@ -77,18 +84,22 @@ fn pressure_in(row: Row) -> LinePressure? {
 // **Rules 6 and 7.** Every row's trap has an entry, which is from its own rows, and no other does.
 spec fn are_entries_of(entries: Map<Text, Entry>, rows: [Row]) -> Bool {
   (every row in rows { row.cells.size == 6 and entries.has(row.cells[0]) })
-    and every trap, entry in entries {
-      is_pressure_of(entry.pressure, trap, rows)
-        and details.are_details_of(entry.details, trap, rows)
-        and details.is_fault_of(entry.fault, entry.details, trap, rows)
-    }
+    and every trap, entry in entries { is_entry_of(entry, trap, rows) }
+}
+
+spec fn is_entry_of(entry: Entry, trap: Str, rows: [Row]) -> Bool {
+  opaque
+
+  (any row in rows { row.cells[0] == trap })
+    and is_pressure_of(entry.pressure, trap, rows)
+    and details.are_details_of(entry.details, trap, rows)
+    and details.is_fault_of(entry.fault, entry.details, trap, rows)
 }
 
 // A trap has a pressure exactly when all of its rows give that same pressure.
 spec fn is_pressure_of(pressure: Pressure, trap: Str, rows: [Row]) -> Bool {
   match pressure {
-    :known(bar) => (any row in rows { row.cells[0] == trap })
-      and every row in rows { row.cells[0] != trap or pressure_in(row) == bar }
+    :known(bar) => every row in rows { row.cells[0] != trap or pressure_in(row) == bar }
     :unknown(:bad_pressure(line)) => any row in rows {
       row.cells[0] == trap and row.line == line and pressure_in(row) is none
     }
@@ -98,5 +109,30 @@ spec fn is_pressure_of(pressure: Pressure, trap: Str, rows: [Row]) -> Bool {
       }
     }
     :unknown(:not_listed) => false
+  }
+}
+
+proof fn skip_row(entry: Entry, trap: Str, rows: [Row], at: Size) {
+  require at < rows.size, every row in rows { row.cells.size == 6 }
+  require is_entry_of(entry, trap, rows[..at])
+
+  claim rows[at].cells[0] == trap or is_entry_of(entry, trap, rows[..at + 1])
+
+  if rows[at].cells[0] != trap { details.skip_row(entry.details, entry.fault, trap, rows, at) }
+}
+
+proof fn own_row(earlier: Entry?, rows: [Row], at: Size) {
+  require at < rows.size, every row in rows { row.cells.size == 6 }
+  require match earlier {
+    some(entry) => is_entry_of(entry, rows[at].cells[0], rows[..at])
+    none => every row in rows[..at] { row.cells[0] != rows[at].cells[0] }
+  }
+
+  claim is_entry_of(with_row(earlier, rows[at]), rows[at].cells[0], rows[..at + 1])
+
+  if earlier is some(entry) {
+    details.later_row(entry.details, entry.fault, rows, at)
+  } else {
+    details.first_row(rows, at)
   }
 }

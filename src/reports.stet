@@ -47,7 +47,10 @@ pub data Report {
 }
 
 // What came of reading one of a trap's files.
-pub type Loaded<T> = loaded(T) | failed(Reason)
+pub type Loaded<T> = loaded(T) | failed(FileReason)
+
+// A file's fault can't pass for something that the sheet says.
+pub type FileReason = Reason where it is :recording_file(_) | :recording(_) | :log_file(_) | :log(_)
 
 // If several things are wrong, the label names the first: what the sheet says, then the recording,
 // and then the log.
@@ -176,6 +179,8 @@ spec fn is_backed_up(line: LinePressure, details: Details) -> Bool {
 // **Rule 6.** The report has the entry's pressure and details, and saturation at each pressure that
 // it has. A fault in the details makes the trap unreadable, and none is made up.
 pub spec fn has_entry(found: Report, entry: Entry) -> Bool {
+  opaque
+
   has_pressure = match entry.pressure {
     :known(bar) => found.pressure == bar and found.saturation == steam.saturation(bar)
     :unknown(_) => found.pressure is none and found.saturation is none
