@@ -111,6 +111,11 @@ export fn survey(folder: Str, sheet: Str, settings: Settings) waits -> List<Repo
     if not entries.has(trap) { entries[trap] = Entry { pressure: :unknown(:not_listed) } }
   }
 
+  // The entries are now those of the sheet and of the recordings.
+  prove every trap: Text {
+    entries.has(trap) == (on_sheet.has(trap) or recorded.has(trap))
+  }
+
   var found = List<Report>()
   for trap, entry in entries {
     invariant found.size + _rest.size() == entries.size
@@ -124,6 +129,13 @@ export fn survey(folder: Str, sheet: Str, settings: Settings) waits -> List<Repo
     // A cancel makes reads fail, which mustn't be reported as the trap's fault.
     if not may_go_on() { fail :canceled }
   }
+
+  // Each entry became a report. Without this step, the search for rule 7's proof is long.
+  prove every trap: Text {
+    found.any(report => report.trap == trap) == entries.has(trap)
+  }
+
+  prove has_just_the_traps(found, on_sheet, files.names)
 
   found
 }

@@ -191,19 +191,7 @@ pub proof fn skip_row(found: Details, fault: DetailFault?, trap: Str, rows: [Row
   claim is_fault_of(fault, found, trap, rows[..at + 1])
 }
 
-pub proof fn first_row(rows: [Row], at: Size) {
-  require at < rows.size, every row in rows { row.cells.size == 6 }
-  require every row in rows[..at] { row.cells[0] != rows[at].cells[0] }
-
-  claim are_details_of(given_in(rows[at]), rows[at].cells[0], rows[..at + 1])
-  claim is_fault_of(
-    fault_in(rows[at], given_in(rows[at])),
-    given_in(rows[at]),
-    rows[at].cells[0],
-    rows[..at + 1],
-  )
-}
-
+// Another row of the trap's own keeps what they share, and the first fault.
 pub proof fn later_row(found: Details, fault: DetailFault?, rows: [Row], at: Size) {
   require at < rows.size, every row in rows { row.cells.size == 6 }
   require any row in rows[..at] { row.cells[0] == rows[at].cells[0] }

@@ -130,9 +130,5 @@ proof fn own_row(earlier: Entry?, rows: [Row], at: Size) {
 
   claim is_entry_of(with_row(earlier, rows[at]), rows[at].cells[0], rows[..at + 1])
 
-  if earlier is some(entry) {
-    details.later_row(entry.details, entry.fault, rows, at)
-  } else {
-    details.first_row(rows, at)
-  }
+  if earlier is some(entry) { details.later_row(entry.details, entry.fault, rows, at) }
 }
