@@ -1,7 +1,7 @@
 # traps
 Labels steam traps from a survey's ultrasonic recordings, pipe temperatures and line pressures. Each
-trap is cycling, leaking, blowing through, plugged or unreadable, and comes with its evidence. It's a
-Stet library that a Rust program calls.
+trap is cycling, leaking, blowing through, plugged or unreadable, and comes with its evidence. The
+faulty ones are then ranked in a repair list. It's a Stet library that a Rust program calls.
 
 ## Try it
 Build the crate, and then run the small tool in hosts/rust on a made-up session, with a margin of 10 °C:
@@ -17,16 +17,28 @@ It prints five traps, of which this is the first:
         loud for 8.0 of 20.0 s, mean -21 dBFS, gaps at 5.0-10.0, 13.0-18.0 s
         168.0 °C upstream (167.7 to 168.3), 101.0 °C downstream (100.7 to 101.3)
         saturation is 170.5 °C at 7.000 barg
+        disc trap, in service, 3.0 mm orifice, return at 0.000 barg (saturation 100.0 °C)
+
+It ends with the repair list:
+
+    Repair list
+        ST-104: plugged, no estimate
+        ST-103: blowing through, 43.5 kg/h
+        ST-102: leaking, no estimate
+    Estimated loss: 43.5 kg/h
+    Leaking or blowing through with no estimate: 1
+    Unreadable, apart from those out of service: 1
 
 In your own tool, add `stet_traps = { path = "dist/rust" }` to the dependencies:
 
 ```rust
-use stet_traps::{stet, survey, Settings};
+use stet_traps::{repair_list, stet, survey, Settings};
 
 fn main() -> Result<(), Box<dyn std::error::Error>> {
     let settings = Settings::with_defaults("10".parse()?); // the margin, in °C
-    for report in stet::block_on(survey("session", "session/pressures.csv", &settings))? {
-        println!("{}: {}", report.trap, report.label);
+    let reports = stet::block_on(survey("session", "session/pressures.csv", &settings))?;
+    for repair in repair_list(&reports)?.repairs {
+        println!("{}: {}", repair.trap, repair.label);
     }
     Ok(())
 }
@@ -40,9 +52,20 @@ Any other problem makes one trap unreadable, with a reason. 500 recordings of a 
 ## The files
 | File | What it holds |
 |-|-|
-| The sheet | CSV with the columns `trap` and `pressure_barg` |
+| The sheet | CSV with the columns `trap` and `pressure_barg`, and any of the details below |
 | TRAP.wav | The probe's sound, in mono. It's PCM of 8, 16, 24 or 32 bits, or floats of 32 |
 | TRAP.csv | The columns `seconds`, `upstream_c` and `downstream_c`. `seconds` counts from the start of the recording, and one row is enough |
+
+| Detail | What it holds |
+|-|-|
+| `trap_type` | disc, bucket, float or thermostatic, in any case |
+| `in_service` | yes or no, in any case |
+| `return_barg` | The return line's pressure. Like the line's, it's rounded to 0.001, and is then from -1.007 to 219.626 |
+| `orifice_mm` | The orifice's diameter. It's rounded to 0.1, and is then from 0.1 to 50 |
+
+A detail that's blank or absent isn't given, and a repeated column fails the survey. A bad cell, or a
+trap's rows that differ, makes that trap unreadable, and the reason names the column and line. Reports
+give the details, and saturation at the return pressure.
 
 A CSV file's rows may end in a carriage return, a line feed or the two together, in any mix. A quoted
 cell that holds both a line break and the file's separator is refused, since that's what ditto marks (")
@@ -63,6 +86,14 @@ difference is that side's *spread*, and a trap is *steady* if neither spread is 
 | plugged | Silent | Cool | Cool | Steady |
 | unreadable | Anything else, or no signal | | | |
 
+The details change that table in these ways:
+- A trap whose rows all say no under `in_service` is unreadable as out of service, whatever else is wrong.
+- A trap whose return pressure isn't below its line's is unreadable, because it can't drain.
+- Blowing through also needs the downstream side more than 5 °C above saturation at the return pressure.
+- A float trap that would be leaking is unreadable, because a good one also drains without a pause.
+- A thermostatic trap's upstream side is only cool if it's below saturation by more than the margin plus
+  `subcooling`. Near means the same as for any trap.
+
 A *burst* is a stretch of loud windows, and a *pause* is one of quiet windows. A *gap* is the time
 between two bursts, with a pause in it. *Continuous* sound is loud 90% of the time or more, and has no
 pause. A *silent* trap is quiet 90% of the time or more, and has no burst.
@@ -78,8 +109,31 @@ are quiet. So a recorder's noise gate has to be off, and 8 bits may be too coars
 | `min_stretch` | 0.5 s | The shortest burst or pause |
 | `min_length` | 15 s | The shortest recording that can be continuous or silent |
 | `max_spread` | 20 °C | The largest spread that's steady. It's zero or more |
+| `subcooling` | 30 °C | How far a thermostatic trap lets condensate cool before it opens. It's zero or more |
+
+## The repair list
+`repair_list` turns a survey's reports into a list of its leaking, blowing through and plugged traps, each
+with its name, label and any steam loss. Plugged traps come first, since they risk water hammer. Then come
+those with an estimate, largest first as rounded, and then the rest, blowing through before leaking. Ties
+keep the reports' order. The list also gives the sum of its rounded losses, the number of leaking or
+blowing traps with no estimate, and the number of unreadable traps, not counting those out of service.
+
+Blowing through loses 0.285 × d² × √(P² − R²) kg/h, and leaking a quarter as much, rounded to 0.1 last.
+Here d is the orifice in mm, and P is the line's absolute pressure in bar. R is the return's absolute
+pressure (atmospheric if it isn't given), or half of P if that's more. There's no estimate for a plugged
+trap, without an orifice, or if R isn't below P.
 
 ## Limits
+- The details are believed. A wrong type or return pressure can keep a faulty trap off the list, as can a
+  wrong `no`. Without its details, a good float, thermostatic or valved-off trap can be on it.
+- A float trap's leak can't be told from its normal draining, so it's never listed as leaking.
+- Losses are rough. They're for ranking repairs, and aren't measured: every leak counts as a quarter of
+  blow-through, however large it is.
+- Two slips with ditto marks are still valid quoted cells. Two marks on one row, as in `T1,",",7,3`, move
+  its later cells left, so the trap can get the wrong pressure or details. Marks that end one row and
+  begin the next make the first trap unreadable, and take the second off the sheet.
+- A dropout is timed in whole windows, so one of 0.5 s that begins partway through a window counts as
+  0.4 s, and is quiet. Only one that's a window longer than the shortest pause is sure to be caught.
 - Hum isn't filtered out. Mains hum or pipe rumble over the quiet level hides every gap, so a cycling
   trap can be called leaking or blowing through.
 - A wrong pressure on the sheet is believed. So is `7,5` in a row that leaves off its last cell, which
@@ -92,8 +146,11 @@ are quiet. So a recorder's noise gate has to be off, and 8 bits may be too coars
 ## What's proved
 Of the reports that `survey` returns:
 - **Labels.** By the evidence in its report, a trap has one of the four labels exactly when it fits
-  that row of the table. Any other trap is unreadable, as is one that lacks a pressure, a duty pattern
-  or temperatures.
+  that row of the table, as its details change it. Any other trap is unreadable, as is one that lacks a
+  pressure, a duty pattern or temperatures, or has a bad or conflicting detail.
+- **Details never add a repair.** A trap is only leaking, blowing through or plugged if the table gives
+  that label for the same evidence with no details. That the details' columns don't change how the rest
+  of the sheet is read is only tested.
 - **The spec's rules.** A trap is blowing through only if its sound is continuous and its downstream
   side is near saturation. Continuous sound with a cool downstream side is leaking at most. A trap is
   plugged only if its upstream side is cool, and cycling only if it has two gaps or more.
@@ -101,6 +158,9 @@ Of the reports that `survey` returns:
   no others. The sheet's traps come first.
 - **Pressure.** A trap has a pressure exactly when it's on the sheet and all of its rows give the same
   usable one. The report has that pressure, and the saturation at it.
+- **Details.** A trap on the sheet has a detail exactly when all of its rows give the same usable one.
+  The report has it, and saturation at any return pressure. If its rows all say no, it's unreadable as out
+  of service. A reason that names a column and a line is true of that cell.
 - **Sound.** A trap's duty pattern is that of its own recording, under the caller's settings. Given
   each window's power, the loud time, the gaps and the pattern are exactly as described above, so no
   gap is made up or missed.
@@ -112,10 +172,16 @@ Of the reports that `survey` returns:
 - **Files.** A file is only used if it's the trap's only one of that kind, and passed the check for
   changes. It's only refused if it's missing, is there twice, or failed to be opened, read or parsed.
 
+Of the list that `repair_list` returns:
+- It has each leaking, blowing through or plugged report exactly once, in the order above, and no other.
+- Its sum and its two numbers are as described, and a trap has an estimate exactly when described. The
+  estimate's value is only tested.
+- If the reports are a survey's, no trap on it is out of service.
+
 Of the library as a whole:
 - The saturation temperature never falls as pressure rises.
 - A survey only fails if its folder can't be listed, its sheet can't be read or parsed, or it's told to
-  stop. No input makes it panic, apart from one check that's made at run time: that a temperature,
+  stop. No input makes a survey panic, apart from one check that's made at run time: that a temperature,
   once it's rounded, is still from -90 to 700 °C.
 
 The proofs rely on Stet's own libraries for files and CSV, and on memory not running out.
@@ -124,12 +190,13 @@ The proofs rely on Stet's own libraries for files and CSV, and on memory not run
 The proofs start from what these steps return, so a mistake in one of them would be in the evidence:
 - Reading a WAV file as each window's power, and telling that it's damaged. That includes that a window
   has no power exactly when it's flat.
-- Turning a CSV file into rows, and its cells into names and numbers. It's proved to be read to its
+- Turning a CSV file into rows, and its cells into names, numbers and details. It's proved to be read to its
   end, but that a good file is accepted, that each row is kept, and that reports follow the rows' order,
   is tested. So are that the kind of line ending changes nothing, and that joined rows are refused.
 - Checking a log's lines, rounding a temperature, and averaging the temperatures and the sound.
 - Saturation's accuracy, against IAPWS-IF97 and a steam table.
 
-Also only tested are the defaults, the reason that's given for an unreadable trap, that a change to a
-file is noticed, that a link can't lead out of the folder, canceling, and the Rust tool. The tests'
-recordings are all made up, so check the settings on traps that you know.
+Also only tested are the defaults, most of the reasons that are given for an unreadable trap, that a
+change to a file is noticed, that a link can't lead out of the folder, canceling, that `repair_list` doesn't
+panic, and the Rust tool. The tests' recordings are all made up, so check the settings on traps that you
+know.
