@@ -87,7 +87,8 @@ difference is that side's *spread*, and a trap is *steady* if neither spread is 
 | unreadable | Anything else, or no signal | | | |
 
 The details change that table in these ways:
-- A trap whose rows all say no under `in_service` is unreadable as out of service, whatever else is wrong.
+- A trap whose rows all say no under `in_service` is unreadable as out of service, whatever else is
+  wrong.
 - A trap whose return pressure isn't below its line's is unreadable, because it can't drain.
 - Blowing through also needs the downstream side more than 5 °C above saturation at the return pressure.
 - A float trap that would be leaking is unreadable, because a good one also drains without a pause.
@@ -159,8 +160,9 @@ Of the reports that `survey` returns:
 - **Pressure.** A trap has a pressure exactly when it's on the sheet and all of its rows give the same
   usable one. The report has that pressure, and the saturation at it.
 - **Details.** A trap on the sheet has a detail exactly when all of its rows give the same usable one.
-  The report has it, and saturation at any return pressure. If its rows all say no, it's unreadable as out
-  of service. A reason that names a column and a line is true of that cell.
+  The report has it, and saturation at any return pressure. If its rows all say no, it's unreadable as
+  out of service. If it's refused over a detail, the reason's column and line are a cell of its own
+  that's bad or differs.
 - **Sound.** A trap's duty pattern is that of its own recording, under the caller's settings. Given
   each window's power, the loud time, the gaps and the pattern are exactly as described above, so no
   gap is made up or missed.
@@ -190,9 +192,10 @@ The proofs rely on Stet's own libraries for files and CSV, and on memory not run
 The proofs start from what these steps return, so a mistake in one of them would be in the evidence:
 - Reading a WAV file as each window's power, and telling that it's damaged. That includes that a window
   has no power exactly when it's flat.
-- Turning a CSV file into rows, and its cells into names, numbers and details. It's proved to be read to its
-  end, but that a good file is accepted, that each row is kept, and that reports follow the rows' order,
-  is tested. So are that the kind of line ending changes nothing, and that joined rows are refused.
+- Turning a CSV file into rows, and its cells into names, numbers and details. It's proved to be read to
+  its end, but that a good file is accepted, that each row is kept, and that reports follow the rows'
+  order, is tested. So are that the kind of line ending changes nothing, and that joined rows are
+  refused.
 - Checking a log's lines, rounding a temperature, and averaging the temperatures and the sound.
 - Saturation's accuracy, against IAPWS-IF97 and a steam table.
 
