@@ -1,11 +1,9 @@
 # Notes
 
 ## Open questions
-- **Should a padded row be allowed a return pressure or an orifice after its pressure?** Under
-  `trap,pressure_barg,orifice_mm`, the row `T1,7,5,` may be 7 bar and 5 mm, or 7,5 bar and no orifice.
-  It was unreadable before the column was read, so by rule 12 it still is.
-- **Should a thermostatic trap with continuous sound be called leaking?** Only float traps are excused,
-  but a good thermostatic one may also drain without a pause. It's on the repair list as leaking.
+- **Should a dead probe be excused during the lead-in or the lead-out?** A recorder may give flat
+  samples until its probe is on the trap. Rule 9 makes no exception for that, so the trap is still
+  unreadable, however good its judged part is.
 
 ## Rules that must always hold
 1. A trap is called blowing through only when its sound is continuous and its downstream side is
@@ -18,7 +16,8 @@
    or no usable pressure, is unreadable.
 7. No trap is left out or listed twice, and one trap's bad file doesn't spoil the others.
 8. No trap is called leaking, blowing through or plugged on readings that spread more than `max_spread`.
-9. A trap whose probe went dead for as long as a pause, in whole windows, is unreadable.
+9. A trap whose probe went dead for as long as a pause, in whole windows, is unreadable. That's anywhere
+   in its recording, and not just in the judged part.
 10. The kind of line ending never changes a report.
 11. The repair list has each leaking, blowing through or plugged trap exactly once, in the order that
     README.md gives, and no other.
@@ -26,6 +25,12 @@
     `trap_type`, `in_service`, `return_barg` and `orifice_mm`, which are its details.
 13. A trap whose rows all say that it's out of service is unreadable for that reason, and is never on
     the repair list.
+14. With a lead-in and a lead-out of 0, all of a recording's whole windows are judged, so every report is
+    what it would be without those settings.
+15. Every gap and every temperature in a report comes from the judged part. That begins the lead-in
+    after the recording's start, and ends the lead-out before the end of its last whole window.
+
+In rules 1, 2 and 8, the sound and the readings are those of the judged part.
 
 ## Other rules
 - Reports follow the sheet's order. Recordings that aren't on the sheet come after, as unreadable. A
@@ -34,15 +39,17 @@
   and T1.WAV, the trap is unreadable. Subfolders aren't searched, names that begin with `._` are
   ignored, and a link that leads out of the folder is refused.
 - If several things are wrong with a trap, its reason is the first of: out of service, its pressure, its
-  details, can't drain, its recording and its log. It keeps the evidence that could be read, but has no
-  temperatures or mean level unless both files were.
+  details, can't drain, its recording, nothing left to judge, and its log. It keeps the evidence that
+  could be read, but has no temperatures or mean level unless both files were. With nothing left to
+  judge, it's too short, and has no duty pattern either. A judged part that's only under `min_length`
+  ranks after the log.
 - A bad detail, or one on which a trap's rows differ, makes it unreadable, and a blank differs from any
   value. The reason names the first such line, and on it the first of `trap_type`, `in_service`,
   `return_barg` and `orifice_mm`. The report keeps each detail on which all of the rows agree.
 - A trap can't drain, and is unreadable, if its return pressure is given and isn't below its line's.
 - A trap that's on the sheet with two different pressures, or with one that's outside -1.007 to
   219.626 bar, is unreadable. A row with no trap's name fails the survey, unless it's wholly blank.
-- The quiet at either end of a recording isn't a gap, since the probe may have been off the trap.
+- The quiet at either end of the judged part isn't a gap, since the probe may have been off the trap.
 - Gauge pressure is above the standard atmosphere, whatever the plant's altitude.
 - Pressures are rounded to 0.001 bar. Saturation and a report's temperatures are rounded to 0.1 °C
   before they're compared, so a label can be checked from its report. A mean that's halfway between two
@@ -60,8 +67,8 @@
   quoted strictly, or the whole file is refused.
 - A CR, an LF or a CR LF is one line break. It's read as an LF inside quotes, and counts as a line.
 - One bad line makes a whole log unreadable, as does a time that goes backward or a temperature
-  outside -90 to 700 °C.
-- Each window takes the nearest of the readings that were logged during the recording. If there are
+  outside -90 to 700 °C. That holds outside the judged part too, as does any damage to a recording.
+- Each window takes the nearest of the readings that were logged during the judged part. If there are
   none, the trap is unreadable. Readings with the same time aren't averaged: earlier windows take the
   first, and later ones the last.
 - A trap that fits no label is unreadable, with a reason. That includes a hot, silent one, and one
