@@ -24,18 +24,21 @@ pub data Gap { start: Seconds, end: Seconds }
 // When a trap was heard.
 pub data Duty {
   pattern: Pattern,
-  // The length of the recording.
+  // The length of the part of the recording that was judged.
   length: Seconds,
   // How much of it was loud.
   loud_time: Seconds,
-  // Its quiet gaps, in order. The quiet at either end of a recording isn't a gap.
+  // Its quiet gaps, in order, timed from the start of the whole recording. The quiet at either end
+  // of the part isn't a gap.
   gaps: List<Gap>,
 } where (pattern is :intermittent) == (gaps.size >= 2)
 
 // A burst is a loud stretch of at least `min_stretch`, and a pause is a quiet one. Anything shorter
 // is a knock or a slip of the probe, which neither makes a gap nor splits one in two.
-pub fn measure(is_loud: [Bool], min_stretch: Span, min_length: Span) -> Duty {
-  claim is_duty_of(result, is_loud, min_stretch, min_length)
+//
+// `is_loud` leaves out the recording's first `skipped` windows, but a gap's times count them.
+pub fn measure(is_loud: [Bool], min_stretch: Span, min_length: Span, skipped: Size = 0) -> Duty {
+  claim is_duty_of(result, is_loud, min_stretch, min_length, skipped)
 
   spec width = min_stretch.units
   var gaps = List<Gap>(), run_start = 0
@@ -46,9 +49,9 @@ pub fn measure(is_loud: [Bool], min_stretch: Span, min_length: Span) -> Duty {
     invariant run_start == 0 or is_loud[run_start - 1] != is_loud[run_start]
     invariant is_latest_stretch(is_loud, true, width, at, burst_end)
     invariant is_latest_stretch(is_loud, false, width, at, pause_end)
-    invariant every gap in gaps { burst_end is some(end) and gap.end.units < end }
-    invariant every gap in gaps { is_gap(is_loud, width, gap.start.units, gap.end.units) }
-    invariant has_every_gap(gaps, is_loud, width, at)
+    invariant every gap in gaps { burst_end is some(end) and gap.end.units - skipped < end }
+    invariant has_only_gaps(gaps, is_loud, width, skipped)
+    invariant has_every_gap(gaps, is_loud, width, at, skipped)
 
     if loud != is_loud[run_start] { run_start = at }
     if at + 1 - run_start < min_stretch.units { continue }
@@ -58,7 +61,10 @@ pub fn measure(is_loud: [Bool], min_stretch: Span, min_length: Span) -> Duty {
     }
 
     if burst_end is some(start) and pause_end is some(paused) and paused > start {
-      gaps.push(Gap { start: Seconds.units(start), end: Seconds.units(run_start) })
+      gaps.push(Gap {
+        start: Seconds.units(skipped + start),
+        end: Seconds.units(skipped + run_start),
+      })
     }
 
     burst_end = at + 1
@@ -81,17 +87,24 @@ pub fn measure(is_loud: [Bool], min_stretch: Span, min_length: Span) -> Duty {
   Duty { pattern, length, loud_time, gaps }
 }
 
-// README.md's words for a recording's sound. Just one Duty fits any recording.
-pub spec fn is_duty_of(found: Duty, is_loud: [Bool], min_stretch: Span, min_length: Span) -> Bool {
+// README.md's words for the sound of a part that begins `skipped` windows into its recording. Just
+// one Duty fits any part.
+pub spec fn is_duty_of(
+  found: Duty,
+  is_loud: [Bool],
+  min_stretch: Span,
+  min_length: Span,
+  skipped: Int,
+) -> Bool {
   width = min_stretch.units
   loud_count = is_loud.count(loud => loud)
   is_long_enough = is_loud.size >= min_length.units
   found.length.units == is_loud.size
     and found.loud_time.units == loud_count
     // **Rule 4.** The gaps are in the recording, none is counted twice, and none is missed.
-    and (every gap in found.gaps { is_gap(is_loud, width, gap.start.units, gap.end.units) })
+    and has_only_gaps(found.gaps, is_loud, width, skipped)
     and (every i in 1..found.gaps.size { found.gaps[i - 1].end < found.gaps[i].start })
-    and has_every_gap(found.gaps, is_loud, width, is_loud.size)
+    and has_every_gap(found.gaps, is_loud, width, is_loud.size, skipped)
     // **Rule 1.** What continuous means.
     and (found.pattern is :continuous)
       == (is_long_enough
@@ -124,12 +137,20 @@ spec fn is_gap(is_loud: [Bool], width: Int, start: Int, end: Int) -> Bool {
     and any paused in start + width..=end { is_stretch(is_loud, false, paused - width, paused) }
 }
 
+spec fn has_only_gaps(gaps: [Gap], is_loud: [Bool], width: Int, skipped: Int) -> Bool {
+  every gap in gaps {
+    is_gap(is_loud, width, gap.start.units - skipped, gap.end.units - skipped)
+  }
+}
+
 // Whether `gaps` has each gap that the first `size` windows show.
-spec fn has_every_gap(gaps: [Gap], is_loud: [Bool], width: Int, size: Int) -> Bool {
+spec fn has_every_gap(gaps: [Gap], is_loud: [Bool], width: Int, size: Int, skipped: Int) -> Bool {
   every end in 0..=size - width {
     every start in 0..end {
       if is_gap(is_loud, width, start, end) {
-        any gap in gaps { gap.start.units == start and gap.end.units == end }
+        any gap in gaps {
+          gap.start.units - skipped == start and gap.end.units - skipped == end
+        }
       }
     }
   }

@@ -1,6 +1,6 @@
 // Measures a sketch in which # is a loud window and . is a quiet one.
-fn measured(sketch: Str) -> Duty {
-  measure(sketch.bytes.map(mark => mark == '#'), min_stretch: 0.3, min_length: 1)
+fn measured(sketch: Str, skipped: Size = 0) -> Duty {
+  measure(sketch.bytes.map(mark => mark == '#'), min_stretch: 0.3, min_length: 1, skipped: skipped)
 }
 
 test "sound without a pause is continuous, though the probe may slip" {
@@ -20,6 +20,15 @@ test "two gaps make it intermittent, and are reported" {
     loud_time: 1,
     gaps: [Gap { start: 0.3, end: 0.6 }, Gap { start: 1, end: 1.5 }],
   }
+}
+
+test "windows that were skipped count in a gap's times, and in nothing else" {
+  expect measured("###...####.....###", skipped: 25) == Duty {
+    ..measured("###...####.....###"),
+    gaps: [Gap { start: 2.8, end: 3.1 }, Gap { start: 3.5, end: 4 }],
+  }
+
+  expect measured("#########", skipped: 25).pattern == :too_short
 }
 
 test "a probe that's placed late and lifted early makes no gaps" {

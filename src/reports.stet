@@ -199,7 +199,7 @@ pub spec fn has_duty_of(found: Report, recording: Loaded<Powers>, settings: Sett
   if is_dead(recording, settings) { return found.duty is none }
   is_loud = powers.map(power => 10.0 * power.log10() >= F64(settings.quiet_below_dbfs))
   found.duty is some(heard)
-    and duty.is_duty_of(heard, is_loud, settings.min_stretch, settings.min_length)
+    and duty.is_duty_of(heard, is_loud, settings.min_stretch, settings.min_length, 0)
 }
 
 // **Rule 6.** The report has the means of this recording and this log, if there are any.
