@@ -12,7 +12,8 @@ pub data Extremes { lowest: PipeTemperature, highest: PipeTemperature }
 
 pub fn Extremes.spread(self) -> Degrees { @highest - @lowest }
 
-// The temperatures on each side of a trap, across its recording. The first two are the means.
+// The temperatures on each side of a trap, across the judged part of its recording. The first two
+// are the means.
 pub data Temperatures {
   upstream: PipeTemperature,
   downstream: PipeTemperature,
@@ -46,7 +47,7 @@ pub data Logged { seconds: F64, upstream: F64, downstream: F64 }
 data Reading { power: F64, upstream: F64, downstream: F64 }
 Reading is vector
 
-// A recording's means.
+// The means across a part of a recording.
 pub data Means {
   // The sound's level, in decibels from full scale. It's minus infinity if there was none at all.
   sound_dbfs: F64,
@@ -85,18 +86,23 @@ fn is_plausible(celsius: F64) -> Bool { -90.0 <= celsius <= 700.0 }
 // Each window takes the reading that's nearest to its middle, so a logger that wrote more often for
 // a while doesn't give that time more weight. The extremes also count readings that no window
 // takes.
-pub fn means(powers: [F64], log: [Logged]) -> Means fails LogFault {
+//
+// `powers` leaves out the recording's first `skipped` windows, but the log's times count them.
+pub fn means(powers: [F64], log: [Logged], skipped: Size = 0) -> Means fails LogFault {
   require not powers.is_empty()
 
-  claim if succeeds { has_extremes_of(result.temperatures, log, powers.size) }
+  claim if succeeds {
+    has_extremes_of(result.temperatures, log, skipped, skipped + powers.size)
+  }
 
-  // Before and after the recording, the thermometers may not have been on the pipe.
-  during = log.filter(logged => 0.0 <= logged.seconds <= F64(powers.size) / 10.0)
+  // Before and after these windows, the thermometers may have been off the pipe, or warming up.
+  during =
+    log.filter(logged => F64(skipped) / 10.0 <= logged.seconds <= F64(skipped + powers.size) / 10.0)
   if during.is_empty() { fail :none_during_recording }
 
   var total = Reading { power: 0.0, upstream: 0.0, downstream: 0.0 }, nearest = 0
   for window, power in powers {
-    middle = (F64(window) + 0.5) / 10.0
+    middle = (F64(skipped + window) + 0.5) / 10.0
     while during.get(nearest + 1) is some(next)
         and during[nearest].seconds + next.seconds <= 2.0 * middle {
       nearest += 1
@@ -130,9 +136,9 @@ fn rounded(celsius: F64) -> PipeTemperature {
   PipeTemperature.of(degrees) else panic("a mean lies between its readings, which are in range")
 }
 
-// Whether no two readings of one side, from during the recording, differ by more than `limit`.
-pub spec fn agree_within(log: [Logged], windows: Size, limit: Degrees) -> Bool {
-  during = log.filter(logged => is_during(logged, windows))
+// Whether no two readings of one side, from during these windows, differ by more than `limit`.
+pub spec fn agree_within(log: [Logged], start: Int, end: Int, limit: Degrees) -> Bool {
+  during = log.filter(logged => is_during(logged, start, end))
   every one in during {
     every other in during {
       rounded(one.upstream) - rounded(other.upstream) <= limit
@@ -141,9 +147,9 @@ pub spec fn agree_within(log: [Logged], windows: Size, limit: Degrees) -> Bool {
   }
 }
 
-// Whether each side has the lowest and highest of all that was logged during the recording.
-spec fn has_extremes_of(found: Temperatures, log: [Logged], windows: Size) -> Bool {
-  during = log.filter(logged => is_during(logged, windows))
+// Whether each side has the lowest and highest of all that was logged during these windows.
+spec fn has_extremes_of(found: Temperatures, log: [Logged], start: Int, end: Int) -> Bool {
+  during = log.filter(logged => is_during(logged, start, end))
   are_extremes_of(found.upstream_extremes, during.map(logged => rounded(logged.upstream)))
     and are_extremes_of(found.downstream_extremes, during.map(logged => rounded(logged.downstream)))
 }
@@ -154,6 +160,7 @@ spec fn are_extremes_of(found: Extremes, side: [PipeTemperature]) -> Bool {
     and every reading in side { found.lowest <= reading <= found.highest }
 }
 
-spec fn is_during(logged: Logged, windows: Size) -> Bool {
-  0.0 <= logged.seconds <= F64(windows) / 10.0
+// Whether it was logged during the windows from `start` up to `end`, including at their two ends.
+spec fn is_during(logged: Logged, start: Int, end: Int) -> Bool {
+  F64(start) / 10.0 <= logged.seconds <= F64(end) / 10.0
 }

@@ -1,6 +1,8 @@
+import ./duty
+
 // The means across a steady sound of one second.
-fn means_of(rows: Str) -> Means {
-  means([0.01; 10], parse_log("seconds,upstream_c,downstream_c\n{rows}"))
+fn means_of(rows: Str, skipped: Size = 0) -> Means {
+  means([0.01; 10], parse_log("seconds,upstream_c,downstream_c\n{rows}"), skipped)
 }
 
 // The temperatures of a trap whose thermometers never moved.
@@ -50,6 +52,23 @@ test "readings from outside the recording are left out" {
   ) fails :none_during_recording
 }
 
+// Most tenths aren't exact as floats, so a sum of two could miss a reading that's at an end.
+test "a part has the readings at its two ends, wherever it begins, and none beyond them" {
+  for skipped in 1..600 {
+    (start, end) = (duty.Seconds.units(skipped), duty.Seconds.units(skipped + 10))
+    (before, after) = ("{start - 0.1}99,20,20", "{end}01,20,20")
+    expect means_of("{before}\n{start},170,100\n{end},160,110\n{after}", skipped).temperatures
+      == Temperatures {
+        upstream: 165,
+        downstream: 105,
+        upstream_extremes: Extremes { lowest: 160, highest: 170 },
+        downstream_extremes: Extremes { lowest: 100, highest: 110 },
+      }
+
+    expect means_of("{before}\n{after}", skipped) fails :none_during_recording
+  }
+}
+
 test "the ends of the range can be averaged" {
   expect means_of("0,700,-90").temperatures == constant(700, -90)
 }
@@ -82,6 +101,7 @@ test "a log that goes back in time, or has other units, is refused" {
 test "the means match a search for each window's nearest reading" (
   heats: List<(u8, u8)>,
   size: u8,
+  lead: u8,
   is_fast: Bool,
 ) {
   // The times are uneven, and no window's middle is halfway between two of them. A fast logger
@@ -93,15 +113,17 @@ test "the means match a search for each window's nearest reading" (
   }
 
   windows = Int(size) + 1
-  during = log.filter(logged => logged.seconds <= F64(windows) / 10.0)
+  skipped = each(0, Int(lead) % 32)
+  during =
+    log.filter(logged => F64(skipped) / 10.0 <= logged.seconds <= F64(skipped + windows) / 10.0)
   if during.is_empty() { return }
   var total = 0.0
-  for window in 0..windows {
+  for window in skipped..skipped + windows {
     nearest = during.min_by(logged => (logged.seconds - 0.1 * F64(window) - 0.05).abs())
     total += (nearest else panic("it isn't empty")).upstream
   }
 
-  found = means(List.filled(windows, 1.0), log).temperatures
+  found = means(List.filled(windows, 1.0), log, skipped).temperatures
   expect found.upstream == Degrees.from_float(total / F64(windows), :half_even)
   expect found.downstream
     == Degrees.from_float((255.0 * F64(windows) - total) / F64(windows), :half_even)

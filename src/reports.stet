@@ -232,7 +232,7 @@ pub spec fn is_steady_if_faulty(
   if label is not :leaking | :blowing_through | :plugged { return true }
   recording is :loaded(powers)
     and log is :loaded(rows)
-    and readings.agree_within(rows, powers.size, settings.max_spread)
+    and readings.agree_within(rows, 0, powers.size, settings.max_spread)
 }
 
 // **Rule 9.** Nothing is concluded from a probe that went dead, wherever in the recording it did.
