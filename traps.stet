@@ -66,7 +66,7 @@ export fn survey(folder: Str, sheet: Str, settings: Settings) waits -> List<Repo
     }
   }
 
-  // **Rules 6, 8 and 9.** Each report's evidence is from that trap's files, under the caller's
+  // **Rules 6, 8, 9 and 15.** Each report's evidence is from that trap's files, under the caller's
   // settings.
   claim if succeeds {
     any session.open(path) returned files {
@@ -203,6 +203,7 @@ spec fn has_own_evidence(report: Report, files: Session, settings: Settings) -> 
         identical(logged_in, files)
           and logged == report.trap
           and reports.has_means_of(report, recording, log, settings)
+          and reports.is_from_judged_part(report, recording, log, settings)
           and reports.is_steady_if_faulty(report.label, recording, log, settings)
       }
   }

@@ -148,7 +148,7 @@ pub spec fn agree_within(log: [Logged], start: Int, end: Int, limit: Degrees) ->
 }
 
 // Whether each side has the lowest and highest of all that was logged during these windows.
-spec fn has_extremes_of(found: Temperatures, log: [Logged], start: Int, end: Int) -> Bool {
+pub spec fn has_extremes_of(found: Temperatures, log: [Logged], start: Int, end: Int) -> Bool {
   during = log.filter(logged => is_during(logged, start, end))
   are_extremes_of(found.upstream_extremes, during.map(logged => rounded(logged.upstream)))
     and are_extremes_of(found.downstream_extremes, during.map(logged => rounded(logged.downstream)))

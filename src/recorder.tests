@@ -31,11 +31,16 @@ pub fn pcm16(samples: [i16]) -> List<u8> {
 
 // A recording in which each # of the sketch is a loud second, and each . a quiet one.
 pub fn sketched(sketch: Str) -> List<u8> {
+  with_peaks(sketch.bytes.flat_map(mark => List.filled(10, if mark == '#' { loud } else { quiet })))
+}
+
+pub const loud: i16 = 8000
+pub const quiet: i16 = 30
+
+// A recording that has a window of a square wave for each peak.
+pub fn with_peaks(peaks: [i16]) -> List<u8> {
   var samples = List<i16>()
-  for mark in sketch.bytes {
-    peak: i16 = if mark == '#' { 8000 } else { 30 }
-    for _ in 0..20 { samples.extend([peak, -peak]) }
-  }
+  for peak in peaks { samples.extend([peak, -peak, peak, -peak]) }
 
   wav_file(format(rate: 40), pcm16(samples))
 }

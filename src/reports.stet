@@ -1,7 +1,7 @@
 // Puts one trap's evidence together, and labels it.
 
 import ./details { Details }
-import ./duty { Duty, Span }
+import ./duty { Duty, Seconds, Span }
 import ./labels { Label, Margin, Reason, Spread, Subcooling }
 import ./pressures { Entry }
 import ./readings { Logged, Means, Temperatures }
@@ -11,6 +11,9 @@ import ./wav { Powers }
 // A sound level in decibels from full scale, where a full-scale square wave is 0.
 pub type Level = Int where it <= 0
 
+// The time that's allowed for placing the probe, or for lifting it.
+pub type Lead = Seconds where it >= 0
+
 // How a survey is judged.
 pub data Settings {
   // How far from saturation still counts as near it, in °C.
@@ -19,17 +22,21 @@ pub data Settings {
   quiet_below_dbfs: Level = -40,
   // A sound or a quiet that lasts fewer seconds than this is a knock or a slip of the probe.
   min_stretch: Span = 0.5,
-  // It takes a recording of this many seconds to call a trap's sound continuous or silent. Set it
+  // It takes a judged part of this many seconds to call a trap's sound continuous or silent. Set it
   // to more than a good trap's longest discharge.
   min_length: Span = 15,
   // No repair is called for if either side's readings spread by more than this, in °C.
   max_spread: Spread = 20,
   // How far below saturation a thermostatic trap lets condensate cool before it opens, in °C.
   subcooling: Subcooling = 30,
+  // The judged part of a recording begins this many seconds after its start.
+  lead_in: Lead = 0,
+  // The judged part ends this many seconds before the end of the recording's last whole window.
+  lead_out: Lead = 0,
 }
 
 // A trap's label and its evidence. An unreadable trap has as much evidence as could be read, and
-// any other has all of it.
+// any other has all of it. The sound and the temperatures are those of the judged part.
 pub data Report {
   trap: Text,
   label: Label,
@@ -53,7 +60,7 @@ pub type Loaded<T> = loaded(T) | failed(FileReason)
 pub type FileReason = Reason where it is :recording_file(_) | :recording(_) | :log_file(_) | :log(_)
 
 // If several things are wrong, the label names the first: what the sheet says, then the recording,
-// and then the log.
+// then that none of it is left to judge, and then the log.
 pub fn report(
   trap: Str,
   entry: Entry,
@@ -66,6 +73,7 @@ pub fn report(
   claim has_entry(result, entry)
   claim has_duty_of(result, recording, settings)
   claim has_means_of(result, recording, log, settings)
+  claim is_from_judged_part(result, recording, log, settings)
   claim is_steady_if_faulty(result.label, recording, log, settings)
   claim is_unreadable_if_dead(result.label, recording, settings)
   claim names_first_fault(result.label, entry, recording, log, settings)
@@ -115,10 +123,25 @@ fn observe(recording: Loaded<Powers>, log: Loaded<List<Logged>>, settings: Setti
   match (recording, log) {
     (:failed(reason), _) => :partly(none, reason)
     (:loaded(powers), _) if has_dropout(powers, settings.min_stretch) => :partly(none, :no_signal)
-    (:loaded(powers), :failed(reason)) => :partly(listen(powers, settings), reason)
-    (:loaded(powers), :loaded(rows)) => {
-      heard = listen(powers, settings)
-      :fully(heard, readings.means(powers, rows) catch fault { return :partly(heard, :log(fault)) })
+    (:loaded(powers), _) => observe_judged_part(powers, log, settings)
+  }
+}
+
+fn observe_judged_part(powers: [F64], log: Loaded<List<Logged>>, settings: Settings) -> Observed {
+  start = settings.lead_in.units
+  end = powers.size - settings.lead_out.units
+  if start >= end { return :partly(none, :too_short) }
+
+  judged = powers[start..end]
+  heard = listen(judged, settings, skipped: start)
+  match log {
+    :failed(reason) => :partly(heard, reason)
+    :loaded(rows) => {
+      means = readings.means(judged, rows, skipped: start) catch fault {
+        return :partly(heard, :log(fault))
+      }
+
+      :fully(heard, means)
     }
   }
 }
@@ -140,9 +163,9 @@ fn has_dropout(powers: [F64], min_stretch: Span) -> Bool {
   false
 }
 
-fn listen(powers: [F64], settings: Settings) -> Duty {
+fn listen(powers: [F64], settings: Settings, skipped: Size = 0) -> Duty {
   is_loud = powers.map(power => 10.0 * power.log10() >= F64(settings.quiet_below_dbfs))
-  duty.measure(is_loud, settings.min_stretch, settings.min_length)
+  duty.measure(is_loud, settings.min_stretch, settings.min_length, skipped)
 }
 
 // **Rules 6, 12 and 13.** A trap is unreadable as out of service exactly when its details say so.
@@ -193,16 +216,25 @@ pub spec fn has_entry(found: Report, entry: Entry) -> Bool {
     and if found.label is :unreadable(:detail(fault)) { entry.fault == fault } else { true }
 }
 
-// **Rule 6.** The report has the recording's duty pattern under these settings, if it was usable.
-pub spec fn has_duty_of(found: Report, recording: Loaded<Powers>, settings: Settings) -> Bool {
-  :loaded(powers) = recording else return found.duty is none
-  if is_dead(recording, settings) { return found.duty is none }
-  is_loud = powers.map(power => 10.0 * power.log10() >= F64(settings.quiet_below_dbfs))
-  found.duty is some(heard)
-    and duty.is_duty_of(heard, is_loud, settings.min_stretch, settings.min_length, 0)
+// The windows that are left once both leads are taken off, if there are any.
+spec fn judged_part(powers: [F64], settings: Settings) -> [F64] {
+  if (settings.lead_in + settings.lead_out).units >= powers.size { return powers[..0] }
+  powers[settings.lead_in.units..powers.size - settings.lead_out.units]
 }
 
-// **Rule 6.** The report has the means of this recording and this log, if there are any.
+// **Rule 6.** The report has the judged part's duty pattern under these settings, if it was usable.
+pub spec fn has_duty_of(found: Report, recording: Loaded<Powers>, settings: Settings) -> Bool {
+  :loaded(powers) = recording else return found.duty is none
+  judged = judged_part(powers, settings)
+  if is_dead(recording, settings) or judged.is_empty() { return found.duty is none }
+  is_loud = judged.map(power => 10.0 * power.log10() >= F64(settings.quiet_below_dbfs))
+  found.duty is some(heard)
+    and duty.is_duty_of(
+      heard, is_loud, settings.min_stretch, settings.min_length, settings.lead_in.units,
+    )
+}
+
+// **Rule 6.** The report has the means of this judged part and this log, if there are any.
 pub spec fn has_means_of(
   found: Report,
   recording: Loaded<Powers>,
@@ -211,14 +243,43 @@ pub spec fn has_means_of(
 ) -> Bool {
   if recording is :loaded(powers)
       and not is_dead(recording, settings)
+      and not judged_part(powers, settings).is_empty()
       and log is :loaded(rows)
-      and readings.means(powers, rows) returns means {
+      and readings.means(
+        judged_part(powers, settings),
+        rows,
+        settings.lead_in.units,
+      ) returns means {
     found.temperatures == means.temperatures
       and found.sound_dbfs is some(level)
       and identical(level, means.sound_dbfs)
   } else {
     found.temperatures is none and found.sound_dbfs is none
   }
+}
+
+// **Rule 15.** No gap reaches into a lead, and no lowest or highest was logged in one.
+pub spec fn is_from_judged_part(
+  found: Report,
+  recording: Loaded<Powers>,
+  log: Loaded<List<Logged>>,
+  settings: Settings,
+) -> Bool {
+  :loaded(powers) = recording else return found.duty is none and found.temperatures is none
+  start = settings.lead_in.units
+  end = powers.size - settings.lead_out.units
+  has_gaps_inside = if found.duty is some(heard) {
+    every gap in heard.gaps { start < gap.start.units < gap.end.units < end }
+  } else {
+    true
+  }
+
+  has_gaps_inside
+    and if found.temperatures is some(temperatures) {
+      log is :loaded(rows) and readings.has_extremes_of(temperatures, rows, start, end)
+    } else {
+      true
+    }
 }
 
 // **Rule 8.** No fitter is sent on readings that disagree. This goes by the log, and not by what
@@ -232,7 +293,12 @@ pub spec fn is_steady_if_faulty(
   if label is not :leaking | :blowing_through | :plugged { return true }
   recording is :loaded(powers)
     and log is :loaded(rows)
-    and readings.agree_within(rows, 0, powers.size, settings.max_spread)
+    and readings.agree_within(
+      rows,
+      settings.lead_in.units,
+      powers.size - settings.lead_out.units,
+      settings.max_spread,
+    )
 }
 
 // **Rule 9.** Nothing is concluded from a probe that went dead, wherever in the recording it did.
@@ -271,6 +337,8 @@ spec fn names_first_fault(
     _ if entry.fault is some(fault) => label == :unreadable(:detail(fault))
     (:known(bar), _, _) if is_backed_up(bar, entry.details) => label == :unreadable(:cannot_drain)
     _ if is_dead(recording, settings) => label == :unreadable(:no_signal)
+    (_, :loaded(powers), _) if judged_part(powers, settings).is_empty() =>
+      label == :unreadable(:too_short)
     (_, :failed(reason), _) | (_, _, :failed(reason)) => label == :unreadable(reason)
     else => label is not :unreadable(:no_signal | :cannot_drain)
   }

@@ -44,6 +44,8 @@ test "the defaults are the ones that README.md gives" {
     min_length: 15,
     max_spread: 20,
     subcooling: 30,
+    lead_in: 0,
+    lead_out: 0,
   }
 }
 
