@@ -127,3 +127,78 @@ test "a bad detail ranks after the pressure and before the files, and the eviden
     usual,
   ).label == :unreadable(:pressure(:conflicting(9)))
 }
+
+test "nothing to judge ranks after the sheet and the recording, and before the log" {
+  settings = Settings { ..usual, lead_in: 20 }
+  log = each(log_of(165.0), :failed(:log_file(:missing)), :failed(:log(:bad_reading(2))))
+  (entry, recording, reason): (Entry, Loaded<Powers>, Reason) = each(
+    (Entry { ..at_7_bar, details: Details { in_service: false } }, steady(1.0), :out_of_service),
+    (unlisted, steady(1.0), :pressure(:not_listed)),
+    (Entry { ..at_7_bar, details: Details { return_pressure: 7 } }, steady(1.0), :cannot_drain),
+    (at_7_bar, :failed(:recording(:cut_short)), :recording(:cut_short)),
+    (at_7_bar, steady(0.0), :no_signal),
+    (at_7_bar, steady(1.0), :too_short),
+  )
+  found = report("T1", entry, recording, log, settings)
+  expect found.label == :unreadable(reason)
+  expect found.duty is none and found.temperatures is none and found.sound_dbfs is none
+}
+
+test "one window is something to judge, so a log's fault comes first" {
+  settings = Settings { ..usual, lead_in: 15, lead_out: 4.9 }
+  found = report("T1", at_7_bar, steady(1.0), :failed(:log_file(:missing)), settings)
+  expect found.label == :unreadable(:log_file(:missing))
+  expect found.duty?.length == 0.1
+}
+
+test "a probe that's dead during a lead, or across its edge, still makes its trap unreadable" {
+  start = each(0, 18, 178, 195)
+  powers = List.filled_by(200, at => if start <= at < start + 5 { 0.0 } else { 1.0 })
+  settings = Settings { ..usual, lead_in: 2, lead_out: 2 }
+  expect report("T1", at_7_bar, :loaded(powers), log_of(165.0, seconds: 10.0), settings)
+    == Report { trap: "T1", label: :unreadable(:no_signal), pressure: 7, saturation: 170.5 }
+}
+
+// Runs of up to five loud or quiet windows.
+fn powers_of(runs: [(Bool, u8)]) -> List<F64> {
+  runs.flat_map(((is_loud, size)) => List.filled(size % 6, if is_loud { 0.1 } else { 1e-6 }))
+}
+
+test "a trap is reported as if its leads had never been recorded, apart from its gaps' times" (
+  runs: List<(Bool, u8)>,
+  placing: List<(Bool, u8)>,
+  lifting: List<(Bool, u8)>,
+  heats: List<(u8, u8, u8)>,
+) {
+  (before, judged, after) = (powers_of(placing), powers_of(runs), powers_of(lifting))
+  if judged.is_empty() { return }
+
+  // No reading is at a window's edge, and no window's middle is halfway between two.
+  var log = List<Logged>(), log_alone = List<Logged>(), tenths = -2
+  for (wait, upstream, downstream) in heats {
+    tenths += 1 + Int(wait) % 8
+    logged = Logged {
+      seconds: (F64(tenths) + 0.1) / 10.0,
+      upstream: F64(upstream),
+      downstream: F64(downstream),
+    }
+
+    log.push(logged)
+    if before.size <= tenths < before.size + judged.size {
+      log_alone.push(Logged { ..logged, seconds: (F64(tenths - before.size) + 0.1) / 10.0 })
+    }
+  }
+
+  no_leads = Settings { margin: 60, min_stretch: 0.2, min_length: 0.4, max_spread: 200 }
+  (lead_in, lead_out) = (Seconds.units(before.size), Seconds.units(after.size))
+  var expected = report("T1", at_7_bar, :loaded(judged), :loaded(log_alone), no_leads)
+  if edit expected.duty is some(heard) {
+    for edit gap in heard.gaps {
+      gap = duty.Gap { start: gap.start + lead_in, end: gap.end + lead_in }
+    }
+  }
+
+  settings = Settings { ..no_leads, lead_in, lead_out }
+  expect report("T1", at_7_bar, :loaded(before + judged + after), :loaded(log), settings)
+    == expected
+}
