@@ -158,6 +158,28 @@ fn a_rust_caller_gets_the_documented_defaults() {
     assert_eq!(settings.min_length.to_string(), "15.0");
     assert_eq!(settings.max_spread.to_string(), "20.0");
     assert_eq!(settings.subcooling.to_string(), "30.0");
+    assert_eq!(settings.lead_in.to_string(), "0.0");
+    assert_eq!(settings.lead_out.to_string(), "0.0");
+}
+
+#[test]
+fn a_rust_caller_may_set_each_lead_to_zero_or_more() {
+    let session = Session::new("leads");
+    let survey = |lead_in: &str, lead_out: &str| {
+        let mut settings = Settings::with_defaults("10".parse().unwrap());
+        settings.lead_in = lead_in.parse().unwrap();
+        settings.lead_out = lead_out.parse().unwrap();
+        stet::block_on(stet_traps::survey(&session.folder, &session.sheet, &settings))
+    };
+
+    // The probe scrapes as it's placed on ST-103, and is lifted a second early.
+    fs::write(session.file("ST-103.wav"), sample::recording("#.#.###############.", 44_100))
+        .unwrap();
+    assert_eq!(survey("0", "0").unwrap()[2].label, Label::Cycling);
+    assert_eq!(survey("4", "0").unwrap()[2].label, Label::Unreadable(Reason::IrregularSound));
+    assert_eq!(survey("4", "1").unwrap()[2].label, Label::BlowingThrough);
+    assert!(matches!(survey("-0.1", "0"), Err(stet::Error::Call(_))));
+    assert!(matches!(survey("0", "-0.1"), Err(stet::Error::Call(_))));
 }
 
 #[test]
