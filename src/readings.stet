@@ -83,14 +83,11 @@ fn logged_in(row: Row) -> Logged? {
 // This is PipeTemperature's range. Readings are averaged before they're rounded.
 fn is_plausible(celsius: F64) -> Bool { -90.0 <= celsius <= 700.0 }
 
-// Each window takes the reading that's nearest to its middle, so a logger that wrote more often for
-// a while doesn't give that time more weight. The extremes also count readings that no window
-// takes.
-//
 // `powers` leaves out the recording's first `skipped` windows, but the log's times count them.
 pub fn means(powers: [F64], log: [Logged], skipped: Size = 0) -> Means fails LogFault {
   require not powers.is_empty()
 
+  claim fails == not log.any(logged => is_during(logged, skipped, skipped + powers.size))
   claim if succeeds {
     has_extremes_of(result.temperatures, log, skipped, skipped + powers.size)
   }
@@ -99,6 +96,32 @@ pub fn means(powers: [F64], log: [Logged], skipped: Size = 0) -> Means fails Log
   during =
     log.filter(logged => F64(skipped) / 10.0 <= logged.seconds <= F64(skipped + powers.size) / 10.0)
   if during.is_empty() { fail :none_during_recording }
+  average(powers, during, skipped)
+}
+
+// **Rule 15.** Whatever was logged before or after these windows, the means are the same.
+pub proof fn other_readings_change_nothing(
+  powers: [F64],
+  log: [Logged],
+  other: [Logged],
+  skipped: Size,
+) {
+  require not powers.is_empty()
+  require identical(
+    log.filter(logged => is_during(logged, skipped, skipped + powers.size)),
+    other.filter(logged => is_during(logged, skipped, skipped + powers.size)),
+  )
+
+  claim if means(powers, log, skipped) returns found {
+    means(powers, other, skipped) returns same and identical(found, same)
+  }
+}
+
+// Each window takes the reading that's nearest to its middle, so a logger that wrote more often for
+// a while doesn't give that time more weight. The extremes also count readings that no window
+// takes.
+fn average(powers: [F64], during: [Logged], skipped: Size) -> Means {
+  require not powers.is_empty() and not during.is_empty()
 
   var total = Reading { power: 0.0, upstream: 0.0, downstream: 0.0 }, nearest = 0
   for window, power in powers {
