@@ -30,7 +30,7 @@
 15. Every gap and every temperature in a report comes from the judged part. That begins the lead-in
     after the recording's start, and ends the lead-out before the end of its last whole window.
 
-In rules 1, 2 and 8, the sound and the readings are those of the judged part.
+In rules 1 to 3 and 8, the sound and the readings are those of the judged part.
 
 ## Other rules
 - Reports follow the sheet's order. Recordings that aren't on the sheet come after, as unreadable. A

@@ -54,7 +54,7 @@ Any other problem makes one trap unreadable, with a reason. 500 recordings of a 
 |-|-|
 | The sheet | CSV with the columns `trap` and `pressure_barg`, and any of the details below |
 | TRAP.wav | The probe's sound, in mono. It's PCM of 8, 16, 24 or 32 bits, or floats of 32 |
-| TRAP.csv | The columns `seconds`, `upstream_c` and `downstream_c`. `seconds` counts from the start of the recording, and one row is enough |
+| TRAP.csv | The columns `seconds`, `upstream_c` and `downstream_c`. `seconds` counts from the start of the recording, and one row in the judged part is enough |
 
 | Detail | What it holds |
 |-|-|
@@ -73,9 +73,10 @@ on two rows look like. On the sheet that fails the survey, and in a log it makes
 The message names the line on which the row begins.
 
 ## The labels
-Sound is measured in windows of 0.1 s, and temperatures are their means across the recording. A side
+Sound is measured in windows of 0.1 s, and temperatures are their means across the recording's *judged
+part*, which is all of its whole windows unless you set a lead-in or a lead-out (see below). A side
 is *cool* if it's below saturation by more than the margin, and *near* if it's within the margin.
-With the means come each side's lowest and highest, of every reading logged during the recording. Their
+With the means come each side's lowest and highest, of every reading logged during that part. Their
 difference is that side's *spread*, and a trap is *steady* if neither spread is over `max_spread`.
 
 | Label | Sound | Upstream | Downstream | Spread |
@@ -108,9 +109,25 @@ are quiet. So a recorder's noise gate has to be off, and 8 bits may be too coars
 | `margin` | None | In °C. Allow for how low a surface thermometer reads |
 | `quiet_below_dbfs` | -40 | A window under this level is quiet. Set it for your probe and its gain |
 | `min_stretch` | 0.5 s | The shortest burst or pause |
-| `min_length` | 15 s | The shortest recording that can be continuous or silent |
+| `min_length` | 15 s | The shortest judged part that can be continuous or silent |
 | `max_spread` | 20 °C | The largest spread that's steady. It's zero or more |
 | `subcooling` | 30 °C | How far a thermostatic trap lets condensate cool before it opens. It's zero or more |
+| `lead_in` | 0 s | The time allowed for placing the probe. It's zero or more, to a tenth |
+| `lead_out` | 0 s | The time allowed for lifting the probe. It's zero or more, to a tenth |
+
+## Placing and lifting the probe
+The judged part begins `lead_in` after the recording's start, and ends `lead_out` before the end of its
+last whole window. **Recordings have to be longer to allow for them.** With a lead-in of 4 s and a lead-out
+of 1 s, it takes 20 s to leave the 15 s of `min_length`. The small tool leaves both at 0.
+
+- A report's duty pattern, length, loud time and mean level are those of the judged part. A burst or a
+  pause only counts for as much of it as lies inside.
+- Its temperatures are from the readings logged during that part, including at its two ends. If there are
+  none, the trap is unreadable. So a log whose only row is at 0 s won't do with a lead-in.
+- A log's times and a report's gaps count from the start of the recording, so that a gap can be found
+  when it's played back.
+- If nothing is left to judge, the trap is unreadable as too short, and has no duty pattern, temperatures
+  or mean level.
 
 ## The repair list
 `repair_list` turns a survey's reports into a list of its leaking, blowing through and plugged traps, each
@@ -128,6 +145,12 @@ trap, without an orifice, or if R isn't below P.
 - The details are believed. A wrong type or return pressure can keep a faulty trap off the list, as can a
   wrong `no`. Without its details, a good float, thermostatic or valved-off trap can be on it.
 - A float trap's leak can't be told from its normal draining, so it's never listed as leaking.
+- A thermostatic trap with continuous sound can be listed as leaking, though a good one may also drain
+  without a pause.
+- A padded row that could be a split number is unreadable. Under `trap,pressure_barg,orifice_mm`, the row
+  `T1,7,5,` may be 7 bar and 5 mm, or 7,5 bar and no orifice.
+- A lead doesn't excuse a fault in a file. A dead probe, a damaged sample or a bad line of the log makes
+  the trap unreadable, even outside the judged part.
 - Losses are rough. They're for ranking repairs, and aren't measured: every leak counts as a quarter of
   blow-through, however large it is.
 - Two slips with ditto marks are still valid quoted cells. Two marks on one row, as in `T1,",",7,3`, move
@@ -141,7 +164,8 @@ trap, without an orifice, or if R isn't below P.
   is read as 7 in a sheet of commas.
 - A number that's cut short, as from 169 to 16, is believed in a log of one row.
 - A file that's rewritten during a survey is missed if it keeps its size and modification time.
-- A good trap's discharge that fills a recording of `min_length` or more is continuous sound.
+- A good trap's discharge that fills a judged part of `min_length` or more is continuous sound, even if
+  the trap shut during a lead.
 - Real blow-through on a well superheated line, or at 105 °C or less, is unreadable.
 
 ## What's proved
@@ -163,14 +187,17 @@ Of the reports that `survey` returns:
   The report has it, and saturation at any return pressure. If its rows all say no, it's unreadable as
   out of service. If it's refused over a detail, the reason's column and line are a cell of its own
   that's bad or differs.
-- **Sound.** A trap's duty pattern is that of its own recording, under the caller's settings. Given
-  each window's power, the loud time, the gaps and the pattern are exactly as described above, so no
-  gap is made up or missed.
-- **A dead probe.** If windows with no power last as long as a pause, the trap is unreadable, and has no
-  duty pattern or temperatures. Any other recording that was read gives a duty pattern.
-- **Temperatures.** They're worked out from the trap's own log and recording. Each side's lowest and
-  highest are those of all its readings during the recording, rounded. No trap is leaking, blowing
-  through or plugged if two of those readings differ by more than `max_spread`.
+- **Sound.** A trap's duty pattern is that of its own recording's judged part, under the caller's settings.
+  Given each window's power, the length, the loud time, the gaps and the pattern are exactly as described
+  above, so no gap is made up or missed. Each gap is inside that part, and is timed from the recording's
+  start.
+- **A dead probe.** If windows with no power last as long as a pause, anywhere in the recording, the trap
+  is unreadable, and has no duty pattern or temperatures. Any other recording that was read gives a duty
+  pattern exactly when some of it is left to judge.
+- **Temperatures.** They're worked out from the trap's own log and its recording's judged part, and no
+  reading from outside that part changes them. Each side's lowest and highest are those of all its
+  readings during the part, rounded. No trap is leaking, blowing through or plugged if two of those
+  readings differ by more than `max_spread`.
 - **Files.** A file is only used if it's the trap's only one of that kind, and passed the check for
   changes. It's only refused if it's missing, is there twice, or failed to be opened, read or parsed.
 
