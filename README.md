@@ -45,9 +45,9 @@ fn main() -> Result<(), Box<dyn std::error::Error>> {
 ```
 
 `survey` is async, runs on any executor, and is canceled when it's dropped. It yields between windows
-of sound, but each read blocks its thread. It only fails if the folder or the sheet can't be used.
-Any other problem makes one trap unreadable, with a reason. 500 recordings of a minute at 192 kHz
-(11.5 GB, in the system's cache) took 2.6 s and 15 MB of memory.
+of sound, but each read blocks its thread. It only fails if a setting is out of range, or the folder or the
+sheet can't be used. Any other problem makes one trap unreadable, with a reason. 500 recordings of a
+minute at 192 kHz (11.5 GB, in the system's cache) took 2.6 s and 15 MB of memory.
 
 ## The files
 | File | What it holds |
@@ -148,7 +148,8 @@ trap, without an orifice, or if R isn't below P.
 - A thermostatic trap with continuous sound can be listed as leaking, though a good one may also drain
   without a pause.
 - A padded row that could be a split number is unreadable. Under `trap,pressure_barg,orifice_mm`, the row
-  `T1,7,5,` may be 7 bar and 5 mm, or 7,5 bar and no orifice.
+  `T1,7,5,` may be 7 bar and 5 mm, or 7,5 bar and no orifice. But a split into a blank required cell is
+  missed: under `trap,orifice_mm,pressure_barg`, `T1,3,5,` is read as 5 bar, even if it meant 3,5 mm.
 - A lead doesn't excuse a fault in a file. A dead probe, a damaged sample or a bad line of the log makes
   the trap unreadable, even outside the judged part.
 - Losses are rough. They're for ranking repairs, and aren't measured: every leak counts as a quarter of
@@ -157,49 +158,51 @@ trap, without an orifice, or if R isn't below P.
   its later cells left, so the trap can get the wrong pressure or details. Marks that end one row and
   begin the next make the first trap unreadable, and take the second off the sheet.
 - A dropout is timed in whole windows, so one of 0.5 s that begins partway through a window counts as
-  0.4 s, and is quiet. Only one that's a window longer than the shortest pause is sure to be caught.
+  0.4 s, and is quiet. Only one that's a window longer than the shortest pause is sure to be caught. Two
+  that are missed can pass for gaps, and make a faulty trap cycling.
 - Hum isn't filtered out. Mains hum or pipe rumble over the quiet level hides every gap, so a cycling
   trap can be called leaking or blowing through.
 - A wrong pressure on the sheet is believed. So is `7,5` in a row that leaves off its last cell, which
   is read as 7 in a sheet of commas.
-- A number that's cut short, as from 169 to 16, is believed in a log of one row.
+- A number that's cut short, as from 169 to 16, is believed if it's the judged part's only reading.
 - A file that's rewritten during a survey is missed if it keeps its size and modification time.
 - A good trap's discharge that fills a judged part of `min_length` or more is continuous sound, even if
   the trap shut during a lead.
 - Real blow-through on a well superheated line, or at 105 °C or less, is unreadable.
 
 ## What's proved
+The proofs start from each window's sound level, and from the rows of the sheet and the logs. Reading those
+from the files is only tested, and so are the mean temperatures that the labels go by.
+
 Of the reports that `survey` returns:
-- **Labels.** By the evidence in its report, a trap has one of the four labels exactly when it fits
-  that row of the table, as its details change it. Any other trap is unreadable, as is one that lacks a
-  pressure, a duty pattern or temperatures, or has a bad or conflicting detail.
-- **Details never add a repair.** A trap is only leaking, blowing through or plugged if the table gives
-  that label for the same evidence with no details. That the details' columns don't change how the rest
-  of the sheet is read is only tested.
 - **The spec's rules.** A trap is blowing through only if its sound is continuous and its downstream
   side is near saturation. Continuous sound with a cool downstream side is leaking at most. A trap is
   plugged only if its upstream side is cool, and cycling only if it has two gaps or more.
+- **Labels.** A trap has one of the four labels exactly when the evidence in its report fits that row of
+  the table, allowing for its details. Any other trap is unreadable, as is one that lacks a pressure, a
+  duty pattern or temperatures, or has a bad or conflicting detail.
 - **Traps.** There's one report for each trap that's on the sheet or has a recording in the folder, and
   no others. The sheet's traps come first.
-- **Pressure.** A trap has a pressure exactly when it's on the sheet and all of its rows give the same
-  usable one. The report has that pressure, and the saturation at it.
-- **Details.** A trap on the sheet has a detail exactly when all of its rows give the same usable one.
-  The report has it, and saturation at any return pressure. If its rows all say no, it's unreadable as
-  out of service. If it's refused over a detail, the reason's column and line are a cell of its own
-  that's bad or differs.
-- **Sound.** A trap's duty pattern is that of its own recording's judged part, under the caller's settings.
-  Given each window's power, the length, the loud time, the gaps and the pattern are exactly as described
-  above, so no gap is made up or missed. Each gap is inside that part, and is timed from the recording's
-  start.
-- **A dead probe.** If windows with no power last as long as a pause, anywhere in the recording, the trap
+- **Pressure and details.** A trap on the sheet has a pressure, or a detail, exactly when all of its rows
+  give the same usable one. Its report has that value, and saturation at each of its pressures. If its
+  rows all say no under `in_service`, it's unreadable as out of service. A reason that blames a detail
+  names a cell of that trap's that's bad or differs.
+- **Details never add a repair.** A trap that's leaking, blowing through or plugged would have the same
+  label on the same evidence with no details. This doesn't cover a slip in a row that moves a detail into
+  the pressure's column (see Limits).
+- **Sound.** A report's length, loud time, gaps and pattern are exactly as described above, for the judged
+  part of the trap's own recording. So no gap is made up or missed. Each gap is inside that part, and is
+  timed from the recording's start.
+- **A dead probe.** If flat windows in a row last as long as a pause, anywhere in the recording, the trap
   is unreadable, and has no duty pattern or temperatures. Any other recording that was read gives a duty
   pattern exactly when some of it is left to judge.
-- **Temperatures.** They're worked out from the trap's own log and its recording's judged part, and no
-  reading from outside that part changes them. Each side's lowest and highest are those of all its
-  readings during the part, rounded. No trap is leaking, blowing through or plugged if two of those
-  readings differ by more than `max_spread`.
-- **Files.** A file is only used if it's the trap's only one of that kind, and passed the check for
-  changes. It's only refused if it's missing, is there twice, or failed to be opened, read or parsed.
+- **Temperatures.** They come from the trap's own log, and only from readings during the judged part. A
+  bad line outside that part still makes the trap unreadable. Each side's lowest and highest are those of
+  all its readings during the part, rounded to 0.1 °C. No trap is leaking, blowing through or plugged if
+  either side's lowest and highest differ by more than `max_spread`.
+- **Files.** A recording or a log is only used if it's the trap's only one, and no change was seen while
+  it was read. It's only refused if it's missing, is there twice, changed, or couldn't be opened, read or
+  parsed.
 
 Of the list that `repair_list` returns:
 - It has each leaking, blowing through or plugged report exactly once, in the order above, and no other.
@@ -209,21 +212,21 @@ Of the list that `repair_list` returns:
 
 Of the library as a whole:
 - The saturation temperature never falls as pressure rises.
-- A survey only fails if its folder can't be listed, its sheet can't be read or parsed, or it's told to
-  stop. No input makes a survey panic, apart from one check that's made at run time: that a temperature,
-  once it's rounded, is still from -90 to 700 °C.
+- With its settings in range, a survey only fails if its folder can't be listed, its sheet can't be read or
+  parsed, or it's told to stop.
+- No input makes a survey panic, apart from one check that's made at run time: that a temperature, once
+  it's rounded, is still from -90 to 700 °C.
 
 The proofs rely on Stet's own libraries for files and CSV, and on memory not running out.
 
 ## What's only tested
-The proofs start from what these steps return, so a mistake in one of them would be in the evidence:
-- Reading a WAV file as each window's power, and telling that it's damaged. That includes that a window
-  has no power exactly when it's flat.
-- Turning a CSV file into rows, and its cells into names, numbers and details. It's proved to be read to
-  its end, but that a good file is accepted, that each row is kept, and that reports follow the rows'
-  order, is tested. So are that the kind of line ending changes nothing, and that joined rows are
-  refused.
-- Checking a log's lines, rounding a temperature, and averaging the temperatures and the sound.
+A mistake in one of these steps could give wrong evidence, and so a wrong label:
+- Reading a WAV file: each window's level, which windows are flat, and whether the file is damaged.
+- Turning a CSV file into rows, and its cells into names, numbers and details. The file is proved to be
+  read to its end. Only tests check that a good file is accepted, that every row is kept and in order, and
+  that joined rows are refused. The same goes for the kind of line ending, and for the details' columns
+  leaving the rest of the sheet as it was.
+- Checking a log's lines, rounding a temperature or a pressure, and averaging the temperatures and the sound.
 - Saturation's accuracy, against IAPWS-IF97 and a steam table.
 
 Also only tested are the defaults, most of the reasons that are given for an unreadable trap, that a
