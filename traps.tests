@@ -1,3 +1,4 @@
+import file_details
 import system { FakeDisk, OpenFile }
 import ./src/details
 import ./src/duty
@@ -674,4 +675,109 @@ test "whatever the disk does, a trap gets its own label or is unreadable for tha
         or report.label is :unreadable(:recording_file(:failed(_)) | :log_file(:failed(_)))
     }
   })
+}
+
+// A disk on which each read takes a second.
+type PacedDisk {}
+
+PacedDisk is Disk {
+  fn read_at_yielding(self, f: OpenFile, at: Int, edit into: [u8]) -> Disk.read_at_yielding {
+    _ = tasks.sleep(1s)
+    Disk.read_at_yielding(f, at, edit into)
+  }
+
+  forward open, open_like, open_to_change, open_above, save_target, draft, draft_in_turn, draft_like
+  forward create_to_replace, publish, copy_range, read_at, write_at, sync, sync_yielding
+  forward resize, reserve, truncate_and_reopen, size, stat_file, lock, is_locked, sync_parent
+  forward unlink, keep_open, free_space, close, real_path
+}
+
+// Surveys the folder on that disk. `meddle` runs meanwhile, from halfway through the first read.
+fn survey_while(folder: Str, settings: Settings, meddle: fn() fails io.Error) -> List<Report> {
+  (_, found) = tasks.all(
+    () => {
+      _ = tasks.sleep(500ms)
+      meddle()
+    },
+    () => with Disk = PacedDisk {} { survey(folder, "{folder}/sheet.csv", settings) },
+  )
+  found
+}
+
+// The labels of a survey that's meddled with partway through its first recording's samples.
+fn labels_while(folder: Str, meddle: fn() fails io.Error) -> List<Text> {
+  found = survey_while(folder, Settings { margin: 10 }, () => {
+    _ = tasks.sleep(100s)
+    meddle()
+  })
+
+  found.map(report => "{report.label}")
+}
+
+// Saves a trap's two files, which are a second newer than any before them.
+fn save_take(path: Str, sketch: Str, upstream: Int, downstream: Int) {
+  _ = tasks.sleep(1s)
+  Fs.write_file("{path}.wav", recorder.sketched(sketch))
+  Fs.write_file("{path}.csv", log_of(upstream, downstream))
+}
+
+const recording_changed = "unreadable: the recording changed during the survey"
+const log_changed = "unreadable: the temperature log changed during the survey"
+
+type Retake = both_renamed | recording_renamed | log_renamed | log_rewritten | notes_added
+
+test "a trap isn't judged on one take's sound and another's temperatures" {
+  save_take("day/T1", continuous.repeat(3), 168, 110)
+  save_take("day/T2", continuous, 168, 110)
+  save_take("new/T1", "###...".repeat(5), 168, 165)
+  list_at_7_bar(["T1", "T2"])
+  (retake, expected): (Retake, Text) = each(
+    (:both_renamed, recording_changed),
+    (:recording_renamed, recording_changed),
+    (:log_renamed, log_changed),
+    (:log_rewritten, log_changed),
+    (:notes_added, "leaking"),
+  )
+  found = labels_while("day", () => {
+    if retake is :both_renamed | :recording_renamed { io.rename("new/T1.wav", "day/T1.wav") }
+    if retake is :both_renamed | :log_renamed { io.rename("new/T1.csv", "day/T1.csv") }
+    if retake is :log_rewritten { Fs.write_file("day/T1.csv", log_of(168, 165)) }
+    if retake is :notes_added { Fs.write_file("day/notes.txt", "T1 was repaired") }
+  })
+
+  expect found == [expected, "leaking"]
+}
+
+// Saves the folders "first" and "second", in each of which T1 and T2 are leaking.
+fn save_two_sessions() {
+  for (folder, bar, upstream, downstream) in [("first", 1, 118, 100), ("second", 10, 125, 118)] {
+    save_take("{folder}/T1", continuous, 168, 100)
+    save_take("{folder}/T2", continuous, upstream, downstream)
+    Fs.write_file("{folder}/sheet.csv", "trap,pressure_barg\nT1,7\nT2,{bar}\n")
+    expect labels_while(folder, () => {}) == ["leaking", "leaking"]
+  }
+}
+
+fn point_link(link: Path, target: Path) {
+  file_details.make_symlink(target, "new link")
+  io.rename("new link", link)
+}
+
+test "a link that's pointed at another session doesn't give its files this one's pressures" {
+  save_two_sessions()
+  point_link("day", "first")
+  expect labels_while("day", () => point_link("day", "second"))
+    == [recording_changed, recording_changed]
+}
+
+test "a folder that's swapped for another doesn't give its files this one's pressures" {
+  save_two_sessions()
+  expect labels_while("first", () => { _ = io.swap("first", "second") })
+    == [recording_changed, recording_changed]
+}
+
+test "a log that's replaced before its trap's turn makes just that trap unreadable" {
+  save_two_sessions()
+  expect labels_while("first", () => io.rename("second/T2.csv", "first/T2.csv"))
+    == ["leaking", log_changed]
 }
