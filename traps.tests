@@ -781,3 +781,130 @@ test "a log that's replaced before its trap's turn makes just that trap unreadab
   expect labels_while("first", () => io.rename("second/T2.csv", "first/T2.csv"))
     == ["leaking", log_changed]
 }
+
+type TrapFile = recording | log
+type Trap = first | last
+
+type Change =
+  | rewrite(Trap, TrapFile)
+  | cut(Trap, TrapFile)
+  | rename_over(Trap, TrapFile)
+  | exchange(Trap, TrapFile)
+  | swap_folders
+  | repoint_link
+
+const brief = Settings { margin: 10, min_length: 1 }
+
+// "day" is a link to "old", whose traps are leaking. Those in "new" are plugged, and no mix of the
+// two takes has either's evidence. Returns the reports of a survey that's left alone.
+fn save_two_takes() -> List<Report> {
+  for trap in Trap.all {
+    save_take("old/{trap.name}", "#", 168, 110)
+    save_take("new/{trap.name}", ".", 40, 25)
+  }
+
+  for folder in ["old", "new"] {
+    Fs.write_file("{folder}/sheet.csv", "trap,pressure_barg\nfirst,7\nlast,7\n")
+  }
+
+  point_link("day", "old")
+  found = survey_while("day", brief, () => {})
+  expect found.map(report => report.label) == [:leaking, :leaking]
+  found
+}
+
+fn name_of(trap: Trap, file: TrapFile) -> Text {
+  "{trap.name}.{if file == :recording { "wav" } else { "csv" }}"
+}
+
+// Each of the last three is undone by making it again, which brings the old times back.
+fn make(change: Change) {
+  match change {
+    :rewrite(trap, file) =>
+      Fs.write_file("old/{name_of(trap, file)}", io.read("new/{name_of(trap, file)}"))
+    :cut(trap, file) => io.open_to_write("old/{name_of(trap, file)}").resize(20)
+    :rename_over(trap, file) =>
+      io.save("old/{name_of(trap, file)}", io.read("new/{name_of(trap, file)}"))
+    :exchange(trap, file) => {
+      _ = io.swap("old/{name_of(trap, file)}", "new/{name_of(trap, file)}")
+    }
+    :swap_folders => { _ = io.swap("old", "new") }
+    :repoint_link => point_link("day", if io.is_same_file("day", "old") { "new" } else { "old" })
+  }
+}
+
+fn Change.touches(self, trap: Trap, file: TrapFile) -> Bool {
+  match self {
+    :rewrite(its_trap, its_file)
+      | :cut(its_trap, its_file)
+      | :rename_over(its_trap, its_file)
+      | :exchange(its_trap, its_file) => (its_trap, its_file) == (trap, file)
+    :swap_folders | :repoint_link => true
+  }
+}
+
+test "a change at any read spoils just the traps that it touches and that aren't yet read" {
+  left_alone = save_two_takes()
+  read_count = Disk.read_at_yielding.calls.size
+  reads_done = each(0..read_count)
+  target = (each(Trap.all), each(TrapFile.all))
+  change: Change = each(
+    :rewrite(target.0, target.1),
+    :cut(target.0, target.1),
+    :rename_over(target.0, target.1),
+    :swap_folders,
+    :repoint_link,
+  )
+  found = survey_while("day", brief, () => {
+    _ = tasks.sleep(1s * reads_done)
+    make(change)
+  })
+
+  for at, trap in Trap.all {
+    is_read = reads_done >= read_count / 2 * (at + 1)
+    if not is_read and change.touches(trap, :recording) {
+      expect "{found[at].label}" == recording_changed and found[at].duty is none
+    } else if not is_read and change.touches(trap, :log) {
+      expect "{found[at].label}" == log_changed and found[at].temperatures is none
+    } else {
+      expect found[at] == left_alone[at]
+    }
+  }
+}
+
+test "whatever is changed or put back, a trap is only judged on the files that it began with" (
+  changes: List<(u8, Change)>,
+) {
+  left_alone = save_two_takes()
+  found = survey_while("day", brief, () => {
+    for (wait, change) in changes {
+      _ = tasks.sleep(1s * (wait % 16))
+      make(change)
+    }
+  })
+
+  for at, trap in Trap.all {
+    expect found[at] == left_alone[at]
+      or ("{found[at].label}" == recording_changed
+        and changes.any(((_, change)) => change.touches(trap, :recording)))
+      or ("{found[at].label}" == log_changed
+        and changes.any(((_, change)) => change.touches(trap, :log)))
+  }
+}
+
+test "another take isn't used, even if it's only in place while its file is opened" {
+  left_alone = save_two_takes()
+  read_count = Disk.read_at_yielding.calls.size
+  change: Change = each(:exchange(:last, each(TrapFile.all)), :repoint_link)
+  reads_done = each(0..read_count - 1)
+  found = survey_while("day", brief, () => {
+    _ = tasks.sleep(1s * reads_done)
+    make(change)
+    _ = tasks.sleep(1s)
+    make(change)
+  })
+
+  for at, report in found {
+    expect report == left_alone[at] or [recording_changed, log_changed].has("{report.label}")
+  }
+}
