@@ -1,9 +1,7 @@
 # Notes
 
 ## Open questions
-- **Should a dead probe be excused during the lead-in or the lead-out?** A recorder may give flat
-  samples until its probe is on the trap. Rule 9 makes no exception for that, so the trap is still
-  unreadable, however good its judged part is.
+None.
 
 ## Rules that must always hold
 1. A trap is called blowing through only when its sound is continuous and its downstream side is
@@ -29,6 +27,7 @@
     what it would be without those settings.
 15. Every gap and every temperature in a report comes from the judged part. That begins the lead-in
     after the recording's start, and ends the lead-out before the end of its last whole window.
+16. No label rests on a recording or a log that's seen to have changed since the survey's start.
 
 In rules 1 to 3 and 8, the sound and the readings are those of the judged part.
 
@@ -88,5 +87,6 @@ In rules 1 to 3 and 8, the sound and the readings are those of the judged part.
 - A recording is unreadable if its header's rate in bytes doesn't match its rate in samples.
 - A last part of a window is ignored, and so is a reading from during it. A steady offset isn't sound,
   but nothing else is filtered out.
-- A trap is unreadable if its recording or its log changes while it's read, as judged by the file's size
-  and modification time.
+- A change is a fault of the file that changed, and ranks as that file does, ahead of its other faults. So
+  a trap with a damaged recording and a changed log is unreadable for its recording.
+- A file that's removed during a survey has changed. One that's added under a new name isn't seen.

@@ -72,6 +72,10 @@ cell that holds both a line break and the file's separator is refused, since tha
 on two rows look like. On the sheet that fails the survey, and in a log it makes the trap unreadable.
 The message names the line on which the row begins.
 
+A trap is unreadable as changed if its recording or its log is rewritten or replaced between the survey's
+start and the time when both have been read. That includes swapping the folder, or pointing a link at
+another. Traps whose files were left alone keep their reports.
+
 ## The labels
 Sound is measured in windows of 0.1 s, and temperatures are their means across the recording's *judged
 part*, which is all of its whole windows unless you set a lead-in or a lead-out (see below). A side
@@ -165,7 +169,8 @@ trap, without an orifice, or if R isn't below P.
 - A wrong pressure on the sheet is believed. So is `7,5` in a row that leaves off its last cell, which
   is read as 7 in a sheet of commas.
 - A number that's cut short, as from 169 to 16, is believed if it's the judged part's only reading.
-- A file that's rewritten during a survey is missed if it keeps its size and modification time.
+- A file that's rewritten or replaced during a survey is missed if it keeps its size and modification time.
+  Two takes that were already mixed in the folder when the survey began are believed.
 - A good trap's discharge that fills a judged part of `min_length` or more is continuous sound, even if
   the trap shut during a lead.
 - Real blow-through on a well superheated line, or at 105 °C or less, is unreadable.
@@ -201,8 +206,9 @@ Of the reports that `survey` returns:
   all its readings during the part, rounded to 0.1 °C. No trap is leaking, blowing through or plugged if
   either side's lowest and highest differ by more than `max_spread`.
 - **Files.** A recording or a log is only used if it's the trap's only one, and no change was seen while
-  it was read. It's only refused if it's missing, is there twice, changed, or couldn't be opened, read or
-  parsed.
+  it was read. It has to have the size and modification time that it had before the sheet was read, both
+  when it's opened and once both of the trap's files have been read. It's only refused if it's missing, is
+  there twice, changed, or couldn't be looked up, opened, read or parsed.
 
 Of the list that `repair_list` returns:
 - It has each leaking, blowing through or plugged report exactly once, in the order above, and no other.

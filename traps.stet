@@ -75,6 +75,11 @@ export fn survey(folder: Str, sheet: Str, settings: Settings) waits -> List<Repo
     }
   }
 
+  // **Rule 16.** Every file is first seen before the sheet or any trap is read, so that a folder
+  // that's swapped later can't pair one session's sheet with another's files.
+  claim session.open.calls.size <= 1
+  claim before io.read(_, _) { session.open returned _ }
+
   // **Rule 7.** Only the folder, the sheet or a cancel can fail the survey, and no trap's file can.
   claim if fails {
     io.list_names(system.any_path(folder)) failed _
@@ -124,7 +129,8 @@ export fn survey(folder: Str, sheet: Str, settings: Settings) waits -> List<Repo
         and reports.has_entry(report, entries.entry_list()[at].value)
     }
 
-    found.push(reports.report(trap, entry, files.recording(trap), files.log(trap), settings))
+    (recording, log) = files.load(trap)
+    found.push(reports.report(trap, entry, recording, log, settings))
 
     // A cancel makes reads fail, which mustn't be reported as the trap's fault.
     if not may_go_on() { fail :canceled }
@@ -194,17 +200,14 @@ spec fn has_just_the_traps(found: [Report], listed: Map<Text, Entry>, names: [Te
 // Whether the report's sound and temperatures are from what was read for its own trap, and that was
 // fit to give its label.
 spec fn has_own_evidence(report: Report, files: Session, settings: Settings) -> Bool {
-  any Session.recording(heard_in, heard) returned recording {
-    identical(heard_in, files)
-      and heard == report.trap
+  any Session.load(loaded_from, trap) returned loaded {
+    (recording, log) = loaded
+    identical(loaded_from, files)
+      and trap == report.trap
       and reports.has_duty_of(report, recording, settings)
       and reports.is_unreadable_if_dead(report.label, recording, settings)
-      and any Session.log(logged_in, logged) returned log {
-        identical(logged_in, files)
-          and logged == report.trap
-          and reports.has_means_of(report, recording, log, settings)
-          and reports.is_from_judged_part(report, recording, log, settings)
-          and reports.is_steady_if_faulty(report.label, recording, log, settings)
-      }
+      and reports.has_means_of(report, recording, log, settings)
+      and reports.is_from_judged_part(report, recording, log, settings)
+      and reports.is_steady_if_faulty(report.label, recording, log, settings)
   }
 }

@@ -39,8 +39,8 @@ pub type Reason =
   | not_steady
   | drains_without_pause
 
-// Why one of a trap's files wasn't read. `failed` has the system's message.
-pub type FileFault = missing | ambiguous | failed(Text)
+// Why one of a trap's files wasn't used. `failed` has the system's message.
+pub type FileFault = missing | ambiguous | failed(Text) | changed
 
 pub Label is Shown {
   fn text(self) -> Text {
@@ -86,6 +86,7 @@ pub FileFault is Shown {
       :missing => "is missing"
       :ambiguous => "is there twice, under names that differ only in case"
       :failed(message) => "couldn't be read ({message})"
+      :changed => "changed during the survey"
     }
   }
 }

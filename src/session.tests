@@ -29,8 +29,6 @@ fn session_with(path: Str, contents: [u8]) -> Session {
   open("day")
 }
 
-fn changed_message(path: Str) -> Text { "couldn't be read ({io.Error { path, reason: :changed }})" }
-
 test "a recording that's rewritten or added to after any of its windows is refused" {
   files = session_with("day/T1.wav", recorder.sketched("##"))
   expect files.recording("T1") is :loaded(_)
@@ -38,8 +36,7 @@ test "a recording that's rewritten or added to after any of its windows is refus
   turn = each(1..=Disk.read_at_yielding.calls.size)
   contents = recorder.sketched(each("..", "###"))
   with Disk = Rewriter { path: "day/T1.wav", contents, turn } {
-    expect files.recording("T1") is :failed(:recording_file(fault))
-      and "{fault}" == changed_message("day/T1.wav")
+    expect files.recording("T1") is :failed(:recording_file(:changed))
   }
 }
 
@@ -58,8 +55,7 @@ test "a log that's rewritten, added to or cut after any of its reads is refused"
   turn = each(1..=Disk.read_at_yielding.calls.size)
   contents = concat([header, each("0,169,165\n", "0,169,100\n1,169,165\n", "0,169,10")])
   with Disk = Rewriter { path: "day/T1.csv", contents, turn } {
-    expect files.log("T1") is :failed(:log_file(fault))
-      and "{fault}" == changed_message("day/T1.csv")
+    expect files.log("T1") is :failed(:log_file(:changed))
   }
 }
 

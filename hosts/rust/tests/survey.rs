@@ -7,6 +7,7 @@ use std::path::{Path, PathBuf};
 use std::process::Command;
 use std::sync::Arc;
 use std::task::{Context, Wake, Waker};
+use std::time::UNIX_EPOCH;
 use std::{fs, thread};
 use stet_traps::{stet, AudioFault, FileFault, Label, Reason, Report, Settings, SurveyError};
 use survey::sample;
@@ -254,6 +255,56 @@ fn a_survey_yields_to_its_executor_and_can_be_dropped() {
     }
     drop(call);
     assert_eq!(session.labels("10"), SAMPLE_LABELS);
+}
+
+/// Starts a survey, calls `meddle` once it has first yielded, and returns its labels.
+fn labels_while(session: &Session, meddle: impl FnOnce()) -> Vec<Label> {
+    // This first recording is too long to be read without yielding.
+    fs::write(session.file("ST-101.wav"), sample::recording(&"#".repeat(120), 192_000)).unwrap();
+
+    let waker = Waker::from(Arc::new(NoWake));
+    let mut call = Box::pin(session.survey("10"));
+    assert!(call.as_mut().poll(&mut Context::from_waker(&waker)).is_pending());
+    meddle();
+    stet::block_on(call).unwrap().into_iter().map(|each| each.label).collect()
+}
+
+/// A session whose files all have an old modification time, however coarse the disk's clock is.
+fn backdated(name: &str) -> Session {
+    let session = Session::new(name);
+    for entry in fs::read_dir(&session.folder).unwrap() {
+        fs::File::open(entry.unwrap().path()).unwrap().set_modified(UNIX_EPOCH).unwrap();
+    }
+    session
+}
+
+const RECORDING_CHANGED: Label = Label::Unreadable(Reason::RecordingFile(FileFault::Changed));
+
+#[test]
+fn files_that_are_moved_in_during_a_survey_spoil_only_their_traps() {
+    let (session, retakes) = (Session::new("moved"), backdated("retakes"));
+    let labels = labels_while(&session, || {
+        for name in ["ST-101.wav", "ST-101.csv", "ST-103.csv"] {
+            fs::rename(retakes.file(name), session.file(name)).unwrap();
+        }
+    });
+
+    let mut expected = SAMPLE_LABELS;
+    expected[0] = RECORDING_CHANGED;
+    expected[2] = Label::Unreadable(Reason::LogFile(FileFault::Changed));
+    assert_eq!(labels, expected);
+}
+
+#[test]
+fn a_folder_that_is_swapped_during_a_survey_spoils_every_trap() {
+    let (session, other) = (Session::new("swapped"), backdated("other"));
+    let labels = labels_while(&session, || {
+        let aside = format!("{}-aside", session.folder);
+        fs::rename(&session.folder, &aside).unwrap();
+        fs::rename(&other.folder, &session.folder).unwrap();
+        fs::rename(&aside, &other.folder).unwrap();
+    });
+    assert_eq!(labels, [RECORDING_CHANGED; 5]);
 }
 
 /// The traps share one file by hard links, so that 11.5 GB is read but little is stored.
