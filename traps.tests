@@ -325,6 +325,30 @@ test "a trap that's valved off isn't plugged, and keeps its evidence" {
   expect report_with("in_service", each("7,yes", "7,")).label == :plugged
 }
 
+test "a valved-off trap isn't plugged, however its column's name is spaced" {
+  record("A", silent, 20, 20)
+  found = report_with(each("In Service", "in-service", "InService"), "7,no")
+  expect found.label == :unreadable(:out_of_service)
+  expect repair_list([found]).repairs.is_empty()
+  expect report_with("Service", "7,no").label == :plugged
+}
+
+test "two spellings of one column fail the survey" {
+  record("A", silent, 20, 20)
+  expect report_with("in_service,In Service", "7,no,no") fails SurveyError(error)
+    and "{error}" == "the pressure sheet has more than one column in_service"
+}
+
+test "the sheet's and the log's columns may be named as a person would write them" {
+  Fs.write_file("day/T1.wav", recorder.sketched(continuous))
+  Fs.write_file("day/T1.csv", "Seconds,Upstream C,downstream-c\n{hot_rows}")
+  Fs.write_file("sheet.csv", "Trap,Pressure Barg,Trap Type,Orifice mm\nT1,7,disc,3\n")
+  found = survey("day", "sheet.csv", Settings { margin: 10 })
+  expect found.map(report => report.details.trap_type) == [:disc]
+  expect repair_list(found).repairs
+    == [repairs.Repair { trap: "T1", label: :blowing_through, loss: 17.8 }]
+}
+
 test "a trap is out of service whatever else is wrong or missing" {
   cells = each(",no,,", "7,no,flaot,", "7,no,,8", "7,no,,,old,rusty", "7,no,disc,\nA,8,No,float,1")
   expect report_with("in_service,trap_type,return_barg", cells).label
