@@ -349,6 +349,70 @@ test "the sheet's and the log's columns may be named as a person would write the
     == [repairs.Repair { trap: "T1", label: :blowing_through, loss: 17.8 }]
 }
 
+table Filler     | text: Str {
+  nothing        | ""
+  space          | " "
+  no_break_space | "\u{a0}"
+  hyphen         | "-"
+  underscore     | "_"
+  several        | " -__ "
+}
+
+// What goes before each letter of a name, and after its last, and whether that letter is a capital.
+type Spelling = [(Filler, Bool); 13]
+
+fn respelled(name: Str, spelling: Spelling) -> Text {
+  var text = ""
+  for at, letter in name.replace("_", "").char_list() {
+    (filler, is_capital) = spelling[at]
+    text.add(filler.text + if is_capital { "{letter}".upper_ascii() } else { "{letter}" })
+  }
+
+  text + spelling[12].0.text
+}
+
+const sheet_columns: List<Text> = [
+  "trap", "pressure_barg", "trap_type", "in_service", "return_barg", "orifice_mm",
+]
+
+const log_columns: List<Text> = ["seconds", "upstream_c", "downstream_c"]
+
+// Surveys a trap that has every detail, under these headers.
+fn survey_under(sheet_header: [Text], log_header: [Text], between: Str) -> List<Report> {
+  Fs.write_file("day/A.wav", recorder.sketched("#####"))
+  Fs.write_file("day/A.csv", "{log_header.join(",")}\n0,168,165".replace(",", between))
+  Fs.write_file("sheet.csv", "{sheet_header.join(",")}\nA,7,disc,yes,2,3".replace(",", between))
+  survey("day", "sheet.csv", usual)
+}
+
+test "no column's case, spaces, hyphens or underscores change a report" (spellings: [Spelling; 9]) {
+  between = each(",", ";", "\t", "|")
+  names = List.filled_by(9, at => respelled((sheet_columns + log_columns)[at], spellings[at]))
+  expected = survey_under(sheet_columns, log_columns, between)
+  expect expected.map(report => report.label) == [:blowing_through]
+  expect survey_under(names[..6], names[6..], between) == expected
+}
+
+test "any other spelling of a column repeats it, and the message has its usual one" (
+  spelling: Spelling,
+) {
+  name = each(sheet_columns + log_columns)
+  other = respelled(name, spelling)
+  if sheet_columns.has(name) {
+    expect survey_under(sheet_columns + [other], log_columns, ",") fails :bad_sheet(fault)
+      and fault == :repeated_column(name)
+  } else {
+    expect survey_under(sheet_columns, log_columns + [other], ",")[0].label
+      == :unreadable(:log(:bad_csv(:repeated_column(name))))
+  }
+}
+
+test "any other name is ignored, even if it's close or is repeated" {
+  other = each("service", "in.service", "in service?", "not in service", "trap 2", "second", "-")
+  expect survey_under(sheet_columns + [other, other], log_columns + [other, other], ",")
+    == survey_under(sheet_columns, log_columns, ",")
+}
+
 test "a trap is out of service whatever else is wrong or missing" {
   cells = each(",no,,", "7,no,flaot,", "7,no,,8", "7,no,,,old,rusty", "7,no,disc,\nA,8,No,float,1")
   expect report_with("in_service,trap_type,return_barg", cells).label
