@@ -28,6 +28,7 @@ None.
 15. Every gap and every temperature in a report comes from the judged part. That begins the lead-in
     after the recording's start, and ends the lead-out before the end of its last whole window.
 16. No label rests on a recording or a log that's seen to have changed since the survey's start.
+17. A column's case, spaces, hyphens and underscores never change a report.
 
 In rules 1 to 3 and 8, the sound and the readings are those of the judged part.
 
@@ -57,11 +58,12 @@ In rules 1 to 3 and 8, the sound and the readings are those of the judged part.
   0.05 mm is 0.0, and is bad.
 - A name on the sheet that isn't UTF-8 only matches files that are named with the same bytes. In a
   report, those bytes are private-use characters.
-- CSV columns may be in any order and any case, and others are ignored. Cells may be separated by
-  commas, semicolons, tabs or bars, and with the last three a number may have a decimal comma. A row
-  with more cells than the header has no usable numbers, unless the extra ones are blank and there's
-  no digit past the last column that the file must have. Its words are still read where they stand,
-  so a `no` under `in_service` counts.
+- In a column's name, any white space counts as a space, including a no-break space or a line break. Only
+  the keyboard's hyphen (-) counts as a hyphen.
+- CSV columns may be in any order. Cells may be separated by commas, semicolons, tabs or bars, and with
+  the last three a number may have a decimal comma. A row with more cells than the header has no usable
+  numbers, unless the extra ones are blank and there's no digit past the last column that the file must
+  have. Its words are still read where they stand, so a `no` under `in_service` counts.
 - A quote may be inside a cell, as in 3/4". A cell that begins with one, even after a space, has to be
   quoted strictly, or the whole file is refused.
 - A CR, an LF or a CR LF is one line break. It's read as an LF inside quotes, and counts as a line.

@@ -63,9 +63,13 @@ minute at 192 kHz (11.5 GB, in the system's cache) took 2.6 s and 15 MB of memor
 | `return_barg` | The return line's pressure. Like the line's, it's rounded to 0.001, and is then from -1.007 to 219.626 |
 | `orifice_mm` | The orifice's diameter. It's rounded to 0.1, and is then from 0.1 to 50 |
 
-A detail that's blank or absent isn't given, and a repeated column fails the survey. A bad cell, or a
-trap's rows that differ, makes that trap unreadable, and the reason names the column and line. Reports
-give the details, and saturation at the return pressure.
+A detail that's blank or absent isn't given. A bad cell, or a trap's rows that differ, makes that trap
+unreadable, and the reason names the column and line. Reports give the details, and saturation at the
+return pressure.
+
+A column's name matches whatever its case, spaces, hyphens and underscores, so `In Service` is
+`in_service`. Two columns that match the same name above are a repeated column. On the sheet that fails
+the survey, and in a log it makes the trap unreadable. Messages spell the names as they are above.
 
 A CSV file's rows may end in a carriage return, a line feed or the two together, in any mix. A quoted
 cell that holds both a line break and the file's separator is refused, since that's what ditto marks (")
@@ -148,6 +152,8 @@ trap, without an orifice, or if R isn't below P.
 ## Limits
 - The details are believed. A wrong type or return pressure can keep a faulty trap off the list, as can a
   wrong `no`. Without its details, a good float, thermostatic or valved-off trap can be on it.
+- A column with any other name is ignored, with no warning. So a `no` under `Service` or `In service?` isn't
+  seen, and a valved-off trap can be listed as plugged.
 - A float trap's leak can't be told from its normal draining, so it's never listed as leaking.
 - A thermostatic trap with continuous sound can be listed as leaking, though a good one may also drain
   without a pause.
@@ -230,8 +236,8 @@ A mistake in one of these steps could give wrong evidence, and so a wrong label:
 - Reading a WAV file: each window's level, which windows are flat, and whether the file is damaged.
 - Turning a CSV file into rows, and its cells into names, numbers and details. The file is proved to be
   read to its end. Only tests check that a good file is accepted, that every row is kept and in order, and
-  that joined rows are refused. The same goes for the kind of line ending, and for the details' columns
-  leaving the rest of the sheet as it was.
+  that joined rows are refused. The same goes for the kind of line ending, for how a column's name is
+  spelled, and for the details' columns leaving the rest of the sheet as it was.
 - Checking a log's lines, rounding a temperature or a pressure, and averaging the temperatures and the sound.
 - Saturation's accuracy, against IAPWS-IF97 and a steam table.
 

@@ -35,7 +35,7 @@ const separators: List<csv.Separator> = [',', ';', '\t', '|']
 const leniency = csv.Leniency { quotes: :allow_bare }
 
 // Returns the rows under the header, apart from blank ones. The `optional` columns follow
-// `columns` in each row, and are blank if the file lacks them. All the names are in lower case.
+// `columns` in each row, and are blank if the file lacks them.
 pub fn rows(bytes: [u8], columns: [Str], optional: [Str] = []) -> List<Row> fails SheetFault {
   claim if succeeds {
     every row in result { row.cells.size == columns.size + optional.size }
@@ -82,7 +82,7 @@ fn find_separator(text: Str, columns: [Str]) -> csv.Separator {
     repaired = csv.repair(text, separator, leniency)
     var reader = csv.reader(repaired, separator)
     header = read_header(edit reader) catch _ { continue }
-    if columns.all(name => header.has(name)) { return separator }
+    if columns.all(name => header.has(name_key(name))) { return separator }
   }
 
   // The file will be refused, and this only decides which fault is reported.
@@ -103,8 +103,19 @@ fn first_joined_line(text: Str, separator: csv.Separator) -> Size? {
   none
 }
 
+// Returns the key of each column's name.
 fn read_header(edit reader: csv.Reader) -> List<Text> {
-  if advance(edit reader) { reader.row.map(name => name.trim().lower_ascii()) } else { [] }
+  if advance(edit reader) { reader.row.map(name => name_key(name)) } else { [] }
+}
+
+// **Rule 17.** Two names match if they have the same key.
+fn name_key(name: Str) -> Text {
+  var key = ""
+  for letter in name.chars {
+    if not (letter.is_space() or letter is '-' | '_') { key.push_char(letter.lower_ascii()) }
+  }
+
+  key
 }
 
 // A row may be longer than the header because `7,5` was split into a 7 and a 5, which moved the
@@ -125,6 +136,7 @@ fn advance(edit reader: csv.Reader) -> Bool {
 }
 
 fn position(header: [Text], name: Str) -> Size? {
-  if header.count(each_name => each_name == name) > 1 { fail SheetFault.repeated_column(name) }
-  header.find_where(each_name => each_name == name)
+  key = name_key(name)
+  if header.count(each_key => each_key == key) > 1 { fail SheetFault.repeated_column(name) }
+  header.find_where(each_key => each_key == key)
 }
