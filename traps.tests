@@ -507,6 +507,37 @@ test "a thermostatic trap may cycle on subcooled condensate, but not blow throug
   expect report_with("trap_type", "7,thermostatic").label == :unreadable(:sides_reversed)
 }
 
+test "a cold pipe with continuous sound loses no steam, whatever its type, and keeps its evidence" {
+  (upstream, downstream): (Degrees, Degrees) = each((20, 20), (99.9, 95))
+  record_readings(continuous, upstream, downstream)
+  found = report_with("orifice_mm,trap_type", "7,5,{each("", "float", "thermostatic")}")
+  expect "{found.label}" == "unreadable: it's cold upstream, yet there's sound"
+  expect found.duty?.pattern == :continuous and found.sound_dbfs is not none
+  expect found.temperatures == readings.constant(upstream, downstream)
+  expect repair_list([found]).repairs.is_empty()
+}
+
+test "a cold pipe with continuous sound has that reason even if it isn't steady" {
+  expect report_on(recorder.sketched(continuous), "0,20,20\n20,60,20").label
+    == :unreadable(:cold_but_sounding)
+}
+
+test "a trap that's at 100 °C upstream can still be leaking" {
+  record_readings(continuous, 100, 95)
+  expect repair_list([report_with("orifice_mm", "7,5")]).repairs
+    == [repairs.Repair { trap: "A", label: :leaking, loss: 12.4 }]
+}
+
+test "a pipe under 100 °C is only cold if it's also below saturation by more than the margin" {
+  (bar, upstream, downstream, expected): (LinePressure, Degrees, Degrees, labels.Label) = each(
+    (0.3, 97.4, 80, :leaking),
+    (0.3, 97.3, 80, :unreadable(:cold_but_sounding)),
+    (-0.5, 80, 40, :leaking),
+  )
+  record_readings(continuous, upstream, downstream)
+  expect report_with("trap_type", "{bar},{each("", "thermostatic")}").label == expected
+}
+
 test "a trap's loss is from its own line, return and orifice" {
   (upstream, downstream, cells, label, loss): (Int, Int, Str, labels.Label, losses.Loss?) = each(
     (168, 165, "7,,3", :blowing_through, 17.8),
