@@ -3,6 +3,7 @@
 import io
 import system
 import tasks
+import ./src/labels
 import ./src/pressures { Entry }
 import ./src/readings
 import ./src/repairs { RepairList }
@@ -163,6 +164,20 @@ export fn repair_list(found: [Report]) -> RepairList {
       every repair in result.repairs {
         any report in found {
           report.trap == repair.trap and report.details.in_service != false
+        }
+      }
+    }
+  }
+
+  // **Rule 18.** Nor is a cold pipe said to lose steam.
+  claim every settings: Settings {
+    if every report in found { reports.is_justified(report, settings) } {
+      every repair in result.repairs {
+        (repair.label is :plugged and repair.loss is none) or any report in found {
+          report.trap == repair.trap
+            and report.temperatures is some(temperatures)
+            and report.saturation is some(saturation)
+            and labels.may_hold_steam(temperatures.upstream, saturation, settings.margin)
         }
       }
     }

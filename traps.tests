@@ -2,7 +2,6 @@ import file_details
 import system { FakeDisk, OpenFile }
 import ./src/details
 import ./src/duty
-import ./src/labels
 import ./src/losses
 import ./src/recorder
 import ./src/reports { Lead }

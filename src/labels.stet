@@ -153,6 +153,11 @@ pub fn decide(
     trap_type == :thermostatic and saturation - temperatures.upstream <= margin + subcooling
   }
 
+  // **Rule 18.** Steam is only said to pass where the pipe is hot enough to hold some.
+  claim if result is :leaking | :blowing_through {
+    may_hold_steam(temperatures.upstream, saturation, margin)
+  }
+
   // A trap that's heard to pass something is never called plugged.
   claim if result is :plugged { duty.pattern is :silent }
 
@@ -183,6 +188,11 @@ pub fn decide(
   if label is :leaking and trap_type == :float { return :unreadable(:drains_without_pause) }
 
   label
+}
+
+// Whether a pipe is hot enough to boil water, in the open air or at its line's own pressure.
+pub spec fn may_hold_steam(pipe: Degrees, saturation: Degrees, margin: Degrees) -> Bool {
+  pipe >= 100 or pipe + margin >= saturation
 }
 
 // **Rules 1 to 4,** in the spec's words.
