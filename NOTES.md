@@ -29,8 +29,10 @@ None.
     after the recording's start, and ends the lead-out before the end of its last whole window.
 16. No label rests on a recording or a log that's seen to have changed since the survey's start.
 17. A column's case, spaces, hyphens and underscores never change a report.
+18. No trap is said to lose steam if its upstream side is both under 100 °C and below saturation by more
+    than the margin.
 
-In rules 1 to 3 and 8, the sound and the readings are those of the judged part.
+In rules 1 to 3, 8 and 18, the sound and the readings are those of the judged part.
 
 ## Other rules
 - Reports follow the sheet's order. Recordings that aren't on the sheet come after, as unreadable. A

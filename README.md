@@ -83,14 +83,15 @@ another. Traps whose files were left alone keep their reports.
 ## The labels
 Sound is measured in windows of 0.1 s, and temperatures are their means across the recording's *judged
 part*, which is all of its whole windows unless you set a lead-in or a lead-out (see below). A side
-is *cool* if it's below saturation by more than the margin, and *near* if it's within the margin.
+is *cool* if it's below saturation by more than the margin, and *near* if it's within the margin. It's
+*cold* if it's both under 100 °C and below saturation by more than the margin.
 With the means come each side's lowest and highest, of every reading logged during that part. Their
 difference is that side's *spread*, and a trap is *steady* if neither spread is over `max_spread`.
 
 | Label | Sound | Upstream | Downstream | Spread |
 |-|-|-|-|-|
 | cycling | Two gaps or more | Not cool | Any | Any |
-| leaking | Continuous | Any | Cool | Steady |
+| leaking | Continuous | Not cold | Cool | Steady |
 | blowing through | Continuous | Near | Near, and over 105 °C | Steady |
 | plugged | Silent | Cool | Cool | Steady |
 | unreadable | Anything else, or no signal | | | |
@@ -102,7 +103,7 @@ The details change that table in these ways:
 - Blowing through also needs the downstream side more than 5 °C above saturation at the return pressure.
 - A float trap that would be leaking is unreadable, because a good one also drains without a pause.
 - A thermostatic trap's upstream side is only cool if it's below saturation by more than the margin plus
-  `subcooling`. Near means the same as for any trap.
+  `subcooling`. Near and cold mean the same as for any trap.
 
 A *burst* is a stretch of loud windows, and a *pause* is one of quiet windows. A *gap* is the time
 between two bursts, with a pause in it. *Continuous* sound is loud 90% of the time or more, and has no
@@ -154,6 +155,8 @@ trap, without an orifice, or if R isn't below P.
   wrong `no`. Without its details, a good float, thermostatic or valved-off trap can be on it.
 - A column with any other name is ignored, with no warning. So a `no` under `Service` or `In service?` isn't
   seen, and a valved-off trap can be listed as plugged.
+- A dead line can still be called leaking if it isn't cold, as when it's at 100 °C or more and carries sound
+  from elsewhere.
 - A float trap's leak can't be told from its normal draining, so it's never listed as leaking.
 - A thermostatic trap with continuous sound can be listed as leaking, though a good one may also drain
   without a pause.
@@ -220,7 +223,8 @@ Of the list that `repair_list` returns:
 - It has each leaking, blowing through or plugged report exactly once, in the order above, and no other.
 - Its sum and its two numbers are as described, and a trap has an estimate exactly when described. The
   estimate's value is only tested.
-- If the reports are a survey's, no trap on it is out of service.
+- If the reports are a survey's, no trap on it is out of service, and none that's cold upstream is said to
+  lose steam.
 
 Of the library as a whole:
 - The saturation temperature never falls as pressure rises.

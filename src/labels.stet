@@ -165,8 +165,12 @@ pub fn decide(
   upstream = heat(temperatures.upstream, saturation, margin, subcooling: held_back)
   downstream = heat(temperatures.downstream, saturation, margin, subcooling: 0)
   is_hotter_than_condensate = temperatures.downstream > hottest_condensate(return_saturation)
+
+  // No subcooling excuses this, since a trap that leaks has steam behind it, and not condensate.
+  is_cold = temperatures.upstream < 100 and saturation - temperatures.upstream > margin
   label: Label = match (duty.pattern, upstream, downstream) {
     (:too_short, _, _) => :unreadable(:too_short)
+    (:continuous, _, :cool) if is_cold => :unreadable(:cold_but_sounding)
     (:continuous, _, :cool) => :leaking
     (:silent, :cool, :cool) => :plugged
     (_, :cool, :near | :above) | (:continuous, :subcooled, _) => :unreadable(:sides_reversed)
@@ -236,7 +240,11 @@ pub spec fn follows_table(
   is_cool_upstream = upstream < if trap_type == :thermostatic { low - subcooling } else { low }
   (label is :cycling) == (duty.gaps.size >= 2 and not is_cool_upstream)
     and (label is :leaking)
-      == (duty.pattern is :continuous and downstream < low and is_steady and trap_type != :float)
+      == (duty.pattern is :continuous
+        and not (upstream < 100 and upstream < low)
+        and downstream < low
+        and is_steady
+        and trap_type != :float)
     and (label is :blowing_through)
       == (duty.pattern is :continuous
         and low <= upstream <= high

@@ -41,9 +41,8 @@ test "plugged takes an upstream side that's below saturation by more than the ma
   expect label(silent, 160.4, 30) == :plugged
 }
 
-test "a cold trap that makes sound is neither plugged nor good" {
-  expect label(intermittent, 40, 30) == :unreadable(:cold_but_sounding)
-  expect label(continuous, 40, 30) == :leaking
+test "a cold trap that makes sound is neither plugged, leaking nor good" {
+  expect label(each(intermittent, continuous), 40, 30) == :unreadable(:cold_but_sounding)
 }
 
 test "a cold trap with irregular sound, or too little of it, isn't plugged" {
