@@ -688,6 +688,29 @@ test "ditto marks don't give one trap another's pressure" {
   expect pressures_from(sheet) fails :bad_sheet(:bad_line(2))
 }
 
+fn refusal_of(sheet: Str) -> Text {
+  _ = pressures_from(sheet) catch error { return "{error}" }
+  "it was accepted"
+}
+
+test "a sheet that's joined to another is refused, at its second header" {
+  header = each(
+    "trap,orifice_mm,pressure_barg",
+    "trap,pressure_barg,orifice_mm",
+    "Orifice mm,Trap,Pressure Barg",
+    "\u{feff}trap,orifice_mm,pressure_barg",
+  )
+  expect refusal_of("trap,pressure_barg,orifice_mm\nT0,7,3\n{header}\nT1,3,7\n")
+    == "the pressure sheet has a second header on line 3"
+}
+
+test "a row with only one of the header's two names is a trap's" {
+  expect pressures_from("trap,pressure_barg,orifice_mm\nT0,7,3\ntrap,7,3\nT1,3,7\n")
+    == [("T0", 7), ("trap", 7), ("T1", 3)]
+  expect pressures_from("trap,pressure_barg,note\nT0,7,pressure_barg\nT1,3,trap\n")
+    == [("T0", 7), ("T1", 3)]
+}
+
 test "a quoted note may have a line break, or the separator" {
   sheet = "trap,note,pressure_barg\nT1,\"rusty\nreplace soon\",7\nT2,\"wet, loud\",2\n"
   expect pressures_from(sheet) == [("T1", 7), ("T2", 2)]
