@@ -704,6 +704,47 @@ test "a sheet that's joined to another is refused, at its second header" {
     == "the pressure sheet has a second header on line 3"
 }
 
+// One of the ways to write a sheet. Its columns are sorted by `order`, and it has the first
+// `detail_count` of the details.
+data Layout {
+  order: [u8; 6],
+  detail_count: u8,
+  spelling: Spelling,
+  is_quoted: Bool,
+  has_byte_order_mark: Bool,
+  ends_lines_in_cr: Bool,
+}
+
+// A sheet on which these traps are at 7 bar.
+fn sheet_in(layout: Layout, between: Str, traps: [Text]) -> Text {
+  columns = List.filled_by(2 + layout.detail_count % 5, at => at).sorted_by(at => layout.order[at])
+  var rows: List<List<Text>> = [sheet_columns.map(name => respelled(name, layout.spelling))]
+  for trap in traps { rows.push([trap, "7", "disc", "yes", "2", "3"]) }
+
+  quote = if layout.is_quoted { "\"" } else { "" }
+  var text: Text = if layout.has_byte_order_mark { "\u{feff}" } else { "" }
+  for row in rows {
+    text.add(columns.map(at => "{quote}{row[at]}{quote}").join(between))
+    text.add(if layout.ends_lines_in_cr { "\r" } else { "\r\n" })
+  }
+
+  text
+}
+
+test "any sheet that can be read alone is refused when it follows another, however each is written" (
+  first: Layout,
+  second: Layout,
+  trap_count: u8,
+) {
+  between = each(",", ";", "\t", "|")
+  top = sheet_in(first, between, List.filled_by(trap_count % 4, at => "T{at}"))
+  bottom = sheet_in(second, between, ["B"])
+  expect pressures_from(top).size == trap_count % 4
+  expect pressures_from(bottom) == [("B", 7)]
+  expect refusal_of(top + bottom)
+    == "the pressure sheet has a second header on line {trap_count % 4 + 2}"
+}
+
 test "a row with only one of the header's two names is a trap's" {
   expect pressures_from("trap,pressure_barg,orifice_mm\nT0,7,3\ntrap,7,3\nT1,3,7\n")
     == [("T0", 7), ("trap", 7), ("T1", 3)]
