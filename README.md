@@ -71,6 +71,10 @@ A column's name matches whatever its case, spaces, hyphens and underscores, so `
 `in_service`. Two columns that match the same name above are a repeated column. On the sheet that fails
 the survey, and in a log it makes the trap unreadable. Messages spell the names as they are above.
 
+A later row of the sheet is a second header if it has a cell that matches `trap` and one that matches
+`pressure_barg`, even after a byte-order mark. That's what two sheets look like when they're joined end to
+end. It fails the survey, even if it repeats the first, and the message names its line.
+
 A CSV file's rows may end in a carriage return, a line feed or the two together, in any mix. A quoted
 cell that holds both a line break and the file's separator is refused, since that's what ditto marks (")
 on two rows look like. On the sheet that fails the survey, and in a log it makes the trap unreadable.
@@ -165,6 +169,8 @@ trap, without an orifice, or if R isn't below P.
   missed: under `trap,orifice_mm,pressure_barg`, `T1,3,5,` is read as 5 bar, even if it meant 3,5 mm.
 - A lead doesn't excuse a fault in a file. A dead probe, a damaged sample or a bad line of the log makes
   the trap unreadable, even outside the judged part.
+- A second header is missed if it has another separator, or if the sheet above it has no line ending and
+  `trap` or `pressure_barg` is run into that sheet's last cell.
 - Losses are rough. They're for ranking repairs, and aren't measured: every leak counts as a quarter of
   blow-through, however large it is.
 - Two slips with ditto marks are still valid quoted cells. Two marks on one row, as in `T1,",",7,3`, move
@@ -240,7 +246,7 @@ A mistake in one of these steps could give wrong evidence, and so a wrong label:
 - Reading a WAV file: each window's level, which windows are flat, and whether the file is damaged.
 - Turning a CSV file into rows, and its cells into names, numbers and details. The file is proved to be
   read to its end. Only tests check that a good file is accepted, that every row is kept and in order, and
-  that joined rows are refused. The same goes for the kind of line ending, for how a column's name is
+  that joined rows and joined sheets are refused. The same goes for the kind of line ending, for how a column's name is
   spelled, and for the details' columns leaving the rest of the sheet as it was.
 - Checking a log's lines, rounding a temperature or a pressure, and averaging the temperatures and the sound.
 - Saturation's accuracy, against IAPWS-IF97 and a steam table.

@@ -26,7 +26,7 @@ pub data Entry { pressure: Pressure, details: Details = Details {}, fault: Detai
 // trap.
 pub fn parse(bytes: [u8]) -> Map<Text, Entry> fails SheetFault {
   claim if sheet.rows(bytes, ["trap", "pressure_barg"], details.columns) returns rows {
-    fails == rows.any(row => row.cells[0].is_empty())
+    fails == rows.any(row => row.is_header or row.cells[0].is_empty())
       and if succeeds { are_entries_of(result, rows) }
   } else {
     fails
@@ -36,6 +36,9 @@ pub fn parse(bytes: [u8]) -> Map<Text, Entry> fails SheetFault {
   rows = sheet.rows(bytes, ["trap", "pressure_barg"], details.columns)
   for at, row in rows {
     invariant are_entries_of(entries, rows[..at])
+
+    // The rows under it may have their columns in another order.
+    if row.is_header { fail :second_header(row.line) }
 
     trap = row.cells[0]
 

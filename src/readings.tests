@@ -85,6 +85,10 @@ test "a log with a bad line is refused" {
   expect means_of("0,170,100\n{row}") fails :bad_reading(3)
 }
 
+test "a log's second header is a bad line" {
+  expect means_of("0,170,100\nseconds,downstream_c,upstream_c\n1,100,170") fails :bad_reading(3)
+}
+
 test "a temperature that's just out of range, on either side, refuses the log" {
   celsius = each("-90.01", "700.01")
   expect means_of(each("0,{celsius},100", "0,170,{celsius}")) fails :bad_reading(2)

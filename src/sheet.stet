@@ -4,7 +4,11 @@ import csv
 import system
 
 // What's wrong with a CSV file. A number is a line's, counted from 1.
-pub type SheetFault = missing_column(Text) | repeated_column(Text) | bad_line(Int)
+pub type SheetFault =
+  | missing_column(Text)
+  | repeated_column(Text)
+  | bad_line(Int)
+  | second_header(Int)
 
 pub SheetFault is Shown {
   fn text(self) -> Text {
@@ -12,12 +16,20 @@ pub SheetFault is Shown {
       :missing_column(name) => "has no column {name}"
       :repeated_column(name) => "has more than one column {name}"
       :bad_line(line) => "can't be read at line {line}"
+      :second_header(line) => "has a second header on line {line}"
     }
   }
 }
 
-// `cells` has a trimmed cell for each column that was asked for, in that order.
-pub data Row { line: Int, cells: List<Text>, may_be_shifted: Bool, has_decimal_commas: Bool }
+// `cells` has a trimmed cell for each column that was asked for, in that order. A row is a
+// header if it has the name of each column that the file must have, in any of its cells.
+pub data Row {
+  line: Int,
+  cells: List<Text>,
+  is_header: Bool,
+  may_be_shifted: Bool,
+  has_decimal_commas: Bool,
+}
 
 // Returns none unless the cell is a finite number, in a row whose cells are in their own columns.
 pub fn Row.number(self, column: Size) -> F64? {
@@ -35,7 +47,8 @@ const separators: List<csv.Separator> = [',', ';', '\t', '|']
 const leniency = csv.Leniency { quotes: :allow_bare }
 
 // Returns the rows under the header, apart from blank ones. The `optional` columns follow
-// `columns` in each row, and are blank if the file lacks them.
+// `columns` in each row, and are blank if the file lacks them. All the names are words in lower
+// case, joined by underscores.
 pub fn rows(bytes: [u8], columns: [Str], optional: [Str] = []) -> List<Row> fails SheetFault {
   claim if succeeds {
     every row in result { row.cells.size == columns.size + optional.size }
@@ -60,6 +73,7 @@ pub fn rows(bytes: [u8], columns: [Str], optional: [Str] = []) -> List<Row> fail
     found.push(Row {
       line: reader.line,
       cells: positions.map(at => cell_at(reader.row, at)),
+      is_header: columns.all(name => reader.row.any(cell => is_named(unmarked(cell), name))),
       // A number in an optional column may be the second half of a required one.
       may_be_shifted: may_be_shifted(reader.row, header.size, required),
       has_decimal_commas: separator != ',',
@@ -82,7 +96,7 @@ fn find_separator(text: Str, columns: [Str]) -> csv.Separator {
     repaired = csv.repair(text, separator, leniency)
     var reader = csv.reader(repaired, separator)
     header = read_header(edit reader) catch _ { continue }
-    if columns.all(name => header.has(name_key(name))) { return separator }
+    if columns.all(name => header.any(cell => is_named(cell, name))) { return separator }
   }
 
   // The file will be refused, and this only decides which fault is reported.
@@ -103,19 +117,28 @@ fn first_joined_line(text: Str, separator: csv.Separator) -> Size? {
   none
 }
 
-// Returns the key of each column's name.
 fn read_header(edit reader: csv.Reader) -> List<Text> {
-  if advance(edit reader) { reader.row.map(name => name_key(name)) } else { [] }
+  if advance(edit reader) { reader.row } else { [] }
 }
 
-// **Rule 17.** Two names match if they have the same key.
-fn name_key(name: Str) -> Text {
-  var key = ""
-  for letter in name.chars {
-    if not (letter.is_space() or letter is '-' | '_') { key.push_char(letter.lower_ascii()) }
+// **Rule 17.** Whether the cell has this name, whatever its case, spaces, hyphens and underscores.
+// It's asked of every row's cells, so it stops at the first letter that differs.
+fn is_named(cell: Str, name: Str) -> Bool {
+  var at = 0
+  for letter in cell.chars {
+    if letter.is_space() or letter is '-' | '_' { continue }
+    if name.get(at) == '_' { at += 1 }
+    expected = name.get(at) else return false
+    if letter.lower_ascii() != Char(expected) { return false }
+    at += 1
   }
 
-  key
+  at == name.size
+}
+
+// A file that's joined to another brings its byte-order mark, after which quotes are read as text.
+fn unmarked(cell: Str) -> Str {
+  if cell.strip_prefix("\u{feff}") is some(rest) { rest.trim().trim_chars("\"") } else { cell }
 }
 
 // A row may be longer than the header because `7,5` was split into a 7 and a 5, which moved the
@@ -136,7 +159,6 @@ fn advance(edit reader: csv.Reader) -> Bool {
 }
 
 fn position(header: [Text], name: Str) -> Size? {
-  key = name_key(name)
-  if header.count(each_key => each_key == key) > 1 { fail SheetFault.repeated_column(name) }
-  header.find_where(each_key => each_key == key)
+  if header.count(cell => is_named(cell, name)) > 1 { fail SheetFault.repeated_column(name) }
+  header.find_where(cell => is_named(cell, name))
 }
