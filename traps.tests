@@ -261,6 +261,36 @@ test "a bang during the lead-in doesn't keep a plugged trap off the list" {
   expect repair_list([found]).repairs == [repairs.Repair { trap: "A", label: :plugged }]
 }
 
+const over_full_scale = "unreadable: the recording is over full scale"
+
+test "floats that were saved on a scale of 32,768 don't make a cycling trap blow through" {
+  peaks = List.filled_by(300, at => if at % 60 < 30 { 0.1 } else { 0.001 })
+  expect report_on(recorder.with_float_peaks(peaks), hot_rows).label == :cycling
+
+  found = report_on(recorder.with_float_peaks(peaks.map(peak => peak * 32_768.0)), hot_rows)
+  expect "{found.label}" == over_full_scale
+  expect found == Report { trap: "A", label: found.label, pressure: 7, saturation: 170.5 }
+}
+
+test "a recording may be at full scale throughout, but not over it" {
+  (peak, expected): (F64, Text) =
+    each((1.0, "blowing through"), (1.000_001, over_full_scale), (1.1, over_full_scale))
+  expect "{report_on(recorder.with_float_peaks([peak; 200]), hot_rows).label}" == expected
+}
+
+test "a knock may be over full scale unless it takes the mean there, even during a lead" {
+  (dbfs, expected): (F64, Text) = each((10.0, "blowing through"), (30.0, over_full_scale))
+  (window, lead_in, lead_out): (Size, Lead, Lead) = each((0, 0, 0), (0, 1, 0), (199, 0, 1))
+  var peaks = List.filled(200, 0.1)
+  peaks[window] = F64(10).pow(dbfs / 20.0)
+  expect "{report_between(lead_in, lead_out, recorder.with_float_peaks(peaks)).label}" == expected
+}
+
+test "a recording that's over full scale has that reason, even if its probe also went dead" {
+  file = recorder.with_float_peaks(List.filled(100, 0.0) + List.filled(100, 2.0))
+  expect "{report_on(file, hot_rows).label}" == over_full_scale
+}
+
 // Surveys these traps, each with continuous sound and 165 °C downstream.
 fn survey_of_blowing(traps: [Str], sheet_lines: [Str]) -> List<Report> {
   for trap in traps { record(trap, continuous, 168, 165) }

@@ -45,6 +45,16 @@ pub fn with_peaks(peaks: [i16]) -> List<u8> {
   wav_file(format(rate: 40), pcm16(samples))
 }
 
+// The same in floats, where full scale is 1.
+pub fn with_float_peaks(peaks: [F64]) -> List<u8> {
+  var data = List<u8>()
+  for peak in peaks {
+    for sample in [peak, -peak, peak, -peak] { data.put_le32(F32(sample).bits()) }
+  }
+
+  wav_file(format(tag: 3, bits: 32, rate: 40), data)
+}
+
 // Sets every sample to `level` in a sketched recording's windows from `start` up to `end`.
 pub fn flatten(edit file: List<u8>, start: Size, end: Size, level: i16 = 0) {
   for window in start..end {
