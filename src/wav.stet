@@ -47,8 +47,11 @@ type Format { encoding: Encoding, rate: Rate }
 type Track { format: Format, start: Int, sample_count: Int }
 
 // The power of each whole window of a recording, where a full-scale square wave's is 1. It's 0
-// exactly when the window is flat, which means that its samples are all equal.
-pub type Powers = List<F64> where not it.is_empty()
+// exactly when the window is flat, which means that its samples are all equal. One window may be
+// over full scale, as a knock is, but their mean isn't.
+pub type Powers = List<F64> where not it.is_empty() and not is_over_full_scale(it)
+
+fn is_over_full_scale(powers: [F64]) -> Bool { powers.sum() > F64(powers.size) }
 
 // It only holds one window's samples at a time, and lets other tasks run between windows.
 pub fn window_powers(file: io.File) -> Powers {

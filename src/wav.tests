@@ -107,6 +107,36 @@ test "each window's power is what the plain formula gives" (samples: List<i16>, 
   }
 }
 
+// The peaks are in eighths of full scale, so the sums are exact.
+test "floats are refused exactly when their mean power is over full scale's" (eighths: List<u8>) {
+  if eighths.is_empty() { return }
+  most = each(10, 16, 256)
+  peaks = eighths.map(peak => Int(peak) % most)
+  file = recorder.with_float_peaks(peaks.map(peak => F64(peak) / 8.0))
+  if peaks.sum(peak => peak * peak) > 64 * peaks.size {
+    expect powers_of(file) fails AudioFault(fault) and "{fault}" == "is over full scale"
+  } else {
+    expect powers_of(file).size == peaks.size
+  }
+}
+
+test "the loudest sound that an encoding holds is accepted, however its windows divide it" {
+  (tag, bits, high, low): (u16, u16, u32, u32) = each(
+    (1, 8, 0xff, 0),
+    (1, 16, 0x7fff, 0x8000),
+    (1, 24, 0x7f_ffff, 0x80_0000),
+    (1, 32, 0x7fff_ffff, 0x8000_0000),
+    (3, 32, F32(1).bits(), F32(-1).bits()),
+  )
+  rate: u32 = each(20, 35, 11_025)
+  var data = List<u8>()
+  for at in 0..rate {
+    data.extend((if at % 2 == 0 { high } else { low }).le_bytes()[..bits / 8])
+  }
+
+  expect powers_of(wav_file(format(tag, bits, rate), data)).size == 10
+}
+
 test "a file that's cut anywhere is refused" {
   file = wav_file(format(), half_scale() + half_scale())
   size = each(0..file.size)
