@@ -117,6 +117,10 @@ A window is *flat* if its samples are all equal, whatever their value. If flat w
 long as the shortest pause, the probe gave no signal, and the trap is unreadable. Shorter flat stretches
 are quiet. So a recorder's noise gate has to be off, and 8 bits may be too coarse for a quiet trap.
 
+A recording whose mean level, over all of its whole windows, is above 0 dBFS is *over full scale*. It counts
+as damaged, so its trap is unreadable, and has no duty pattern, temperatures or mean level. Single samples or
+windows may be louder, as a knock is.
+
 | Setting | Default | Meaning |
 |-|-|-|
 | `margin` | None | In °C. Allow for how low a surface thermometer reads |
@@ -167,8 +171,11 @@ trap, without an orifice, or if R isn't below P.
 - A padded row that could be a split number is unreadable. Under `trap,pressure_barg,orifice_mm`, the row
   `T1,7,5,` may be 7 bar and 5 mm, or 7,5 bar and no orifice. But a split into a blank required cell is
   missed: under `trap,orifice_mm,pressure_barg`, `T1,3,5,` is read as 5 bar, even if it meant 3,5 mm.
-- A lead doesn't excuse a fault in a file. A dead probe, a damaged sample or a bad line of the log makes
-  the trap unreadable, even outside the judged part.
+- A lead doesn't excuse a fault in a file. A dead probe, a float that isn't finite or a bad line of the
+  log makes the trap unreadable, even outside the judged part. So does a bang there that takes the whole
+  recording over full scale.
+- A smaller mistake of scale isn't caught. If the mean level stays at 0 dBFS or under, pauses that were
+  made loud are believed, so a cycling trap can be called leaking or blowing through.
 - A second header is missed if it has another separator, or if the sheet above it has no line ending and
   `trap` or `pressure_barg` is run into that sheet's last cell.
 - Losses are rough. They're for ranking repairs, and aren't measured: every leak counts as a quarter of
@@ -216,6 +223,8 @@ Of the reports that `survey` returns:
 - **A dead probe.** If flat windows in a row last as long as a pause, anywhere in the recording, the trap
   is unreadable, and has no duty pattern or temperatures. Any other recording that was read gives a duty
   pattern exactly when some of it is left to judge.
+- **Full scale.** No recording is used if it's over full scale. That rule is checked on every recording, and
+  the check's arithmetic is only tested.
 - **Temperatures.** They come from the trap's own log, and only from readings during the judged part. A
   bad line outside that part still makes the trap unreadable. Each side's lowest and highest are those of
   all its readings during the part, rounded to 0.1 °C. No trap is leaking, blowing through or plugged if

@@ -13,6 +13,7 @@ pub type AudioFault =
   | damaged
   | empty
   | overlong
+  | over_full_scale
 
 pub AudioFault is Shown {
   fn text(self) -> Text {
@@ -24,6 +25,7 @@ pub AudioFault is Shown {
       :damaged => "is damaged"
       :empty => "holds less than a tenth of a second"
       :overlong => "is longer than its header says"
+      :over_full_scale => "is over full scale"
     }
   }
 }
@@ -81,6 +83,8 @@ pub fn window_powers(file: io.File) -> Powers {
     powers.push(power)
   }
 
+  // Floats that were saved on another scale would make even a shut trap loud.
+  if is_over_full_scale(powers) { fail AudioFault.over_full_scale }
   powers
 }
 

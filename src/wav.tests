@@ -74,7 +74,14 @@ test "a window has no power exactly when its samples are all equal, in any encod
   expect powers_of(wav_file(header, data)) == [0.0]
 
   data[each(0, count - 1) * bits / 8] ^= 1
-  expect powers_of(wav_file(header, data))[0] > 0.0
+
+  // The lowest bit of a huge float is a step that's far over full scale.
+  step = if tag == 3 { F64(F32.from_bits(level ^ 1)) - F64(F32.from_bits(level)) } else { 0.0 }
+  if step * step * F64(count - 1) > F64(count * count) {
+    expect powers_of(wav_file(header, data)) fails AudioFault.over_full_scale
+  } else {
+    expect powers_of(wav_file(header, data))[0] > 0.0
+  }
 }
 
 test "a flat window has no power, even if it's too long for its samples to be added exactly" {
@@ -114,7 +121,7 @@ test "floats are refused exactly when their mean power is over full scale's" (ei
   peaks = eighths.map(peak => Int(peak) % most)
   file = recorder.with_float_peaks(peaks.map(peak => F64(peak) / 8.0))
   if peaks.sum(peak => peak * peak) > 64 * peaks.size {
-    expect powers_of(file) fails AudioFault(fault) and "{fault}" == "is over full scale"
+    expect powers_of(file) fails AudioFault.over_full_scale
   } else {
     expect powers_of(file).size == peaks.size
   }
