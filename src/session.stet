@@ -124,6 +124,8 @@ pub fn Session.load(self, trap: Str) -> (Loaded<Powers>, Loaded<List<Logged>>) {
   }
 
   var recording = @recording(trap), log = @log(trap)
+  prove if recording is :loaded(_) { @has_one_file(trap, "wav") }
+  prove if log is :loaded(_) { @has_one_file(trap, "csv") }
 
   // This waits until both are read, since either may be replaced while the other is open. A change
   // outranks a file's other faults, which it may have caused.
