@@ -89,6 +89,7 @@ Sound is measured in windows of 0.1 s, and temperatures are their means across t
 part*, which is all of its whole windows unless you set a lead-in or a lead-out (see below). A side
 is *cool* if it's below saturation by more than the margin, and *near* if it's within the margin. It's
 *cold* if it's both under 100 °C and below saturation by more than the margin.
+
 With the means come each side's lowest and highest, of every reading logged during that part. Their
 difference is that side's *spread*, and a trap is *steady* if neither spread is over `max_spread`.
 
@@ -160,22 +161,26 @@ trap, without an orifice, or if R isn't below P.
 
 ## Limits
 - The details are believed. A wrong type or return pressure can keep a faulty trap off the list, as can a
-  wrong `no`. Without its details, a good float, thermostatic or valved-off trap can be on it.
-- A column with any other name is ignored, with no warning. So a `no` under `Service` or `In service?` isn't
-  seen, and a valved-off trap can be listed as plugged.
-- A dead line can still be called leaking if it isn't cold, as when it's at 100 °C or more and carries sound
-  from elsewhere.
+  wrong `no`. Without its details, a good float, thermostatic or valved-off trap can be on it. With no
+  return pressure, the return line is taken to be open.
+- A column whose name matches none of those above is ignored, with no warning. So a `no` under `Service` or
+  `In service?` isn't seen, and a valved-off trap can be listed as plugged.
+- A dead line that's too warm to be cold, as at 100 °C or more, can still be called leaking if it carries
+  sound from elsewhere.
 - A float trap's leak can't be told from its normal draining, so it's never listed as leaking.
 - A thermostatic trap with continuous sound can be listed as leaking, though a good one may also drain
   without a pause.
 - A padded row that could be a split number is unreadable. Under `trap,pressure_barg,orifice_mm`, the row
   `T1,7,5,` may be 7 bar and 5 mm, or 7,5 bar and no orifice. But a split into a blank required cell is
   missed: under `trap,orifice_mm,pressure_barg`, `T1,3,5,` is read as 5 bar, even if it meant 3,5 mm.
+- A row that lacks a cell is believed, wherever its numbers land. An unquoted comma in a note can move a
+  later `no` or `float` out of its column.
 - A lead doesn't excuse a fault in a file. A dead probe, a float that isn't finite or a bad line of the
   log makes the trap unreadable, even outside the judged part. So does a bang there that takes the whole
   recording over full scale.
 - A smaller mistake of scale isn't caught. If the mean level stays at 0 dBFS or under, pauses that were
   made loud are believed, so a cycling trap can be called leaking or blowing through.
+- Damage to PCM samples can't be seen, and a dead probe with even one bit of noise counts as quiet.
 - A second header is missed if it has another separator, or if the sheet above it has no line ending and
   `trap` or `pressure_barg` is run into that sheet's last cell.
 - Losses are rough. They're for ranking repairs, and aren't measured: every leak counts as a quarter of
@@ -186,11 +191,15 @@ trap, without an orifice, or if R isn't below P.
 - A dropout is timed in whole windows, so one of 0.5 s that begins partway through a window counts as
   0.4 s, and is quiet. Only one that's a window longer than the shortest pause is sure to be caught. Two
   that are missed can pass for gaps, and make a faulty trap cycling.
+- A pause is timed in whole windows too, so a good trap that shuts for less than 0.6 s can be called leaking
+  or blowing through. A discharge that's shorter than a burst is a knock, so its trap can be called plugged.
 - Hum isn't filtered out. Mains hum or pipe rumble over the quiet level hides every gap, so a cycling
   trap can be called leaking or blowing through.
 - A wrong pressure on the sheet is believed. So is `7,5` in a row that leaves off its last cell, which
   is read as 7 in a sheet of commas.
-- A number that's cut short, as from 169 to 16, is believed if it's the judged part's only reading.
+- A number that's cut short, as from 169 to 16, is believed if it's the judged part's only reading. One
+  reading is enough, however little of the recording the log covers.
+- A mean is of the readings that the windows take, so it can differ from that of a log that's faster.
 - A file that's rewritten or replaced during a survey is missed if it keeps its size and modification time.
   Two takes that were already mixed in the folder when the survey began are believed.
 - A good trap's discharge that fills a judged part of `min_length` or more is continuous sound, even if
@@ -255,8 +264,8 @@ A mistake in one of these steps could give wrong evidence, and so a wrong label:
 - Reading a WAV file: each window's level, which windows are flat, and whether the file is damaged.
 - Turning a CSV file into rows, and its cells into names, numbers and details. The file is proved to be
   read to its end. Only tests check that a good file is accepted, that every row is kept and in order, and
-  that joined rows and joined sheets are refused. The same goes for the kind of line ending, for how a column's name is
-  spelled, and for the details' columns leaving the rest of the sheet as it was.
+  that joined rows and joined sheets are refused. The same goes for the kind of line ending, for how a
+  column's name is spelled, and for the details' columns leaving the rest of the sheet as it was.
 - Checking a log's lines, rounding a temperature or a pressure, and averaging the temperatures and the sound.
 - Saturation's accuracy, against IAPWS-IF97 and a steam table.
 
