@@ -124,8 +124,6 @@ pub fn Session.load(self, trap: Str) -> (Loaded<Powers>, Loaded<List<Logged>>) {
   }
 
   var recording = @recording(trap), log = @log(trap)
-  prove if recording is :loaded(_) { @has_one_file(trap, "wav") }
-  prove if log is :loaded(_) { @has_one_file(trap, "csv") }
 
   // This waits until both are read, since either may be replaced while the other is open. A change
   // outranks a file's other faults, which it may have caused.
@@ -136,6 +134,7 @@ pub fn Session.load(self, trap: Str) -> (Loaded<Powers>, Loaded<List<Logged>>) {
 
 fn Session.recording(self, trap: Str) -> Loaded<Powers> {
   // **Rule 6.** The sound is from the trap's own file, and is only used if that didn't change.
+  claim if result is :loaded(_) { @has_one_file(trap, "wav") }
   claim if result is :loaded(powers) {
     @was_unchanged(trap, "wav") and any wav.window_powers(file) returned measured {
       identical(measured, powers) and @is_own_file(file.name, trap, "wav")
@@ -160,6 +159,7 @@ fn Session.recording(self, trap: Str) -> Loaded<Powers> {
 
 fn Session.log(self, trap: Str) -> Loaded<List<Logged>> {
   // **Rule 6.** The readings are from the trap's own file, and are only used if that didn't change.
+  claim if result is :loaded(_) { @has_one_file(trap, "csv") }
   claim if result is :loaded(rows) {
     @was_unchanged(trap, "csv") and any io.File.read_all(file, _) returned bytes {
       readings.parse_log(bytes) returns parsed
