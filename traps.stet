@@ -67,7 +67,7 @@ export fn survey(folder: Str, sheet: Str, settings: Settings) waits -> List<Repo
     }
   }
 
-  // **Rules 6, 8, 9 and 15.** Each report's evidence is from that trap's files, under the caller's
+  // **Rules 6, 8, 9 and 14.** Each report's evidence is from that trap's files, under the caller's
   // settings.
   claim if succeeds {
     any session.open(path) returned files {
@@ -76,7 +76,7 @@ export fn survey(folder: Str, sheet: Str, settings: Settings) waits -> List<Repo
     }
   }
 
-  // **Rule 16.** Every file is first seen before the sheet or any trap is read, so that a folder
+  // **Rule 15.** Every file is first seen before the sheet or any trap is read, so that a folder
   // that's swapped later can't pair one session's sheet with another's files.
   claim session.open.calls.size <= 1
   claim before io.read(_, _) { session.open returned _ }
@@ -169,7 +169,7 @@ export fn repair_list(found: [Report]) -> RepairList {
     }
   }
 
-  // **Rule 18.** Nor is a cold pipe said to lose steam.
+  // **Rule 17.** Nor is a cold pipe said to lose steam.
   claim every settings: Settings {
     if every report in found { reports.is_justified(report, settings) } {
       every repair in result.repairs {

@@ -153,7 +153,7 @@ pub fn decide(
     trap_type == :thermostatic and saturation - temperatures.upstream <= margin + subcooling
   }
 
-  // **Rule 18.** Steam is only said to pass where the pipe is hot enough to hold some.
+  // **Rule 17.** Steam is only said to pass where the pipe is hot enough to hold some.
   claim if result is :leaking | :blowing_through {
     may_hold_steam(temperatures.upstream, saturation, margin)
   }

@@ -99,7 +99,7 @@ pub fn means(powers: [F64], log: [Logged], skipped: Size = 0) -> Means fails Log
   average(powers, during, skipped)
 }
 
-// **Rule 15.** Whatever was logged before or after these windows, the means are the same.
+// **Rule 14.** Whatever was logged before or after these windows, the means are the same.
 pub proof fn other_readings_change_nothing(
   powers: [F64],
   log: [Logged],

@@ -258,7 +258,7 @@ pub spec fn has_means_of(
   }
 }
 
-// **Rule 15.** No gap reaches into a lead, and no lowest or highest was logged in one.
+// **Rule 14.** No gap reaches into a lead, and no lowest or highest was logged in one.
 pub spec fn is_from_judged_part(
   found: Report,
   recording: Loaded<Powers>,

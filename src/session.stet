@@ -37,7 +37,7 @@ pub fn open(folder: Path) -> Session {
       and any io.list_names(listed) returned names { listed == folder and names == result.names }
   }
 
-  // **Rule 16.** What each file is later compared with is from a look-up of that file.
+  // **Rule 15.** What each file is later compared with is from a look-up of that file.
   claim if succeeds {
     every name, seen in result.first_seen {
       seen is :failed(_) or was_found(path_in(folder, name), seen)
@@ -102,7 +102,7 @@ pub fn Session.recorded_traps(self) -> List<Text> {
 // Returns the trap's recording and its log. Each is refused if it has changed since the session was
 // opened.
 pub fn Session.load(self, trap: Str) -> (Loaded<Powers>, Loaded<List<Logged>>) {
-  // **Rule 16.** A file is only used if it's as it was at first, when it's looked up after both
+  // **Rule 15.** A file is only used if it's as it was at first, when it's looked up after both
   // were read.
   claim before look_up(_) { Session.recording returned _ and Session.log returned _ }
   claim if result.0 is :loaded(_) { @is_as_first_seen(trap, "wav") }

@@ -121,7 +121,7 @@ fn read_header(edit reader: csv.Reader) -> List<Text> {
   if advance(edit reader) { reader.row } else { [] }
 }
 
-// **Rule 17.** Whether the cell has this name, whatever its case, spaces, hyphens and underscores.
+// **Rule 16.** Whether the cell has this name, whatever its case, spaces, hyphens and underscores.
 // It's asked of every row's cells, so it stops at the first letter that differs.
 fn is_named(cell: Str, name: Str) -> Bool {
   var at = 0
