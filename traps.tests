@@ -1,6 +1,7 @@
 import file_details
-import system { FakeDisk, OpenFile }
+import system { FakeDisk }
 import ./src/details
+import ./src/disks { EventfulDisk }
 import ./src/duty
 import ./src/losses
 import ./src/recorder
@@ -846,29 +847,13 @@ test "a survey that's out of time says so, and blames no trap" {
   expect tasks.limit_waits(0s, () => surveyed()) fails :canceled
 }
 
-// A disk that hangs for a minute before one of its reads.
-type SlowDisk { reads_left: Int }
-
-SlowDisk is Disk {
-  fn read_at_yielding(edit self, f: OpenFile, at: Int, edit into: [u8]) -> Disk.read_at_yielding {
-    @reads_left -= 1
-    if @reads_left == 0 { _ = tasks.sleep(1m) }
-    Disk.read_at_yielding(f, at, edit into)
-  }
-
-  forward open, open_like, open_to_change, open_above, save_target, draft, draft_in_turn, draft_like
-  forward create_to_replace, publish, copy_range, read_at, write_at, sync, sync_yielding
-  forward resize, reserve, truncate_and_reopen, size, stat_file, lock, is_locked, sync_parent
-  forward unlink, keep_open, free_space, close, real_path
-}
-
 test "a survey that runs out of time at any read of a trap's files says so, and blames no trap" {
   record("A", "#", 169, 165)
   record("B", ".", 40, 25)
   list_at_7_bar(["A", "B"])
   expect surveyed().size == 2
 
-  with Disk = SlowDisk { reads_left: each(1..=Disk.read_at_yielding.calls.size) } {
+  with Disk = EventfulDisk { event: :delay(1m), turn: each(1..=Disk.read_at_yielding.calls.size) } {
     expect tasks.limit_waits(10s, () => surveyed()) fails :canceled
   }
 }
@@ -889,29 +874,17 @@ test "whatever the disk does, a trap gets its own label or is unreadable for tha
   })
 }
 
-// A disk on which each read takes a second.
-type PacedDisk {}
-
-PacedDisk is Disk {
-  fn read_at_yielding(self, f: OpenFile, at: Int, edit into: [u8]) -> Disk.read_at_yielding {
-    _ = tasks.sleep(1s)
-    Disk.read_at_yielding(f, at, edit into)
-  }
-
-  forward open, open_like, open_to_change, open_above, save_target, draft, draft_in_turn, draft_like
-  forward create_to_replace, publish, copy_range, read_at, write_at, sync, sync_yielding
-  forward resize, reserve, truncate_and_reopen, size, stat_file, lock, is_locked, sync_parent
-  forward unlink, keep_open, free_space, close, real_path
-}
-
-// Surveys the folder on that disk. `meddle` runs meanwhile, from halfway through the first read.
+// Surveys the folder on a disk whose reads take a second each. `meddle` runs meanwhile, from
+// halfway through the first read.
 fn survey_while(folder: Str, settings: Settings, meddle: fn() fails io.Error) -> List<Report> {
   (_, found) = tasks.all(
     () => {
       _ = tasks.sleep(500ms)
       meddle()
     },
-    () => with Disk = PacedDisk {} { survey(folder, "{folder}/sheet.csv", settings) },
+    () => with Disk = EventfulDisk { event: :delay(1s) } {
+      survey(folder, "{folder}/sheet.csv", settings)
+    },
   )
   found
 }

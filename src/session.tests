@@ -1,26 +1,10 @@
 import file_details
-import system { FakeDisk, OpenFile }
+import system { FakeDisk }
 import tasks
+import ./disks { EventfulDisk }
 import ./recorder
 
 with Fs, Disk, FileInfo, FileControl = FakeDisk.new()
-
-// A recorder that's still at work, and writes its file just after the read that's numbered `turn`.
-type Rewriter { path: Text, contents: List<u8>, turn: Int, reads: Int = 0 }
-
-Rewriter is Disk {
-  fn read_at_yielding(edit self, f: OpenFile, at: Int, edit into: [u8]) -> Disk.read_at_yielding {
-    answer = Disk.read_at_yielding(f, at, edit into)
-    @reads += 1
-    if @reads == @turn { Fs.write_file(@path, @contents) }
-    answer
-  }
-
-  forward open, open_like, open_to_change, open_above, save_target, draft, draft_in_turn, draft_like
-  forward create_to_replace, publish, copy_range, read_at, write_at, sync, sync_yielding
-  forward resize, reserve, truncate_and_reopen, size, stat_file, lock, is_locked, sync_parent
-  forward unlink, keep_open, free_space, close, real_path
-}
 
 // Saves a file and lets a second pass, so that the next write has a later time.
 fn session_with(path: Str, contents: [u8]) -> Session {
@@ -35,14 +19,15 @@ test "a recording that's rewritten or added to after any of its windows is refus
 
   turn = each(1..=Disk.read_at_yielding.calls.size)
   contents = recorder.sketched(each("..", "###"))
-  with Disk = Rewriter { path: "day/T1.wav", contents, turn } {
+  with Disk = EventfulDisk { event: :rewrite("day/T1.wav", contents), turn } {
     expect files.recording("T1") is :failed(:recording_file(:changed))
   }
 }
 
 test "a recording that's cut with windows still to read is refused" {
   files = session_with("day/T1.wav", recorder.sketched("##"))
-  with Disk = Rewriter { path: "day/T1.wav", contents: recorder.sketched("#"), turn: each(1..20) } {
+  contents = recorder.sketched("#")
+  with Disk = EventfulDisk { event: :rewrite("day/T1.wav", contents), turn: each(1..20) } {
     expect files.recording("T1") is :failed(:recording(:cut_short))
   }
 }
@@ -54,7 +39,7 @@ test "a log that's rewritten, added to or cut after any of its reads is refused"
 
   turn = each(1..=Disk.read_at_yielding.calls.size)
   contents = concat([header, each("0,169,165\n", "0,169,100\n1,169,165\n", "0,169,10")])
-  with Disk = Rewriter { path: "day/T1.csv", contents, turn } {
+  with Disk = EventfulDisk { event: :rewrite("day/T1.csv", contents), turn } {
     expect files.log("T1") is :failed(:log_file(:changed))
   }
 }
