@@ -6,73 +6,29 @@ import ./src/duty
 import ./src/losses
 import ./src/recorder
 import ./src/reports { Lead }
+import ./tests/helpers {
+  brief, continuous, hot_rows, log_of, names_and_labels, one_of_each, record, record_one_of_each,
+  report_on, report_with, save_files, save_sheet, sheet_at, silent, survey_of, surveyed, three_gaps,
+  usual,
+}
 
 with Fs, Disk, FileInfo, FileControl = FakeDisk.new()
 
-const usual = Settings { margin: 10, min_length: 4 }
-
-fn log_of(upstream: Int, downstream: Int) -> List<u8> {
-  copy "seconds,upstream_c,downstream_c\n0,{upstream},{downstream}\n".bytes
-}
-
-fn record(trap: Str, sketch: Str, upstream: Int, downstream: Int) {
-  Fs.write_file("day/{trap}.wav", recorder.sketched(sketch))
-  Fs.write_file("day/{trap}.csv", log_of(upstream, downstream))
-}
-
-// The sheet is kept among the recordings, where it mustn't be taken for a trap's log.
-fn list_at_7_bar(traps: [Str]) {
-  Fs.write_file("day/sheet.csv", "trap,pressure_barg\n{traps.map(trap => "{trap},7\n").join("")}")
-}
-
-fn record_one_of_each() {
-  record("D", "#.#.#", 169, 100)
-  record("C", "#####", 169, 110)
-  record("B", "#####", 169, 165)
-  record("A", ".....", 40, 25)
-  list_at_7_bar(["D", "C", "B", "A"])
-}
-
-const one_of_each: List<Text> = ["D cycling", "C leaking", "B blowing through", "A plugged"]
-
-fn surveyed() -> List<Text> {
-  survey("day", "day/sheet.csv", usual).map(report => "{report.trap} {report.label}")
-}
-
 test "each trap is labeled, in the sheet's order" {
   record_one_of_each()
-  expect surveyed() == one_of_each
+  expect names_and_labels(surveyed(brief)) == one_of_each
 }
 
 test "each report has its own trap's evidence, under the caller's settings" {
   record("A", "#.#.#", 169, 100)
   record("B", "####", 183, 150)
   Fs.write_file("sheet.csv", "trap,pressure_barg\nB,10\nA,7\n")
-  found = survey("day", "sheet.csv", Settings { ..usual, min_stretch: 1.1 })
+  found = survey("day", "sheet.csv", Settings { ..brief, min_stretch: 1.1 })
   expect found.map(report => (report.trap, report.pressure, report.saturation))
     == [("B", 10, 184.1), ("A", 7, 170.5)]
   expect found.map(report => report.temperatures?.downstream) == [150, 100]
   expect found.map(report => (report.duty?.length, report.duty?.pattern))
     == [(4, :continuous), (5, :irregular)]
-}
-
-// Recordings of 20 s.
-const continuous = "####################"
-const silent = "...................."
-const three_gaps = "##....##....##....##"
-
-// Surveys one trap, whose log has these rows.
-fn report_on(
-  recording: [u8],
-  rows: Str,
-  bar: LinePressure = 7,
-  settings: Settings = Settings { margin: 10 },
-) -> Report {
-  Fs.write_file("day/A.wav", recording)
-  Fs.write_file("day/A.csv", "seconds,upstream_c,downstream_c\n{rows}")
-  Fs.write_file("sheet.csv", "trap,pressure_barg\nA,{bar}\n")
-  [report] = survey("day", "sheet.csv", settings) else panic("there's one trap")
-  report
 }
 
 fn label_of(sketch: Str, rows: Str) -> Text { "{report_on(recorder.sketched(sketch), rows).label}" }
@@ -105,8 +61,8 @@ test "the largest spread is a setting, and is of readings that were each rounded
     ("0,168,165\n20,168.04,165", 0, "blowing through"),
     ("0,168,165\n20,168.1,165", 0, not_steady),
   )
-  settings = Settings { margin: 10, max_spread }
-  expect "{report_on(recorder.sketched(continuous), rows, settings: settings).label}" == expected
+  settings = Settings { ..usual, max_spread }
+  expect "{report_on(recorder.sketched(continuous), rows, settings).label}" == expected
 }
 
 test "a log that's cut in its last number doesn't make a good trap plugged" {
@@ -123,7 +79,8 @@ test "a trap that drains boiling condensate isn't blowing through, if a thermome
     ("105.0", labels.Label.unreadable(:no_hotter_than_condensate)),
     ("105.1", labels.Label.blowing_through),
   )
-  found = report_on(recorder.sketched(continuous), "0,107,{downstream}", bar: 0.3)
+  save_files("A", recorder.sketched(continuous), log_of("0,107,{downstream}"))
+  found = report_with("", "0.3")
   expect found.saturation == 107.4
   expect found.label == expected
 }
@@ -147,10 +104,8 @@ test "two dropouts don't make a blowing trap cycling" {
 
 // Surveys one trap with these leads. By default, its log shows blow-through at every second.
 fn report_between(lead_in: Lead, lead_out: Lead, recording: [u8], rows: Str = hot_rows) -> Report {
-  report_on(recording, rows, settings: Settings { margin: 10, lead_in, lead_out })
+  report_on(recording, rows, Settings { ..usual, lead_in, lead_out })
 }
-
-const hot_rows: Text = List.filled_by(21, at => "{at},168,165\n").join("")
 
 // Twenty seconds that are loud, apart from the windows from `start` up to `end`.
 fn quiet_for(start: Size, end: Size) -> List<u8> {
@@ -235,14 +190,11 @@ test "it's the judged part that has to be long enough" {
 
 test "a trap with nothing left to judge is too short, with or without a log" {
   Fs.write_file("day/A.wav", recorder.sketched(continuous))
-  if each(true, false) {
-    Fs.write_file("day/A.csv", "seconds,upstream_c,downstream_c\n{hot_rows}")
-  }
-
-  list_at_7_bar(["A"])
+  if each(true, false) { Fs.write_file("day/A.csv", log_of(hot_rows)) }
+  save_sheet(sheet_at(7, ["A"]))
   most: Lead = duty.Seconds.units(Int.max_value())
   (lead_in, lead_out): (Lead, Lead) = each((15, 5), (60, 0), (0, 20), (most, most))
-  found = survey("day", "day/sheet.csv", Settings { margin: 10, lead_in, lead_out })
+  found = surveyed(Settings { ..usual, lead_in, lead_out })
   expect found
     == [Report { trap: "A", label: :unreadable(:too_short), pressure: 7, saturation: 170.5 }]
   expect repair_list(found)
@@ -266,9 +218,9 @@ const over_full_scale = "unreadable: the recording is over full scale"
 
 test "floats that were saved on a scale of 32,768 don't make a cycling trap blow through" {
   peaks = List.filled_by(300, at => if at % 60 < 30 { 0.1 } else { 0.001 })
-  expect report_on(recorder.with_float_peaks(peaks), hot_rows).label == :cycling
+  expect report_on(recorder.with_float_peaks(peaks)).label == :cycling
 
-  found = report_on(recorder.with_float_peaks(peaks.map(peak => peak * 32_768.0)), hot_rows)
+  found = report_on(recorder.with_float_peaks(peaks.map(peak => peak * 32_768.0)))
   expect "{found.label}" == over_full_scale
   expect found == Report { trap: "A", label: found.label, pressure: 7, saturation: 170.5 }
 }
@@ -276,7 +228,7 @@ test "floats that were saved on a scale of 32,768 don't make a cycling trap blow
 test "a recording may be at full scale throughout, but not over it" {
   (peak, expected): (F64, Text) =
     each((1.0, "blowing through"), (1.000_001, over_full_scale), (1.1, over_full_scale))
-  expect "{report_on(recorder.with_float_peaks([peak; 200]), hot_rows).label}" == expected
+  expect "{report_on(recorder.with_float_peaks([peak; 200])).label}" == expected
 }
 
 test "a knock may be over full scale unless it takes the mean there, even during a lead" {
@@ -289,29 +241,21 @@ test "a knock may be over full scale unless it takes the mean there, even during
 
 test "a recording that's over full scale has that reason, even if its probe also went dead" {
   file = recorder.with_float_peaks(List.filled(100, 0.0) + List.filled(100, 2.0))
-  expect "{report_on(file, hot_rows).label}" == over_full_scale
-}
-
-// Surveys these traps, each with continuous sound and 165 °C downstream.
-fn survey_of_blowing(traps: [Str], sheet_lines: [Str]) -> List<Report> {
-  for trap in traps { record(trap, continuous, 168, 165) }
-  Fs.write_file("sheet.csv", sheet_lines.join("\n"))
-  survey("day", "sheet.csv", Settings { margin: 10 })
+  expect "{report_on(file).label}" == over_full_scale
 }
 
 test "a bad or conflicting detail makes just its trap unreadable" {
-  found = survey_of_blowing(
-    ["T1", "T2", "T3", "T4"],
-    [
-      "trap,pressure_barg,trap_type,orifice_mm,in_service",
-      "T1,7,flaot,3,",
-      "T2,7,disc,0.04,",
-      "T3,7,disc,3,no",
-      "T3,7,disc,3,",
-      "T4,7,DISC,3,",
-      "T4,7,disc,3.04,",
-    ],
-  )
+  for trap in ["T1", "T2", "T3", "T4"] { record(trap, continuous, 168, 165) }
+  sheet = """
+    trap,pressure_barg,trap_type,orifice_mm,in_service
+    T1,7,flaot,3,
+    T2,7,disc,0.04,
+    T3,7,disc,3,no
+    T3,7,disc,3,
+    T4,7,DISC,3,
+    T4,7,disc,3.04,
+    """
+  found = survey_of(sheet)
   expect found.map(report => "{report.label}") == [
     "unreadable: the trap_type on line 2 isn't disc, bucket, float or thermostatic",
     "unreadable: the orifice_mm on line 3 isn't a number from 0.1 to 50 mm",
@@ -328,23 +272,17 @@ test "a bad or conflicting detail makes just its trap unreadable" {
 }
 
 test "a sheet with two orifice columns fails the survey" {
-  expect survey_of_blowing(
-    ["T1"],
-    ["trap,pressure_barg,orifice_mm,orifice_mm", "T1,7,3,3"],
-  ) fails :bad_sheet(:repeated_column("orifice_mm"))
+  record("A", continuous, 168, 165)
+  expect report_with("orifice_mm,orifice_mm", "7,3,3") fails :bad_sheet(
+    :repeated_column("orifice_mm")
+  )
 }
 
 test "a decimal comma that splits a pressure doesn't give an orifice" {
-  found = survey_of_blowing(["T1"], ["trap,pressure_barg,orifice_mm", "T1,7,5,"])
+  record("T1", continuous, 168, 165)
+  found = survey_of("trap,pressure_barg,orifice_mm\nT1,7,5,")
   expect found[0].label == :unreadable(:pressure(:bad_pressure(2)))
   expect found[0].details.orifice is none
-}
-
-// Surveys trap A, with whatever files it has. `cells` are its pressure and then the named details.
-fn report_with(columns: Str, cells: Str, settings: Settings = Settings { margin: 10 }) -> Report {
-  Fs.write_file("day/sheet.csv", "trap,pressure_barg,{columns}\nA,{cells}\n")
-  [report] = survey("day", "day/sheet.csv", settings) else panic("there's one trap")
-  report
 }
 
 test "a trap that's valved off isn't plugged, and keeps its evidence" {
@@ -370,10 +308,8 @@ test "two spellings of one column fail the survey" {
 }
 
 test "the sheet's and the log's columns may be named as a person would write them" {
-  Fs.write_file("day/T1.wav", recorder.sketched(continuous))
-  Fs.write_file("day/T1.csv", "Seconds,Upstream C,downstream-c\n{hot_rows}")
-  Fs.write_file("sheet.csv", "Trap,Pressure Barg,Trap Type,Orifice mm\nT1,7,disc,3\n")
-  found = survey("day", "sheet.csv", Settings { margin: 10 })
+  save_files("T1", recorder.sketched(continuous), "Seconds,Upstream C,downstream-c\n{hot_rows}")
+  found = survey_of("Trap,Pressure Barg,Trap Type,Orifice mm\nT1,7,disc,3\n")
   expect found.map(report => report.details.trap_type) == [:disc]
   expect repair_list(found).repairs
     == [repairs.Repair { trap: "T1", label: :blowing_through, loss: 17.8 }]
@@ -409,10 +345,10 @@ const log_columns: List<Text> = ["seconds", "upstream_c", "downstream_c"]
 
 // Surveys a trap that has every detail, under these headers.
 fn survey_under(sheet_header: [Text], log_header: [Text], between: Str) -> List<Report> {
-  Fs.write_file("day/A.wav", recorder.sketched("#####"))
-  Fs.write_file("day/A.csv", "{log_header.join(",")}\n0,168,165".replace(",", between))
-  Fs.write_file("sheet.csv", "{sheet_header.join(",")}\nA,7,disc,yes,2,3".replace(",", between))
-  survey("day", "sheet.csv", usual)
+  log = "{log_header.join(",")}\n0,168,165"
+  sheet = "{sheet_header.join(",")}\nA,7,disc,yes,2,3"
+  save_files("A", recorder.sketched("#####"), log.replace(",", between))
+  survey_of(sheet.replace(",", between), brief)
 }
 
 test "no column's case, spaces, hyphens or underscores change a report" (spellings: [Spelling; 9]) {
@@ -423,7 +359,7 @@ test "no column's case, spaces, hyphens or underscores change a report" (spellin
   expect survey_under(names[..6], names[6..], between) == expected
 }
 
-test "any other spelling of a column repeats it, and the message has its usual one" (
+test "any other spelling of a column repeats it, and the message has its brief one" (
   spelling: Spelling,
 ) {
   name = each(sheet_columns + log_columns)
@@ -461,12 +397,6 @@ test "a trap whose return pressure isn't below its line's can't drain, with or w
   expect report_with("return_barg", "7,6.999").label == :plugged
 }
 
-// Records trap A for 20 s, with these temperatures.
-fn record_readings(sketch: Str, upstream: Degrees, downstream: Degrees) {
-  Fs.write_file("day/A.wav", recorder.sketched(sketch))
-  Fs.write_file("day/A.csv", "seconds,upstream_c,downstream_c\n0,{upstream},{downstream}\n")
-}
-
 test "condensate in a return line under pressure isn't blow-through" {
   (downstream, expected): (Degrees, labels.Label) = each(
     (163, :unreadable(:no_hotter_than_condensate)),
@@ -474,7 +404,7 @@ test "condensate in a return line under pressure isn't blow-through" {
     (170.1, :blowing_through),
     (150, :leaking),
   )
-  record_readings(continuous, 168, downstream)
+  record("A", continuous, 168, downstream)
   found = report_with("return_barg", "7,6")
   expect found.return_saturation == 165
   expect found.label == expected
@@ -483,15 +413,14 @@ test "condensate in a return line under pressure isn't blow-through" {
 test "a return line under vacuum doesn't lower the bar for blow-through" {
   (downstream, expected): (Degrees, labels.Label) =
     each((105, :unreadable(:no_hotter_than_condensate)), (105.1, :blowing_through))
-  record_readings(continuous, 107, downstream)
+  record("A", continuous, 107, downstream)
   found = report_with("return_barg", "0.3,-0.5")
   expect found.return_saturation == 82
   expect found.label == expected
 }
 
 test "an unsteady trap that's no hotter than its return line's condensate keeps that reason" {
-  record("A", continuous, 168, 165)
-  Fs.write_file("day/A.csv", "seconds,upstream_c,downstream_c\n0,168,150\n20,168,180")
+  save_files("A", recorder.sketched(continuous), log_of("0,168,150\n20,168,180"))
   expect report_with("return_barg", "7,").label == :unreadable(:not_steady)
   expect report_with("return_barg", "7,6").label == :unreadable(:no_hotter_than_condensate)
 }
@@ -511,7 +440,7 @@ test "a float trap can still blow through, be plugged or be unsteady" {
   record("A", continuous, 168, 165)
   expect report_with("trap_type", "7,float").label == :blowing_through
 
-  Fs.write_file("day/A.csv", "seconds,upstream_c,downstream_c\n0,168,90\n20,168,130")
+  Fs.write_file("day/A.csv", log_of("0,168,90\n20,168,130"))
   expect report_with("trap_type", "7,float").label == :unreadable(:not_steady)
 }
 
@@ -521,9 +450,9 @@ test "a quiet thermostatic trap is only plugged once it's colder than its subcoo
     (130.5, :unreadable(:silent_but_hot)),
     (130.4, :plugged),
   )
-  record_readings(silent, upstream, 80)
+  record("A", silent, upstream, 80)
   expect report_with("trap_type", "7,thermostatic").label == expected
-  expect report_with("trap_type", "7,thermostatic", Settings { margin: 10, subcooling: 0 }).label
+  expect report_with("trap_type", "7,thermostatic", Settings { ..usual, subcooling: 0 }).label
     == :plugged
 }
 
@@ -539,7 +468,7 @@ test "a thermostatic trap may cycle on subcooled condensate, but not blow throug
 
 test "a cold pipe with continuous sound loses no steam, whatever its type, and keeps its evidence" {
   (upstream, downstream): (Degrees, Degrees) = each((20, 20), (99.9, 95))
-  record_readings(continuous, upstream, downstream)
+  record("A", continuous, upstream, downstream)
   found = report_with("orifice_mm,trap_type", "7,5,{each("", "float", "thermostatic")}")
   expect "{found.label}" == "unreadable: it's cold upstream, yet there's sound"
   expect found.duty?.pattern == :continuous and found.sound_dbfs is not none
@@ -553,7 +482,7 @@ test "a cold pipe with continuous sound has that reason even if it isn't steady"
 }
 
 test "a trap that's at 100 °C upstream can still be leaking" {
-  record_readings(continuous, 100, 95)
+  record("A", continuous, 100, 95)
   expect repair_list([report_with("orifice_mm", "7,5")]).repairs
     == [repairs.Repair { trap: "A", label: :leaking, loss: 12.4 }]
 }
@@ -564,18 +493,19 @@ test "a pipe under 100 °C is only cold if it's also below saturation by more th
     (0.3, 97.3, 80, :unreadable(:cold_but_sounding)),
     (-0.5, 80, 40, :leaking),
   )
-  record_readings(continuous, upstream, downstream)
+  record("A", continuous, upstream, downstream)
   expect report_with("trap_type", "{bar},{each("", "thermostatic")}").label == expected
 }
 
 test "a trap's loss is from its own line, return and orifice" {
-  (upstream, downstream, cells, label, loss): (Int, Int, Str, labels.Label, losses.Loss?) = each(
-    (168, 165, "7,,3", :blowing_through, 17.8),
-    (168, 165, "7,2,3", :blowing_through, 17.8),
-    (168, 165, "7,5,3", :blowing_through, 13.6),
-    (168, 100, "7,,3", :leaking, 4.5),
-    (90, 40, "-0.3,,3", :leaking, none),
-  )
+  (upstream, downstream, cells, label, loss): (Degrees, Degrees, Str, labels.Label, losses.Loss?) =
+    each(
+      (168, 165, "7,,3", :blowing_through, 17.8),
+      (168, 165, "7,2,3", :blowing_through, 17.8),
+      (168, 165, "7,5,3", :blowing_through, 13.6),
+      (168, 100, "7,,3", :leaking, 4.5),
+      (90, 40, "-0.3,,3", :leaking, none),
+    )
   record("A", continuous, upstream, downstream)
   expect repair_list([report_with("return_barg,orifice_mm", cells)]).repairs
     == [repairs.Repair { trap: "A", label, loss }]
@@ -585,15 +515,12 @@ test "plugged traps are listed first, then the largest losses, and then the rest
   for trap in ["A", "B", "G"] { record(trap, continuous, 168, 100) }
   for trap in ["E", "H"] { record(trap, silent, 20, 20) }
   record("C", three_gaps, 168, 100)
-  listed = repair_list(
-    survey_of_blowing(
-      ["D", "F"],
-      [
-        "trap,pressure_barg,orifice_mm,in_service",
-        "A,7,,", "B,7,6,", "C,7,,", "D,7,3,", "E,7,3,", "F,7,,", "G,7,8,", "H,7,,no", "I,7,,",
-      ],
-    )
-  )
+  for trap in ["D", "F"] { record(trap, continuous, 168, 165) }
+  lines = [
+    "trap,pressure_barg,orifice_mm,in_service",
+    "A,7,,", "B,7,6,", "C,7,,", "D,7,3,", "E,7,3,", "F,7,,", "G,7,8,", "H,7,,no", "I,7,,",
+  ]
+  listed = repair_list(survey_of(lines.join("\n")))
   expect listed.repairs.map(repair => (repair.trap, repair.label, repair.loss)) == [
     ("E", :plugged, none),
     ("G", :leaking, 31.6),
@@ -607,8 +534,8 @@ test "plugged traps are listed first, then the largest losses, and then the rest
 
 test "a survey whose traps are all cycling has nothing to repair" {
   for trap in ["A", "B"] { record(trap, three_gaps, 168, 100) }
-  list_at_7_bar(["A", "B"])
-  expect repair_list(survey("day", "day/sheet.csv", Settings { margin: 10 }))
+  save_sheet(sheet_at(7, ["A", "B"]))
+  expect repair_list(surveyed())
     == RepairList { repairs: [], total_loss: 0, unestimated_count: 0, unreadable_count: 0 }
 }
 
@@ -639,10 +566,10 @@ test "details never call for a repair that the sheet wouldn't without them, or o
     lines.add("{kind.typed},{service.serviced},{back.numbered},{bore.numbered}\n")
   }
 
-  Fs.write_file("plain.csv", "trap,pressure_barg,a,b,c,d\n{lines}")
-  Fs.write_file("full.csv", "trap,pressure_barg,{details.columns.join(",")}\n{lines}")
-  plain = survey("day", "plain.csv", usual).map(report => (report.trap, report.label))
-  for repair in repair_list(survey("day", "full.csv", usual)).repairs {
+  plain = survey_of("trap,pressure_barg,a,b,c,d\n{lines}", brief)
+    .map(report => (report.trap, report.label))
+  full = survey_of("trap,pressure_barg,{details.columns.join(",")}\n{lines}", brief)
+  for repair in repair_list(full).repairs {
     expect plain.has((repair.trap, repair.label))
     expect not rows.any(row => row.0.name == repair.trap and row.1[2].serviced == "no")
   }
@@ -650,8 +577,8 @@ test "details never call for a repair that the sheet wouldn't without them, or o
 
 test "a trap that's only on the sheet, or only recorded, is still reported" {
   record("unlisted", "#####", 169, 165)
-  list_at_7_bar(["skipped", "skipped"])
-  expect surveyed() == [
+  save_sheet(sheet_at(7, ["skipped", "skipped"]))
+  expect names_and_labels(surveyed(brief)) == [
     "skipped unreadable: the recording is missing",
     "unlisted unreadable: the pressure isn't on the sheet",
   ]
@@ -665,44 +592,45 @@ test "one trap's bad file doesn't spoil the others" {
     ("C.csv", "", "the temperature log has no column seconds"),
   )
   Fs.write_file("day/{name}", contents)
-  expect surveyed() == ["D cycling", "C unreadable: {reason}", "B blowing through", "A plugged"]
+  expect names_and_labels(surveyed(brief))
+    == ["D cycling", "C unreadable: {reason}", "B blowing through", "A plugged"]
 }
 
 test "a trap isn't judged on the part that a recorder's stale header covers" {
   record("A", "#####.#.#", 169, 165)
-  list_at_7_bar(["A"])
-  expect surveyed() == ["A cycling"]
+  save_sheet(sheet_at(7, ["A"]))
+  expect names_and_labels(surveyed(brief)) == ["A cycling"]
 
   header = recorder.sketched("#####")[..44]
   Fs.write_file("day/A.wav", concat([header, recorder.sketched("#####.#.#")[44..]]))
-  expect surveyed() == ["A unreadable: the recording is longer than its header says"]
+  expect names_and_labels(surveyed(brief))
+    == ["A unreadable: the recording is longer than its header says"]
 }
 
 test "a damaged sample rate doesn't stretch one discharge into continuous sound" {
   record("A", "###", 169, 165)
-  list_at_7_bar(["A"])
-  expect surveyed() == ["A unreadable: the recording is too short to judge"]
+  save_sheet(sheet_at(7, ["A"]))
+  expect names_and_labels(surveyed(brief)) == ["A unreadable: the recording is too short to judge"]
 
   var file = recorder.sketched("###")
   file[24] = 20  // It was 40 samples a second.
   Fs.write_file("day/A.wav", file)
-  expect surveyed() == ["A unreadable: the recording is damaged"]
+  expect names_and_labels(surveyed(brief)) == ["A unreadable: the recording is damaged"]
 }
 
 test "a decimal comma that splits a pressure doesn't turn a leak into blow-through" {
   record("A", "#####", 128, 112)
-  Fs.write_file("day/sheet.csv", "trap,pressure_barg,note\nA,1.9,\n")
-  expect surveyed() == ["A leaking"]
+  save_sheet("trap,pressure_barg,note\nA,1.9,\n")
+  expect names_and_labels(surveyed(brief)) == ["A leaking"]
 
-  Fs.write_file("day/sheet.csv", "trap,pressure_barg,note\nA,1,9,\n")
-  expect survey("day", "day/sheet.csv", usual).map(report => report.label)
-    == [:unreadable(:pressure(:bad_pressure(2)))]
+  save_sheet("trap,pressure_barg,note\nA,1,9,\n")
+  expect surveyed(brief).map(report => report.label) == [:unreadable(:pressure(:bad_pressure(2)))]
 }
 
 test "a row with no pressure doesn't fail the survey, whatever the other rows' notes say" {
   record("T2", "#.#.#", 169, 100)
-  Fs.write_file("day/sheet.csv", "trap,pressure_barg,note\nT1\nT2,7,old; rusty\nT3,7,new; ok\n")
-  expect surveyed() == [
+  save_sheet("trap,pressure_barg,note\nT1\nT2,7,old; rusty\nT3,7,new; ok\n")
+  expect names_and_labels(surveyed(brief)) == [
     "T1 unreadable: the pressure on line 2 isn't a number from -1.007 to 219.626 bar",
     "T2 cycling",
     "T3 unreadable: the recording is missing",
@@ -710,8 +638,7 @@ test "a row with no pressure doesn't fail the survey, whatever the other rows' n
 }
 
 fn pressures_from(sheet: Str) -> List<(Text, LinePressure?)> {
-  Fs.write_file("day/sheet.csv", sheet)
-  survey("day", "day/sheet.csv", usual).map(report => (report.trap, report.pressure))
+  survey_of(sheet, brief).map(report => (report.trap, report.pressure))
 }
 
 test "ditto marks don't give one trap another's pressure" {
@@ -792,7 +719,8 @@ test "ditto marks in a log make just its trap unreadable" {
   record_one_of_each()
   Fs.write_file("day/C.csv", "seconds,note,upstream_c,downstream_c\n0,\",169,110\n1,\",169,165\n")
   unreadable = "C unreadable: the temperature log can't be read at line 2"
-  expect surveyed() == ["D cycling", unreadable, "B blowing through", "A plugged"]
+  expect names_and_labels(surveyed(brief))
+    == ["D cycling", unreadable, "B blowing through", "A plugged"]
 }
 
 test "a lone carriage return doesn't lose a trap" {
@@ -804,18 +732,18 @@ test "traps whose names differ only in bytes that aren't UTF-8 are kept apart" {
   // These are Ö1 and Ü1 in Windows-1252.
   first = concat([[0xd6], "1"])
   second = concat([[0xdc], "1"])
-  Fs.write_file("day/sheet.csv", concat(["trap,pressure_barg\n", first, ",7\n", second, ",7\n"]))
-  expect surveyed().size == 2
+  save_sheet(concat(["trap,pressure_barg\n", first, ",7\n", second, ",7\n"]))
+  expect surveyed(brief).size == 2
 
   record(system.decode_file_name(second), "#.#.#", 169, 100)
-  expect survey("day", "day/sheet.csv", usual).map(report => report.label)
+  expect surveyed(brief).map(report => report.label)
     == [:unreadable(:recording_file(:missing)), :cycling]
 }
 
 test "a file that may not be read makes its trap unreadable" {
   record_one_of_each()
   Fs.denied = ["day/C.wav", "day/B.csv"]
-  found = survey("day", "day/sheet.csv", usual)
+  found = surveyed(brief)
   expect found[1].label is :unreadable(:recording_file(:failed(_)))
   expect found[2].label is :unreadable(:log_file(:failed(_)))
   expect found[3].label == :plugged
@@ -823,45 +751,45 @@ test "a file that may not be read makes its trap unreadable" {
 
 test "extensions may be in capitals, and other files are ignored" {
   Fs.write_file("day/ST 1.2.WAV", recorder.sketched("#.#.#"))
-  Fs.write_file("day/ST 1.2.Csv", log_of(169, 100))
+  Fs.write_file("day/ST 1.2.Csv", log_of("0,169,100\n"))
   for name in ["._ST 1.2.WAV", "photo.jpg", "wav"] { Fs.write_file("day/{name}", "other") }
-  list_at_7_bar(["ST 1.2"])
-  expect surveyed() == ["ST 1.2 cycling"]
+  save_sheet(sheet_at(7, ["ST 1.2"]))
+  expect names_and_labels(surveyed(brief)) == ["ST 1.2 cycling"]
 }
 
 test "a trap's name can't lead out of the folder" {
   Fs.write_file("outside.wav", recorder.sketched("#.#.#"))
-  list_at_7_bar(["../outside"])
-  expect surveyed() == ["../outside unreadable: the recording is missing"]
+  save_sheet(sheet_at(7, ["../outside"]))
+  expect names_and_labels(surveyed(brief)) == ["../outside unreadable: the recording is missing"]
 }
 
 test "a survey with no folder or no usable sheet fails" {
   record_one_of_each()
-  expect survey("night", "day/sheet.csv", usual) fails :folder_unreadable(_)
-  expect survey("day", "other.csv", usual) fails :sheet_unreadable(_)
-  expect survey("day", "day/A.csv", usual) fails :bad_sheet(:missing_column("trap"))
+  expect survey("night", "day/sheet.csv", brief) fails :folder_unreadable(_)
+  expect survey("day", "other.csv", brief) fails :sheet_unreadable(_)
+  expect survey("day", "day/A.csv", brief) fails :bad_sheet(:missing_column("trap"))
 }
 
 test "a survey that's out of time says so, and blames no trap" {
   record_one_of_each()
-  expect tasks.limit_waits(0s, () => surveyed()) fails :canceled
+  expect tasks.limit_waits(0s, () => surveyed(brief)) fails :canceled
 }
 
 test "a survey that runs out of time at any read of a trap's files says so, and blames no trap" {
   record("A", "#", 169, 165)
   record("B", ".", 40, 25)
-  list_at_7_bar(["A", "B"])
-  expect surveyed().size == 2
+  save_sheet(sheet_at(7, ["A", "B"]))
+  expect surveyed(brief).size == 2
 
   with Disk = EventfulDisk { event: :delay(1m), turn: each(1..=Disk.read_at_yielding.calls.size) } {
-    expect tasks.limit_waits(10s, () => surveyed()) fails :canceled
+    expect tasks.limit_waits(10s, () => surveyed(brief)) fails :canceled
   }
 }
 
 test "whatever the disk does, a trap gets its own label or is unreadable for that reason" {
   record_one_of_each()
   simulate(() => {
-    found = survey("day", "day/sheet.csv", usual) catch e {
+    found = surveyed(brief) catch e {
       expect e is not :bad_sheet(_)
       return
     }
@@ -882,28 +810,19 @@ fn survey_while(folder: Str, settings: Settings, meddle: fn() fails io.Error) ->
       _ = tasks.sleep(500ms)
       meddle()
     },
-    () => with Disk = EventfulDisk { event: :delay(1s) } {
-      survey(folder, "{folder}/sheet.csv", settings)
-    },
+    () => with Disk = EventfulDisk { event: :delay(1s) } { surveyed(settings, folder) },
   )
   found
 }
 
 // The labels of a survey that's meddled with partway through its first recording's samples.
 fn labels_while(folder: Str, meddle: fn() fails io.Error) -> List<Text> {
-  found = survey_while(folder, Settings { margin: 10 }, () => {
+  found = survey_while(folder, usual, () => {
     _ = tasks.sleep(100s)
     meddle()
   })
 
   found.map(report => "{report.label}")
-}
-
-// Saves a trap's two files, which are a second newer than any before them.
-fn save_take(path: Str, sketch: Str, upstream: Int, downstream: Int) {
-  _ = tasks.sleep(1s)
-  Fs.write_file("{path}.wav", recorder.sketched(sketch))
-  Fs.write_file("{path}.csv", log_of(upstream, downstream))
 }
 
 const recording_changed = "unreadable: the recording changed during the survey"
@@ -912,10 +831,10 @@ const log_changed = "unreadable: the temperature log changed during the survey"
 type Retake = both_renamed | recording_renamed | log_renamed | log_rewritten | notes_added
 
 test "a trap isn't judged on one take's sound and another's temperatures" {
-  save_take("day/T1", continuous.repeat(3), 168, 110)
-  save_take("day/T2", continuous, 168, 110)
-  save_take("new/T1", "###...".repeat(5), 168, 165)
-  list_at_7_bar(["T1", "T2"])
+  record("T1", continuous.repeat(3), 168, 110)
+  record("T2", continuous, 168, 110)
+  record("T1", "###...".repeat(5), 168, 165, folder: "new")
+  save_sheet(sheet_at(7, ["T1", "T2"]))
   (retake, expected): (Retake, Text) = each(
     (:both_renamed, recording_changed),
     (:recording_renamed, recording_changed),
@@ -926,7 +845,7 @@ test "a trap isn't judged on one take's sound and another's temperatures" {
   found = labels_while("day", () => {
     if retake is :both_renamed | :recording_renamed { io.rename("new/T1.wav", "day/T1.wav") }
     if retake is :both_renamed | :log_renamed { io.rename("new/T1.csv", "day/T1.csv") }
-    if retake is :log_rewritten { Fs.write_file("day/T1.csv", log_of(168, 165)) }
+    if retake is :log_rewritten { Fs.write_file("day/T1.csv", log_of("0,168.0,165.0\n")) }
     if retake is :notes_added { Fs.write_file("day/notes.txt", "T1 was repaired") }
   })
 
@@ -936,8 +855,8 @@ test "a trap isn't judged on one take's sound and another's temperatures" {
 // Saves the folders "first" and "second", in each of which T1 and T2 are leaking.
 fn save_two_sessions() {
   for (folder, bar, upstream, downstream) in [("first", 1, 118, 100), ("second", 10, 125, 118)] {
-    save_take("{folder}/T1", continuous, 168, 100)
-    save_take("{folder}/T2", continuous, upstream, downstream)
+    record("T1", continuous, 168, 100, folder)
+    record("T2", continuous, Degrees(upstream), Degrees(downstream), folder)
     Fs.write_file("{folder}/sheet.csv", "trap,pressure_barg\nT1,7\nT2,{bar}\n")
     expect labels_while(folder, () => {}) == ["leaking", "leaking"]
   }
@@ -978,14 +897,14 @@ type Change =
   | swap_folders
   | repoint_link
 
-const brief = Settings { margin: 10, min_length: 1 }
+const one_second = Settings { ..usual, min_length: 1 }
 
 // "day" is a link to "old", whose traps are leaking. Those in "new" are plugged, and no mix of the
 // two takes has either's evidence. Returns the reports of a survey that's left alone.
 fn save_two_takes() -> List<Report> {
   for trap in Trap.all {
-    save_take("old/{trap.name}", "#", 168, 110)
-    save_take("new/{trap.name}", ".", 40, 25)
+    record(trap.name, "#", 168, 110, folder: "old")
+    record(trap.name, ".", 40, 25, folder: "new")
   }
 
   for folder in ["old", "new"] {
@@ -993,7 +912,7 @@ fn save_two_takes() -> List<Report> {
   }
 
   point_link("day", "old")
-  found = survey_while("day", brief, () => {})
+  found = survey_while("day", one_second, () => {})
   expect found.map(report => report.label) == [:leaking, :leaking]
   found
 }
@@ -1040,7 +959,7 @@ test "a change at any read spoils just the traps that it touches and that aren't
     :swap_folders,
     :repoint_link,
   )
-  found = survey_while("day", brief, () => {
+  found = survey_while("day", one_second, () => {
     _ = tasks.sleep(1s * reads_done)
     make(change)
   })
@@ -1061,7 +980,7 @@ test "whatever is changed or put back, a trap is only judged on the files that i
   changes: List<(u8, Change)>,
 ) {
   left_alone = save_two_takes()
-  found = survey_while("day", brief, () => {
+  found = survey_while("day", one_second, () => {
     for (wait, change) in changes {
       _ = tasks.sleep(1s * (wait % 16))
       make(change)
@@ -1082,7 +1001,7 @@ test "another take isn't used, even if it's only in place while its file is open
   read_count = Disk.read_at_yielding.calls.size
   change: Change = each(:exchange(:last, each(TrapFile.all)), :repoint_link)
   reads_done = each(0..read_count - 1)
-  found = survey_while("day", brief, () => {
+  found = survey_while("day", one_second, () => {
     _ = tasks.sleep(1s * reads_done)
     make(change)
     _ = tasks.sleep(1s)
