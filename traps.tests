@@ -852,14 +852,41 @@ test "a trap isn't judged on one take's sound and another's temperatures" {
   expect found == [expected, "leaking"]
 }
 
-// Saves the folders "first" and "second", in each of which T1 and T2 are leaking.
-fn save_two_sessions() {
-  for (folder, bar, upstream, downstream) in [("first", 1, 118, 100), ("second", 10, 125, 118)] {
-    record("T1", continuous, 168, 100, folder)
-    record("T2", continuous, Degrees(upstream), Degrees(downstream), folder)
-    Fs.write_file("{folder}/sheet.csv", "trap,pressure_barg\nT1,7\nT2,{bar}\n")
-    expect labels_while(folder, () => {}) == ["leaking", "leaking"]
+// What a session has for one trap, and the label that it gives if it's left alone.
+data Take {
+  sketch: Text,
+  bar: LinePressure,
+  upstream: Degrees,
+  downstream: Degrees,
+  label: labels.Label,
+}
+
+type Trap = first | last
+
+// Saves the folders "old" and "new", each with a take of both traps, and makes "day" a link to
+// "old". Returns the reports of a survey of it that's left alone, and how many reads that took.
+fn save_two_sessions(
+  old_takes: [Take; 2],
+  new_takes: [Take; 2],
+  settings: Settings,
+) -> (List<Report>, Size) {
+  for (folder, takes) in [("old", old_takes), ("new", new_takes)] {
+    var sheet = "trap,pressure_barg\n"
+    for trap in Trap.all {
+      Take { sketch, bar, upstream, downstream, .. } = takes[Int(trap)]
+      record(trap.name, sketch, upstream, downstream, folder)
+      sheet.add("{trap.name},{bar}\n")
+    }
+
+    save_sheet(sheet, folder)
+    expect surveyed(settings, folder).map(report => report.label) == takes.map(saved => saved.label)
   }
+
+  point_link("day", "old")
+  earlier_reads = Disk.read_at_yielding.calls.size
+  left_alone = survey_while("day", settings, () => {})
+  expect left_alone.map(report => report.label) == old_takes.map(saved => saved.label)
+  (left_alone, Disk.read_at_yielding.calls.size - earlier_reads)
 }
 
 fn point_link(link: Path, target: Path) {
@@ -867,27 +894,31 @@ fn point_link(link: Path, target: Path) {
   io.rename("new link", link)
 }
 
+const leak = Take { sketch: continuous, bar: 7, upstream: 168, downstream: 100, label: :leaking }
+
+// The last trap leaks in both sessions, but its new files would blow through at its old pressure.
+const at_low_pressure = [leak, Take { ..leak, bar: 1, upstream: 118 }]
+const at_high_pressure = [leak, Take { ..leak, bar: 10, upstream: 125, downstream: 118 }]
+
 test "a link that's pointed at another session doesn't give its files this one's pressures" {
-  save_two_sessions()
-  point_link("day", "first")
-  expect labels_while("day", () => point_link("day", "second"))
+  _ = save_two_sessions(at_low_pressure, at_high_pressure, usual)
+  expect labels_while("day", () => point_link("day", "new"))
     == [recording_changed, recording_changed]
 }
 
 test "a folder that's swapped for another doesn't give its files this one's pressures" {
-  save_two_sessions()
-  expect labels_while("first", () => { _ = io.swap("first", "second") })
+  _ = save_two_sessions(at_low_pressure, at_high_pressure, usual)
+  expect labels_while("old", () => { _ = io.swap("old", "new") })
     == [recording_changed, recording_changed]
 }
 
 test "a log that's replaced before its trap's turn makes just that trap unreadable" {
-  save_two_sessions()
-  expect labels_while("first", () => io.rename("second/T2.csv", "first/T2.csv"))
+  _ = save_two_sessions(at_low_pressure, at_high_pressure, usual)
+  expect labels_while("old", () => io.rename("new/last.csv", "old/last.csv"))
     == ["leaking", log_changed]
 }
 
 type TrapFile = recording | log
-type Trap = first | last
 
 type Change =
   | rewrite(Trap, TrapFile)
@@ -897,25 +928,11 @@ type Change =
   | swap_folders
   | repoint_link
 
+// These are short, so that a change can be tried at every read. No mix of the two takes has
+// either's evidence.
+const short_leaks = [Take { ..leak, sketch: "#", downstream: 110 }; 2]
+const short_plugs = [Take { sketch: ".", bar: 7, upstream: 40, downstream: 25, label: :plugged }; 2]
 const one_second = Settings { ..usual, min_length: 1 }
-
-// "day" is a link to "old", whose traps are leaking. Those in "new" are plugged, and no mix of the
-// two takes has either's evidence. Returns the reports of a survey that's left alone.
-fn save_two_takes() -> List<Report> {
-  for trap in Trap.all {
-    record(trap.name, "#", 168, 110, folder: "old")
-    record(trap.name, ".", 40, 25, folder: "new")
-  }
-
-  for folder in ["old", "new"] {
-    Fs.write_file("{folder}/sheet.csv", "trap,pressure_barg\nfirst,7\nlast,7\n")
-  }
-
-  point_link("day", "old")
-  found = survey_while("day", one_second, () => {})
-  expect found.map(report => report.label) == [:leaking, :leaking]
-  found
-}
 
 fn name_of(trap: Trap, file: TrapFile) -> Text {
   "{trap.name}.{if file == :recording { "wav" } else { "csv" }}"
@@ -948,8 +965,7 @@ fn Change.touches(self, trap: Trap, file: TrapFile) -> Bool {
 }
 
 test "a change at any read spoils just the traps that it touches and that aren't yet read" {
-  left_alone = save_two_takes()
-  read_count = Disk.read_at_yielding.calls.size
+  (left_alone, read_count) = save_two_sessions(short_leaks, short_plugs, one_second)
   reads_done = each(0..read_count)
   target = (each(Trap.all), each(TrapFile.all))
   change: Change = each(
@@ -979,7 +995,7 @@ test "a change at any read spoils just the traps that it touches and that aren't
 test "whatever is changed or put back, a trap is only judged on the files that it began with" (
   changes: List<(u8, Change)>,
 ) {
-  left_alone = save_two_takes()
+  (left_alone, _) = save_two_sessions(short_leaks, short_plugs, one_second)
   found = survey_while("day", one_second, () => {
     for (wait, change) in changes {
       _ = tasks.sleep(1s * (wait % 16))
@@ -997,8 +1013,7 @@ test "whatever is changed or put back, a trap is only judged on the files that i
 }
 
 test "another take isn't used, even if it's only in place while its file is opened" {
-  left_alone = save_two_takes()
-  read_count = Disk.read_at_yielding.calls.size
+  (left_alone, read_count) = save_two_sessions(short_leaks, short_plugs, one_second)
   change: Change = each(:exchange(:last, each(TrapFile.all)), :repoint_link)
   reads_done = each(0..read_count - 1)
   found = survey_while("day", one_second, () => {
