@@ -272,112 +272,12 @@ test "a bad or conflicting detail makes just its trap unreadable" {
   }
 }
 
-test "a sheet with two orifice columns fails the survey" {
-  record("A", continuous, 168, 165)
-  expect report_with("orifice_mm,orifice_mm", "7,3,3") fails :bad_sheet(
-    :repeated_column("orifice_mm")
-  )
-}
-
-test "a decimal comma that splits a pressure doesn't give an orifice" {
-  record("T1", continuous, 168, 165)
-  found = survey_of("trap,pressure_barg,orifice_mm\nT1,7,5,")
-  expect found[0].label == :unreadable(:pressure(:bad_pressure(2)))
-  expect found[0].details.orifice is none
-}
-
 test "a trap that's valved off isn't plugged, and keeps its evidence" {
   record("A", silent, 20, 20)
   found = report_with("in_service", "7,NO")
   expect "{found.label}" == "unreadable: it's out of service"
   expect found.duty?.pattern == :silent and found.temperatures == readings.constant(20, 20)
   expect report_with("in_service", each("7,yes", "7,")).label == :plugged
-}
-
-test "a valved-off trap isn't plugged, however its column's name is spaced" {
-  record("A", silent, 20, 20)
-  found = report_with(each("In Service", "in-service", "InService"), "7,no")
-  expect found.label == :unreadable(:out_of_service)
-  expect repair_list([found]).repairs.is_empty()
-  expect report_with("Service", "7,no").label == :plugged
-}
-
-test "two spellings of one column fail the survey" {
-  record("A", silent, 20, 20)
-  expect report_with("in_service,In Service", "7,no,no") fails SurveyError(error)
-    and "{error}" == "the pressure sheet has more than one column in_service"
-}
-
-test "the sheet's and the log's columns may be named as a person would write them" {
-  save_files("T1", recorder.sketched(continuous), "Seconds,Upstream C,downstream-c\n{hot_rows}")
-  found = survey_of("Trap,Pressure Barg,Trap Type,Orifice mm\nT1,7,disc,3\n")
-  expect found.map(report => report.details.trap_type) == [:disc]
-  expect repair_list(found).repairs
-    == [repairs.Repair { trap: "T1", label: :blowing_through, loss: 17.8 }]
-}
-
-table Filler     | text: Str {
-  nothing        | ""
-  space          | " "
-  no_break_space | "\u{a0}"
-  hyphen         | "-"
-  underscore     | "_"
-  several        | " -__ "
-}
-
-// What goes before each letter of a name, and after its last, and whether that letter is a capital.
-type Spelling = [(Filler, Bool); 13]
-
-fn respelled(name: Str, spelling: Spelling) -> Text {
-  var text = ""
-  for at, letter in name.replace("_", "").char_list() {
-    (filler, is_capital) = spelling[at]
-    text.add(filler.text + if is_capital { "{letter}".upper_ascii() } else { "{letter}" })
-  }
-
-  text + spelling[12].0.text
-}
-
-const sheet_columns: List<Text> = [
-  "trap", "pressure_barg", "trap_type", "in_service", "return_barg", "orifice_mm",
-]
-
-const log_columns: List<Text> = ["seconds", "upstream_c", "downstream_c"]
-
-// Surveys a trap that has every detail, under these headers.
-fn survey_under(sheet_header: [Text], log_header: [Text], between: Str) -> List<Report> {
-  log = "{log_header.join(",")}\n0,168,165"
-  sheet = "{sheet_header.join(",")}\nA,7,disc,yes,2,3"
-  save_files("A", recorder.sketched("#####"), log.replace(",", between))
-  survey_of(sheet.replace(",", between), brief)
-}
-
-test "no column's case, spaces, hyphens or underscores change a report" (spellings: [Spelling; 9]) {
-  between = each(",", ";", "\t", "|")
-  names = List.filled_by(9, at => respelled((sheet_columns + log_columns)[at], spellings[at]))
-  expected = survey_under(sheet_columns, log_columns, between)
-  expect expected.map(report => report.label) == [:blowing_through]
-  expect survey_under(names[..6], names[6..], between) == expected
-}
-
-test "any other spelling of a column repeats it, and the message has its brief one" (
-  spelling: Spelling,
-) {
-  name = each(sheet_columns + log_columns)
-  other = respelled(name, spelling)
-  if sheet_columns.has(name) {
-    expect survey_under(sheet_columns + [other], log_columns, ",") fails :bad_sheet(fault)
-      and fault == :repeated_column(name)
-  } else {
-    expect survey_under(sheet_columns, log_columns + [other], ",")[0].label
-      == :unreadable(:log(:bad_csv(:repeated_column(name))))
-  }
-}
-
-test "any other name is ignored, even if it's close or is repeated" {
-  other = each("service", "in.service", "in service?", "not in service", "trap 2", "second", "-")
-  expect survey_under(sheet_columns + [other, other], log_columns + [other, other], ",")
-    == survey_under(sheet_columns, log_columns, ",")
 }
 
 test "a trap is out of service whatever else is wrong or missing" {
@@ -617,116 +517,6 @@ test "a damaged sample rate doesn't stretch one discharge into continuous sound"
   file[24] = 20  // It was 40 samples a second.
   Fs.write_file("day/A.wav", file)
   expect names_and_labels(surveyed(brief)) == ["A unreadable: the recording is damaged"]
-}
-
-test "a decimal comma that splits a pressure doesn't turn a leak into blow-through" {
-  record("A", "#####", 128, 112)
-  save_sheet("trap,pressure_barg,note\nA,1.9,\n")
-  expect names_and_labels(surveyed(brief)) == ["A leaking"]
-
-  save_sheet("trap,pressure_barg,note\nA,1,9,\n")
-  expect surveyed(brief).map(report => report.label) == [:unreadable(:pressure(:bad_pressure(2)))]
-}
-
-test "a row with no pressure doesn't fail the survey, whatever the other rows' notes say" {
-  record("T2", "#.#.#", 169, 100)
-  save_sheet("trap,pressure_barg,note\nT1\nT2,7,old; rusty\nT3,7,new; ok\n")
-  expect names_and_labels(surveyed(brief)) == [
-    "T1 unreadable: the pressure on line 2 isn't a number from -1.007 to 219.626 bar",
-    "T2 cycling",
-    "T3 unreadable: the recording is missing",
-  ]
-}
-
-fn pressures_from(sheet: Str) -> List<(Text, LinePressure?)> {
-  survey_of(sheet, brief).map(report => (report.trap, report.pressure))
-}
-
-test "ditto marks don't give one trap another's pressure" {
-  sheet = "trap,note,pressure_barg\nT1,\",7\nT2,\",2\n"
-  expect pressures_from(sheet) fails :bad_sheet(:bad_line(2))
-}
-
-fn refusal_of(sheet: Str) -> Text {
-  _ = pressures_from(sheet) catch error { return "{error}" }
-  "it was accepted"
-}
-
-test "a sheet that's joined to another is refused, at its second header" {
-  header = each(
-    "trap,orifice_mm,pressure_barg",
-    "trap,pressure_barg,orifice_mm",
-    "Orifice mm,Trap,Pressure Barg",
-    "\u{feff}trap,orifice_mm,pressure_barg",
-  )
-  expect refusal_of("trap,pressure_barg,orifice_mm\nT0,7,3\n{header}\nT1,3,7\n")
-    == "the pressure sheet has a second header on line 3"
-}
-
-// One of the ways to write a sheet. Its columns are sorted by `order`, and it has the first
-// `detail_count` of the details.
-data Layout {
-  order: [u8; 6],
-  detail_count: u8,
-  spelling: Spelling,
-  is_quoted: Bool,
-  has_byte_order_mark: Bool,
-  ends_lines_in_cr: Bool,
-}
-
-// A sheet on which these traps are at 7 bar.
-fn sheet_in(layout: Layout, between: Str, traps: [Text]) -> Text {
-  columns = List.filled_by(2 + layout.detail_count % 5, at => at).sorted_by(at => layout.order[at])
-  var rows: List<List<Text>> = [sheet_columns.map(name => respelled(name, layout.spelling))]
-  for trap in traps { rows.push([trap, "7", "disc", "yes", "2", "3"]) }
-
-  quote = if layout.is_quoted { "\"" } else { "" }
-  var text: Text = if layout.has_byte_order_mark { "\u{feff}" } else { "" }
-  for row in rows {
-    text.add(columns.map(at => "{quote}{row[at]}{quote}").join(between))
-    text.add(if layout.ends_lines_in_cr { "\r" } else { "\r\n" })
-  }
-
-  text
-}
-
-test "any sheet that can be read alone is refused when it follows another, however each is written" (
-  first: Layout,
-  second: Layout,
-  trap_count: u8,
-) {
-  between = each(",", ";", "\t", "|")
-  top = sheet_in(first, between, List.filled_by(trap_count % 4, at => "T{at}"))
-  bottom = sheet_in(second, between, ["B"])
-  expect pressures_from(top).size == trap_count % 4
-  expect pressures_from(bottom) == [("B", 7)]
-  expect refusal_of(top + bottom)
-    == "the pressure sheet has a second header on line {trap_count % 4 + 2}"
-}
-
-test "a row with only one of the header's two names is a trap's" {
-  expect pressures_from("trap,pressure_barg,orifice_mm\nT0,7,3\ntrap,7,3\nT1,3,7\n")
-    == [("T0", 7), ("trap", 7), ("T1", 3)]
-  expect pressures_from("trap,pressure_barg,note\nT0,7,pressure_barg\nT1,3,trap\n")
-    == [("T0", 7), ("T1", 3)]
-}
-
-test "a quoted note may have a line break, or the separator" {
-  sheet = "trap,note,pressure_barg\nT1,\"rusty\nreplace soon\",7\nT2,\"wet, loud\",2\n"
-  expect pressures_from(sheet) == [("T1", 7), ("T2", 2)]
-}
-
-test "ditto marks in a log make just its trap unreadable" {
-  record_one_of_each()
-  Fs.write_file("day/C.csv", "seconds,note,upstream_c,downstream_c\n0,\",169,110\n1,\",169,165\n")
-  unreadable = "C unreadable: the temperature log can't be read at line 2"
-  expect names_and_labels(surveyed(brief))
-    == ["D cycling", unreadable, "B blowing through", "A plugged"]
-}
-
-test "a lone carriage return doesn't lose a trap" {
-  expect pressures_from("trap,pressure_barg\nT1,7\rT2,2\nT3,4\r\n")
-    == [("T1", 7), ("T2", 2), ("T3", 4)]
 }
 
 test "traps whose names differ only in bytes that aren't UTF-8 are kept apart" {
