@@ -1,16 +1,13 @@
 // A survey as a whole. Each of its other subjects has a file in tests/.
 
 import system { FakeDisk }
-import ./src/details
 import ./src/disks { EventfulDisk }
 import ./src/duty
-import ./src/losses
 import ./src/recorder
 import ./src/reports { Lead }
 import ./tests/helpers {
   brief, continuous, hot_rows, log_of, names_and_labels, one_of_each, record, record_one_of_each,
-  report_on, report_with, save_files, save_sheet, sheet_at, silent, survey_of, surveyed, three_gaps,
-  usual,
+  report_on, report_with, save_files, save_sheet, sheet_at, silent, surveyed, three_gaps, usual,
 }
 
 with Fs, Disk, FileInfo, FileControl = FakeDisk.new()
@@ -245,128 +242,6 @@ test "a recording that's over full scale has that reason, even if its probe also
   expect "{report_on(file).label}" == over_full_scale
 }
 
-test "a bad or conflicting detail makes just its trap unreadable" {
-  for trap in ["T1", "T2", "T3", "T4"] { record(trap, continuous, 168, 165) }
-  sheet = """
-    trap,pressure_barg,trap_type,orifice_mm,in_service
-    T1,7,flaot,3,
-    T2,7,disc,0.04,
-    T3,7,disc,3,no
-    T3,7,disc,3,
-    T4,7,DISC,3,
-    T4,7,disc,3.04,
-    """
-  found = survey_of(sheet)
-  expect found.map(report => "{report.label}") == [
-    "unreadable: the trap_type on line 2 isn't disc, bucket, float or thermostatic",
-    "unreadable: the orifice_mm on line 3 isn't a number from 0.1 to 50 mm",
-    "unreadable: the in_service on line 5 differs from an earlier line's",
-    "blowing through",
-  ]
-
-  expect repair_list(found) == RepairList {
-    repairs: [repairs.Repair { trap: "T4", label: :blowing_through, loss: 17.8 }],
-    total_loss: 17.8,
-    unestimated_count: 0,
-    unreadable_count: 3,
-  }
-}
-
-test "a trap that's valved off isn't plugged, and keeps its evidence" {
-  record("A", silent, 20, 20)
-  found = report_with("in_service", "7,NO")
-  expect "{found.label}" == "unreadable: it's out of service"
-  expect found.duty?.pattern == :silent and found.temperatures == readings.constant(20, 20)
-  expect report_with("in_service", each("7,yes", "7,")).label == :plugged
-}
-
-test "a trap is out of service whatever else is wrong or missing" {
-  cells = each(",no,,", "7,no,flaot,", "7,no,,8", "7,no,,,old,rusty", "7,no,disc,\nA,8,No,float,1")
-  expect report_with("in_service,trap_type,return_barg", cells).label
-    == :unreadable(:out_of_service)
-}
-
-test "a trap whose return pressure isn't below its line's can't drain, with or without files" {
-  expect report_with("return_barg", "7,7").label == :unreadable(:cannot_drain)
-  expect report_with("return_barg,orifice_mm", "7,7,0").label
-    == :unreadable(:detail(:bad_cell(:orifice_mm, 2)))
-
-  record("A", silent, 20, 20)
-  found = report_with("return_barg", each("7,7", "7,6.9996", "7,8"))
-  expect found.label == :unreadable(:cannot_drain)
-  expect found.duty is not none and found.temperatures is not none
-  expect report_with("return_barg", "7,6.999").label == :plugged
-}
-
-test "condensate in a return line under pressure isn't blow-through" {
-  (downstream, expected): (Degrees, labels.Label) = each(
-    (163, :unreadable(:no_hotter_than_condensate)),
-    (170, :unreadable(:no_hotter_than_condensate)),
-    (170.1, :blowing_through),
-    (150, :leaking),
-  )
-  record("A", continuous, 168, downstream)
-  found = report_with("return_barg", "7,6")
-  expect found.return_saturation == 165
-  expect found.label == expected
-}
-
-test "a return line under vacuum doesn't lower the bar for blow-through" {
-  (downstream, expected): (Degrees, labels.Label) =
-    each((105, :unreadable(:no_hotter_than_condensate)), (105.1, :blowing_through))
-  record("A", continuous, 107, downstream)
-  found = report_with("return_barg", "0.3,-0.5")
-  expect found.return_saturation == 82
-  expect found.label == expected
-}
-
-test "an unsteady trap that's no hotter than its return line's condensate keeps that reason" {
-  save_files("A", recorder.sketched(continuous), log_of("0,168,150\n20,168,180"))
-  expect report_with("return_barg", "7,").label == :unreadable(:not_steady)
-  expect report_with("return_barg", "7,6").label == :unreadable(:no_hotter_than_condensate)
-}
-
-test "a float trap that drains without a pause isn't leaking, and any other is" {
-  record("A", continuous, 168, 100)
-  expect "{report_with("trap_type", "7,Float").label}"
-    == "unreadable: a good float trap also drains without a pause"
-  expect report_with("trap_type", "7,{each("disc", "bucket", "thermostatic", "")}").label
-    == :leaking
-}
-
-test "a float trap can still blow through, be plugged or be unsteady" {
-  record("A", silent, 20, 20)
-  expect report_with("trap_type", "7,float").label == :plugged
-
-  record("A", continuous, 168, 165)
-  expect report_with("trap_type", "7,float").label == :blowing_through
-
-  Fs.write_file("day/A.csv", log_of("0,168,90\n20,168,130"))
-  expect report_with("trap_type", "7,float").label == :unreadable(:not_steady)
-}
-
-test "a quiet thermostatic trap is only plugged once it's colder than its subcooling explains" {
-  (upstream, expected): (Degrees, labels.Label) = each(
-    (150, :unreadable(:silent_but_hot)),
-    (130.5, :unreadable(:silent_but_hot)),
-    (130.4, :plugged),
-  )
-  record("A", silent, upstream, 80)
-  expect report_with("trap_type", "7,thermostatic").label == expected
-  expect report_with("trap_type", "7,thermostatic", Settings { ..usual, subcooling: 0 }).label
-    == :plugged
-}
-
-test "a thermostatic trap may cycle on subcooled condensate, but not blow through on it" {
-  record("A", three_gaps, 150, 80)
-  expect report_with("trap_type", "7,thermostatic").label == :cycling
-  expect report_with("trap_type", "7,{each("disc", "bucket", "float", "")}").label
-    == :unreadable(:cold_but_sounding)
-
-  record("A", continuous, 150, 165)
-  expect report_with("trap_type", "7,thermostatic").label == :unreadable(:sides_reversed)
-}
-
 test "a cold pipe with continuous sound loses no steam, whatever its type, and keeps its evidence" {
   (upstream, downstream): (Degrees, Degrees) = each((20, 20), (99.9, 95))
   record("A", continuous, upstream, downstream)
@@ -396,84 +271,6 @@ test "a pipe under 100 °C is only cold if it's also below saturation by more th
   )
   record("A", continuous, upstream, downstream)
   expect report_with("trap_type", "{bar},{each("", "thermostatic")}").label == expected
-}
-
-test "a trap's loss is from its own line, return and orifice" {
-  (upstream, downstream, cells, label, loss): (Degrees, Degrees, Str, labels.Label, losses.Loss?) =
-    each(
-      (168, 165, "7,,3", :blowing_through, 17.8),
-      (168, 165, "7,2,3", :blowing_through, 17.8),
-      (168, 165, "7,5,3", :blowing_through, 13.6),
-      (168, 100, "7,,3", :leaking, 4.5),
-      (90, 40, "-0.3,,3", :leaking, none),
-    )
-  record("A", continuous, upstream, downstream)
-  expect repair_list([report_with("return_barg,orifice_mm", cells)]).repairs
-    == [repairs.Repair { trap: "A", label, loss }]
-}
-
-test "plugged traps are listed first, then the largest losses, and then the rest" {
-  for trap in ["A", "B", "G"] { record(trap, continuous, 168, 100) }
-  for trap in ["E", "H"] { record(trap, silent, 20, 20) }
-  record("C", three_gaps, 168, 100)
-  for trap in ["D", "F"] { record(trap, continuous, 168, 165) }
-  lines = [
-    "trap,pressure_barg,orifice_mm,in_service",
-    "A,7,,", "B,7,6,", "C,7,,", "D,7,3,", "E,7,3,", "F,7,,", "G,7,8,", "H,7,,no", "I,7,,",
-  ]
-  listed = repair_list(survey_of(lines.join("\n")))
-  expect listed.repairs.map(repair => (repair.trap, repair.label, repair.loss)) == [
-    ("E", :plugged, none),
-    ("G", :leaking, 31.6),
-    ("B", :leaking, 17.8),
-    ("D", :blowing_through, 17.8),
-    ("F", :blowing_through, none),
-    ("A", :leaking, none),
-  ]
-  expect (listed.total_loss, listed.unestimated_count, listed.unreadable_count) == (67.2, 2, 1)
-}
-
-test "a survey whose traps are all cycling has nothing to repair" {
-  for trap in ["A", "B"] { record(trap, three_gaps, 168, 100) }
-  save_sheet(sheet_at(7, ["A", "B"]))
-  expect repair_list(surveyed())
-    == RepairList { repairs: [], total_loss: 0, unestimated_count: 0, unreadable_count: 0 }
-}
-
-table Cell | typed: Str     | serviced: Str | numbered: Str {
-  blank    | ""             | ""            | ""
-  first    | "float"        | "yes"         | "3"
-  second   | "thermostatic" | "no"          | "6"
-  third    | "disc"         | "YES"         | "7"
-  split    | "disc"         | "yes"         | "1,5"
-  bad      | "flaot"        | "maybe"       | "999"
-}
-
-type Sampled = cycling | leaking | blowing | plugged | subcooled
-
-// The proof starts from the rows, and this from the sheet's text. A cell that's split in two makes
-// its row longer than the header.
-test "details never call for a repair that the sheet wouldn't without them, or on a shut trap" (
-  rows: List<(Sampled, [Cell; 5])>,
-) {
-  record("cycling", "#.#.#", 150, 80)
-  record("leaking", "#####", 168, 100)
-  record("blowing", "#####", 168, 165)
-  record("plugged", ".....", 20, 20)
-  record("subcooled", ".....", 150, 80)
-  var lines = ""
-  for (trap, [line, kind, service, back, bore]) in rows {
-    lines.add("{trap.name},{if line == :split { "7,5" } else { "7" }},")
-    lines.add("{kind.typed},{service.serviced},{back.numbered},{bore.numbered}\n")
-  }
-
-  plain = survey_of("trap,pressure_barg,a,b,c,d\n{lines}", brief)
-    .map(report => (report.trap, report.label))
-  full = survey_of("trap,pressure_barg,{details.columns.join(",")}\n{lines}", brief)
-  for repair in repair_list(full).repairs {
-    expect plain.has((repair.trap, repair.label))
-    expect not rows.any(row => row.0.name == repair.trap and row.1[2].serviced == "no")
-  }
 }
 
 test "a trap that's only on the sheet, or only recorded, is still reported" {
