@@ -15,17 +15,6 @@ import ./helpers {
 
 with Fs, Disk, FileInfo, FileControl = FakeDisk.new()
 
-table Cell | typed: Str     | serviced: Str | numbered: Str {
-  blank    | ""             | ""            | ""
-  first    | "float"        | "yes"         | "3"
-  second   | "thermostatic" | "no"          | "6"
-  third    | "disc"         | "YES"         | "7"
-  split    | "disc"         | "yes"         | "1,5"
-  bad      | "flaot"        | "maybe"       | "999"
-}
-
-type Sampled = cycling | leaking | blowing | plugged | subcooled
-
 test "a bad or conflicting detail makes just its trap unreadable" {
   for trap in ["T1", "T2", "T3", "T4"] { record(trap, continuous, 168, 165) }
   sheet = """
@@ -147,6 +136,17 @@ test "a thermostatic trap may cycle on subcooled condensate, but not blow throug
   record("A", continuous, 150, 165)
   expect report_with("trap_type", "7,thermostatic").label == :unreadable(:sides_reversed)
 }
+
+table Cell | typed: Str     | serviced: Str | numbered: Str {
+  blank    | ""             | ""            | ""
+  first    | "float"        | "yes"         | "3"
+  second   | "thermostatic" | "no"          | "6"
+  third    | "disc"         | "YES"         | "7"
+  split    | "disc"         | "yes"         | "1,5"
+  bad      | "flaot"        | "maybe"       | "999"
+}
+
+type Sampled = cycling | leaking | blowing | plugged | subcooled
 
 // The proof starts from the rows, and this from the sheet's text. A cell that's split in two makes
 // its row longer than the header.
