@@ -6,9 +6,13 @@ import system { FakeDisk }
 import tasks
 import /src/disks { EventfulDisk }
 import /src/labels { Label }
+import /src/recorder
 import /src/reports { Report, Settings }
 import /src/steam { Degrees, LinePressure }
-import ./helpers { continuous, log_of, record, save_sheet, sheet_at, surveyed, usual }
+import ./helpers {
+  continuous, hot_rows, log_of, names_and_labels, record, save_files, save_sheet, sheet_at,
+  surveyed, usual,
+}
 
 with Fs, Disk, FileInfo, FileControl = FakeDisk.new()
 
@@ -25,18 +29,56 @@ fn survey_while(folder: Str, settings: Settings, meddle: fn() fails io.Error) ->
   found
 }
 
-// The labels of a survey that's meddled with partway through its first recording's samples.
-fn labels_while(folder: Str, meddle: fn() fails io.Error) -> List<Text> {
-  found = survey_while(folder, usual, () => {
+// The reports of a survey that's meddled with partway through its first recording's samples.
+fn reports_while(folder: Str, meddle: fn() fails io.Error) -> List<Report> {
+  survey_while(folder, usual, () => {
     _ = tasks.sleep(100s)
     meddle()
   })
+}
 
-  found.map(report => "{report.label}")
+fn labels_while(folder: Str, meddle: fn() fails io.Error) -> List<Text> {
+  reports_while(folder, meddle).map(report => "{report.label}")
 }
 
 const recording_changed = "unreadable: the recording changed during the survey"
 const log_changed = "unreadable: the temperature log changed during the survey"
+
+test "a file that's removed has changed, and its trap keeps its sound if that's the log" {
+  for trap in ["T1", "T2"] { record(trap, continuous, 168, 165) }
+  save_sheet(sheet_at(7, ["T1", "T2"]))
+  (name, expected) = each(("T2.wav", recording_changed), ("T2.csv", log_changed))
+  found = reports_while("day", () => io.remove("day/{name}"))
+  expect names_and_labels(found) == ["T1 blowing through", "T2 {expected}"]
+  expect found[1].duty == if name == "T2.csv" { found[0].duty } else { none }
+}
+
+test "a recording that's added isn't seen" {
+  for trap in ["T1", "T2"] { record(trap, continuous, 168, 165) }
+  io.remove("day/T2.wav")
+  save_sheet(sheet_at(7, ["T1", "T2"]))
+  found = reports_while("day", () => {
+    for trap in ["T2", "T3"] {
+      Fs.write_file("day/{trap}.wav", recorder.sketched(continuous))
+    }
+  })
+
+  expect names_and_labels(found)
+    == ["T1 blowing through", "T2 unreadable: the recording is missing"]
+}
+
+test "a change ranks as its file does, ahead of that file's other faults" {
+  record("T1", continuous, 168, 165)
+  save_files("T2", "noise", log_of(hot_rows))
+  (in_service, name, expected): (Str, Str, Str) = each(
+    ("", "T2.csv", "unreadable: the recording isn't a WAV file"),
+    ("", "T2.wav", recording_changed),
+    ("no", "T2.wav", "unreadable: it's out of service"),
+  )
+  save_sheet("trap,pressure_barg,in_service\nT1,7,\nT2,7,{in_service}\n")
+  expect labels_while("day", () => Fs.write_file("day/{name}", "other words"))
+    == ["blowing through", expected]
+}
 
 type Retake = both_renamed | recording_renamed | log_renamed | log_rewritten | notes_added
 

@@ -60,6 +60,13 @@ test "a valved-off trap isn't plugged, however its column's name is spaced" {
   expect report_with("Service", "7,no").label == :plugged
 }
 
+test "a tab or a line break in a column's name is a space, but an en dash isn't a hyphen" {
+  record("A", silent, 20, 20)
+  expect report_with(each("In\tService", "\"In\nService\""), "7,no").label
+    == :unreadable(:out_of_service)
+  expect report_with("In–Service", "7,no").label == :plugged
+}
+
 test "two spellings of one column fail the survey" {
   record("A", silent, 20, 20)
   expect report_with("in_service,In Service", "7,no,no") fails SurveyError(error)

@@ -2,8 +2,11 @@
 
 import system { FakeDisk }
 import /src/recorder
+import /src/repairs { RepairList }
+import /traps { repair_list }
 import ./helpers {
-  brief, log_of, names_and_labels, record, record_one_of_each, save_sheet, sheet_at, surveyed,
+  brief, continuous, hot_rows, log_of, names_and_labels, record, record_one_of_each, save_sheet,
+  sheet_at, survey_of, surveyed,
 }
 
 with Fs, Disk, FileInfo, FileControl = FakeDisk.new()
@@ -15,6 +18,27 @@ test "a trap that's only on the sheet, or only recorded, is still reported" {
     "skipped unreadable: the recording is missing",
     "unlisted unreadable: the pressure isn't on the sheet",
   ]
+}
+
+test "recordings that aren't on the sheet follow in the order of their names, and a log alone is no trap" {
+  for trap in ["T9", "T2", "a1", "T10"] { record(trap, continuous, 168, 165) }
+  Fs.write_file("day/T5.csv", log_of(hot_rows))
+  found = survey_of(sheet_at(7, ["T9"]))
+  expect found.map(report => report.trap) == ["T9", "T10", "T2", "a1"]
+
+  listed = repair_list(found)
+  expect listed.repairs.map(repair => repair.trap) == ["T9"] and listed.unreadable_count == 3
+
+  Fs.write_file("day/T9.CSV", log_of(hot_rows))
+  expect "{surveyed()[0].label}"
+    == "unreadable: the temperature log is there twice, under names that differ only in case"
+}
+
+test "a folder that only has a sheet with no rows has no traps" {
+  found = survey_of("trap,pressure_barg\n")
+  expect found.is_empty()
+  expect repair_list(found)
+    == RepairList { repairs: [], total_loss: 0, unestimated_count: 0, unreadable_count: 0 }
 }
 
 test "one trap's bad file doesn't spoil the others" {

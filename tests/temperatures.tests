@@ -30,6 +30,21 @@ test "a reading that no window takes can make a trap unsteady" {
   expect label_of(continuous, "0,168,110\n0,168,110\n0,168,165") == not_steady
 }
 
+test "of readings with the same time, earlier windows take the first and later ones the last" {
+  found = report_on(recorder.sketched(continuous), "5,168,160\n5,168,150\n5,168,170")
+  expect found.label == :blowing_through and found.temperatures?.downstream == 167.5
+}
+
+test "a reading from during a last part of a window is ignored" {
+  // This is 20.05 s, at 40 samples a second.
+  samples = List.filled_by(802, at => if at % 2 == 0 { recorder.loud } else { -recorder.loud })
+  file = recorder.wav_file(recorder.format(rate: 40), recorder.pcm16(samples))
+  found = report_on(file, "0,168,165\n20.03,20,20")
+  expect found.label == :blowing_through and found.temperatures == readings.constant(168, 165)
+  expect "{report_on(file, "20.03,168,165").label}"
+    == "unreadable: the temperature log has no reading from during the recording"
+}
+
 test "a side may spread by 20 °C during the recording, and by any amount after it" {
   expect label_of(continuous, "0,168,155\n20,168,175") == "blowing through"
   expect label_of(continuous, "0,168,165\n25,168,20") == "blowing through"
