@@ -1,16 +1,35 @@
+use std::collections::BTreeMap;
 use std::ffi::OsStr;
+use std::fmt::Debug;
 use std::future::Future;
 use std::net::Shutdown;
 use std::os::fd::OwnedFd;
 use std::os::unix::{ffi::OsStrExt, net::UnixStream};
 use std::path::{Path, PathBuf};
 use std::process::Command;
+use std::str::FromStr;
 use std::sync::Arc;
 use std::task::{Context, Wake, Waker};
 use std::time::UNIX_EPOCH;
 use std::{fs, thread};
-use stet_traps::{stet, AudioFault, FileFault, Label, Reason, Report, Settings, SurveyError};
+use stet_traps::{stet, AudioFault, FileFault, Label, Reason, Settings, SurveyError};
 use survey::sample;
+
+type Outcome = Result<Vec<Label>, stet::Error<SurveyError>>;
+
+/// The default settings, with a margin of 10 °C.
+fn usual() -> Settings {
+    Settings::with_defaults(number("10"))
+}
+
+/// A number of degrees or seconds.
+fn number<T: FromStr<Err: Debug>>(text: &str) -> T {
+    text.parse().unwrap()
+}
+
+fn is_rejected(outcome: Outcome) -> bool {
+    matches!(outcome, Err(stet::Error::Call(_)))
+}
 
 /// A new sample session, which is removed when it's dropped.
 struct Session {
@@ -29,13 +48,14 @@ impl Session {
         Path::new(&self.folder).join(name)
     }
 
-    async fn survey(&self, margin: &str) -> Result<Vec<Report>, stet::Error<SurveyError>> {
-        let settings = Settings::with_defaults(margin.parse().unwrap());
-        stet_traps::survey(&self.folder, &self.sheet, &settings).await
+    /// The labels of a survey with these settings.
+    async fn survey(&self, settings: Settings) -> Outcome {
+        let reports = stet_traps::survey(&self.folder, &self.sheet, &settings).await?;
+        Ok(reports.into_iter().map(|report| report.label).collect())
     }
 
-    fn labels(&self, margin: &str) -> Vec<Label> {
-        stet::block_on(self.survey(margin)).unwrap().into_iter().map(|each| each.label).collect()
+    fn labels(&self, settings: Settings) -> Outcome {
+        stet::block_on(self.survey(settings))
     }
 }
 
@@ -53,39 +73,60 @@ const SAMPLE_LABELS: [Label; 5] = [
     Label::Unreadable(Reason::SilentButHot),
 ];
 
-/// Runs the tool with a margin of 10 °C, and returns what it printed.
-fn printed_for(session: &Session) -> String {
-    let output = Command::new(env!("CARGO_BIN_EXE_survey"))
-        .args([&session.folder, &session.sheet, "10"])
-        .output()
-        .unwrap();
+fn tool() -> Command {
+    Command::new(env!("CARGO_BIN_EXE_survey"))
+}
+
+/// Runs the tool with a margin of 10 °C, and returns the lines of its reports and of its repair
+/// list, which have a blank line between them.
+fn printed_for(session: &Session) -> (Vec<String>, Vec<String>) {
+    let output = tool().args([&session.folder, &session.sheet, "10"]).output().unwrap();
     assert!(output.status.success());
-    String::from_utf8(output.stdout).unwrap()
+    let text = String::from_utf8(output.stdout).unwrap();
+    let (reports, list) = text.split_once("\n\n").unwrap();
+    (reports.lines().map(String::from).collect(), list.lines().map(String::from).collect())
 }
 
 #[test]
 fn the_tool_prints_each_label_with_its_evidence() {
-    let text = printed_for(&Session::new("tool"));
-    assert_eq!(text.lines().count(), 32);
+    let (reports, _) = printed_for(&Session::new("tool"));
     assert_eq!(
-        text.lines().take(5).collect::<Vec<_>>(),
+        reports,
         [
             "ST-101: cycling",
             "    loud for 8.0 of 20.0 s, mean -21 dBFS, gaps at 5.0-10.0, 13.0-18.0 s",
             "    168.0 °C upstream (167.7 to 168.3), 101.0 °C downstream (100.7 to 101.3)",
             "    saturation is 170.5 °C at 7.000 barg",
             "    disc trap, in service, 3.0 mm orifice, return at 0.000 barg (saturation 100.0 °C)",
+            "ST-102: leaking",
+            "    loud for 20.0 of 20.0 s, mean -17 dBFS",
+            "    167.5 °C upstream (167.2 to 167.8), 118.0 °C downstream (117.7 to 118.3)",
+            "    saturation is 170.5 °C at 7.000 barg",
+            "    bucket trap",
+            "ST-103: blowing through",
+            "    loud for 20.0 of 20.0 s, mean -17 dBFS",
+            "    182.0 °C upstream (181.7 to 182.3), 178.5 °C downstream (178.2 to 178.8)",
+            "    saturation is 184.1 °C at 10.000 barg",
+            "    disc trap, in service, 4.0 mm orifice, return at 2.000 barg (saturation 133.7 °C)",
+            "ST-104: plugged",
+            "    loud for 0.0 of 20.0 s, mean -57 dBFS",
+            "    46.0 °C upstream (45.7 to 46.3), 28.0 °C downstream (27.7 to 28.3)",
+            "    saturation is 170.5 °C at 7.000 barg",
+            "    3.0 mm orifice",
+            "ST-105: unreadable: it's hot, but didn't discharge during the recording",
+            "    loud for 0.0 of 20.0 s, mean -57 dBFS",
+            "    145.0 °C upstream (144.7 to 145.3), 92.0 °C downstream (91.7 to 92.3)",
+            "    saturation is 148.0 °C at 3.500 barg",
         ]
     );
 }
 
 #[test]
 fn the_tool_ends_with_the_repair_list() {
-    let text = printed_for(&Session::new("list"));
+    let (_, list) = printed_for(&Session::new("list"));
     assert_eq!(
-        text.lines().skip(24).collect::<Vec<_>>(),
+        list,
         [
-            "",
             "Repair list",
             "    ST-104: plugged, no estimate",
             "    ST-103: blowing through, 43.5 kg/h",
@@ -101,14 +142,13 @@ fn the_tool_ends_with_the_repair_list() {
 fn the_tool_neither_lists_nor_counts_a_trap_that_is_out_of_service() {
     let session = Session::new("shut");
     fs::write(&session.sheet, "trap,pressure_barg,in_service\nST-104,7,no\n").unwrap();
-    let text = printed_for(&session);
-    let lines: Vec<_> = text.lines().collect();
-    assert_eq!(lines[0], "ST-104: unreadable: it's out of service");
-    assert_eq!(lines[4], "    out of service");
+    let (reports, list) = printed_for(&session);
+    assert_eq!(reports[0], "ST-104: unreadable: it's out of service");
+    assert_eq!(reports[4], "    out of service");
 
     // The other four are unreadable, since they aren't on this sheet.
     assert_eq!(
-        lines[lines.len() - 4..],
+        list,
         [
             "Repair list",
             "Estimated loss: 0.0 kg/h",
@@ -121,10 +161,7 @@ fn the_tool_neither_lists_nor_counts_a_trap_that_is_out_of_service() {
 #[test]
 fn a_negative_subcooling_is_rejected() {
     let session = Session::new("subcooling");
-    let mut settings = Settings::with_defaults("10".parse().unwrap());
-    settings.subcooling = "-0.1".parse().unwrap();
-    let outcome = stet::block_on(stet_traps::survey(&session.folder, &session.sheet, &settings));
-    assert!(matches!(outcome, Err(stet::Error::Call(_))));
+    assert!(is_rejected(session.labels(Settings { subcooling: number("-0.1"), ..usual() })));
 }
 
 /// Runs the tool, and returns its message once it has exited as a failure and not by a panic.
@@ -139,14 +176,37 @@ fn the_tool_says_when_it_cannot_write_its_reports() {
     let session = Session::new("closed");
     let (closed, _peer) = UnixStream::pair().unwrap();
     closed.shutdown(Shutdown::Write).unwrap();
-    let mut tool = Command::new(env!("CARGO_BIN_EXE_survey"));
+    let mut tool = tool();
     tool.args([&session.folder, &session.sheet, "10"]).stdout(OwnedFd::from(closed));
     assert_eq!(failure_of(&mut tool), "survey: Broken pipe (os error 32)\n");
 }
 
 #[test]
+fn the_tool_gives_its_usage_if_it_has_no_arguments() {
+    assert_eq!(
+        failure_of(&mut tool()),
+        "survey: usage: survey FOLDER SHEET MARGIN_C, or survey --sample NEW_FOLDER\n"
+    );
+}
+
+#[test]
+fn the_tool_writes_no_sample_into_a_folder_that_is_already_there() {
+    let session = Session::new("taken");
+    fs::write(&session.sheet, "a real sheet").unwrap();
+    fs::remove_file(session.file("ST-101.wav")).unwrap();
+    let contents = || -> BTreeMap<_, _> {
+        let paths = fs::read_dir(&session.folder).unwrap().map(|entry| entry.unwrap().path());
+        paths.map(|path| (path.clone(), fs::read(path).unwrap())).collect()
+    };
+
+    let before = contents();
+    failure_of(tool().args(["--sample", &session.folder]));
+    assert!(contents() == before);
+}
+
+#[test]
 fn the_tool_refuses_a_path_that_is_not_utf8() {
-    let mut tool = Command::new(env!("CARGO_BIN_EXE_survey"));
+    let mut tool = tool();
     tool.arg(OsStr::from_bytes(b"caf\xe9")).args(["pressures.csv", "10"]);
     assert_eq!(failure_of(&mut tool), "survey: \"caf\\xE9\" isn't UTF-8\n");
 }
@@ -166,46 +226,40 @@ fn a_rust_caller_gets_the_documented_defaults() {
 #[test]
 fn a_rust_caller_may_set_each_lead_to_zero_or_more() {
     let session = Session::new("leads");
-    let survey = |lead_in: &str, lead_out: &str| {
-        let mut settings = Settings::with_defaults("10".parse().unwrap());
-        settings.lead_in = lead_in.parse().unwrap();
-        settings.lead_out = lead_out.parse().unwrap();
-        stet::block_on(stet_traps::survey(&session.folder, &session.sheet, &settings))
+    let survey = |lead_in, lead_out| {
+        session.labels(Settings { lead_in: number(lead_in), lead_out: number(lead_out), ..usual() })
     };
 
     // The probe scrapes as it's placed on ST-103, and is lifted a second early.
     fs::write(session.file("ST-103.wav"), sample::recording("#.#.###############.", 44_100))
         .unwrap();
-    assert_eq!(survey("0", "0").unwrap()[2].label, Label::Cycling);
-    assert_eq!(survey("4", "0").unwrap()[2].label, Label::Unreadable(Reason::IrregularSound));
-    assert_eq!(survey("4", "1").unwrap()[2].label, Label::BlowingThrough);
-    assert!(matches!(survey("-0.1", "0"), Err(stet::Error::Call(_))));
-    assert!(matches!(survey("0", "-0.1"), Err(stet::Error::Call(_))));
+    assert_eq!(survey("0", "0").unwrap()[2], Label::Cycling);
+    assert_eq!(survey("4", "0").unwrap()[2], Label::Unreadable(Reason::IrregularSound));
+    assert_eq!(survey("4", "1").unwrap()[2], Label::BlowingThrough);
+    assert!(is_rejected(survey("-0.1", "0")));
+    assert!(is_rejected(survey("0", "-0.1")));
 }
 
 #[test]
 fn a_rust_caller_may_set_the_spread_to_zero_or_more() {
     let session = Session::new("spread");
-    let survey = |max_spread: &str| {
-        let mut settings = Settings::with_defaults("10".parse().unwrap());
-        settings.max_spread = max_spread.parse().unwrap();
-        stet::block_on(stet_traps::survey(&session.folder, &session.sheet, &settings))
-    };
+    let survey = |spread| session.labels(Settings { max_spread: number(spread), ..usual() });
 
     // The sample's readings spread by 0.6 °C.
-    assert_eq!(survey("0.6").unwrap()[2].label, Label::BlowingThrough);
-    assert_eq!(survey("0").unwrap()[2].label, Label::Unreadable(Reason::NotSteady));
-    assert!(matches!(survey("-0.1"), Err(stet::Error::Call(_))));
+    assert_eq!(survey("0.6").unwrap()[2], Label::BlowingThrough);
+    assert_eq!(survey("0").unwrap()[2], Label::Unreadable(Reason::NotSteady));
+    assert!(is_rejected(survey("-0.1")));
 }
 
 #[test]
 fn surveys_on_several_threads_keep_their_own_margins() {
     let session = Session::new("threads");
+    let labels = |margin| session.labels(Settings::with_defaults(number(margin))).unwrap();
     thread::scope(|scope| {
         for _ in 0..4 {
             // ST-103 is 5.6 °C below saturation downstream.
-            scope.spawn(|| assert_eq!(session.labels("5.6"), SAMPLE_LABELS));
-            scope.spawn(|| assert_eq!(session.labels("5.5")[2], Label::Leaking));
+            scope.spawn(|| assert_eq!(labels("5.6"), SAMPLE_LABELS));
+            scope.spawn(|| assert_eq!(labels("5.5")[2], Label::Leaking));
         }
     });
 }
@@ -219,7 +273,7 @@ fn a_cut_recording_a_pipe_or_a_lost_log_spoils_only_its_trap() {
     fs::remove_file(session.file("ST-105.csv")).unwrap();
     assert!(Command::new("mkfifo").arg(session.file("ST-105.csv")).status().unwrap().success());
 
-    let labels = session.labels("10");
+    let labels = session.labels(usual()).unwrap();
     assert_eq!(labels[0], Label::Unreadable(Reason::Recording(AudioFault::CutShort)));
     assert_eq!(labels[1], Label::Unreadable(Reason::LogFile(FileFault::Missing)));
     assert_eq!(labels[2..4], SAMPLE_LABELS[2..4]);
@@ -229,10 +283,10 @@ fn a_cut_recording_a_pipe_or_a_lost_log_spoils_only_its_trap() {
 #[test]
 fn a_missing_sheet_is_a_failure_and_a_negative_margin_is_rejected() {
     let session = Session::new("errors");
-    assert!(matches!(stet::block_on(session.survey("-1")), Err(stet::Error::Call(_))));
+    assert!(is_rejected(session.labels(Settings::with_defaults(number("-1")))));
     fs::remove_file(&session.sheet).unwrap();
     assert!(matches!(
-        stet::block_on(session.survey("10")),
+        session.labels(usual()),
         Err(stet::Error::Failed(SurveyError::SheetUnreadable(_)))
     ));
 }
@@ -249,12 +303,12 @@ fn a_survey_yields_to_its_executor_and_can_be_dropped() {
     fs::write(session.file("ST-102.wav"), sample::recording(&"#".repeat(120), 192_000)).unwrap();
 
     let waker = Waker::from(Arc::new(NoWake));
-    let mut call = Box::pin(session.survey("10"));
+    let mut call = Box::pin(session.survey(usual()));
     for _ in 0..4 {
         assert!(call.as_mut().poll(&mut Context::from_waker(&waker)).is_pending());
     }
     drop(call);
-    assert_eq!(session.labels("10"), SAMPLE_LABELS);
+    assert_eq!(session.labels(usual()).unwrap(), SAMPLE_LABELS);
 }
 
 /// Starts a survey, calls `meddle` once it has first yielded, and returns its labels.
@@ -263,10 +317,10 @@ fn labels_while(session: &Session, meddle: impl FnOnce()) -> Vec<Label> {
     fs::write(session.file("ST-101.wav"), sample::recording(&"#".repeat(120), 192_000)).unwrap();
 
     let waker = Waker::from(Arc::new(NoWake));
-    let mut call = Box::pin(session.survey("10"));
+    let mut call = Box::pin(session.survey(usual()));
     assert!(call.as_mut().poll(&mut Context::from_waker(&waker)).is_pending());
     meddle();
-    stet::block_on(call).unwrap().into_iter().map(|each| each.label).collect()
+    stet::block_on(call).unwrap()
 }
 
 /// A session whose files all have an old modification time, however coarse the disk's clock is.
@@ -322,7 +376,8 @@ fn a_season_of_500_full_bandwidth_minutes_is_labeled() {
     }
     fs::write(&session.sheet, sheet).unwrap();
 
-    let reports = stet::block_on(session.survey("10")).unwrap();
+    let reports =
+        stet::block_on(stet_traps::survey(&session.folder, &session.sheet, &usual())).unwrap();
     assert_eq!(reports.len(), 500 + SAMPLE_LABELS.len());
     for (trap, report) in reports[..500].iter().enumerate() {
         assert_eq!(report.trap, format!("T{trap}"));
