@@ -1,0 +1,7 @@
+//! Tests of a survey from Rust, with a module for each subject.
+
+mod calls;
+mod files;
+mod session;
+mod settings;
+mod tool;
