@@ -35,7 +35,7 @@ test "a loss that's exactly halfway rounds to the even tenth" {
   expect loss_of(:blowing_through, 20, 0.763, 0.273) == 139.6
 }
 
-// This squares the ticket's formula, so that it needs no floats.
+// This squares README.md's formula, so that it needs no floats.
 test "a loss is within 0.05 kg/h of the formula's" (
   is_leak: Bool,
   orifice: Orifice,

@@ -26,7 +26,7 @@ fn reports_of(traps: [(Finding, Bore)]) -> List<Report> {
   })
 }
 
-// Picks the traps out a group at a time, as the ticket words it, with no sort.
+// Picks the traps out a group at a time, as README.md words it, with no sort.
 fn names_by_hand(found: [Report]) -> List<Text> {
   var picked = found.filter(report => report.label == :plugged)
   var estimated = found.filter(report => losses.estimate(report) is not none)
