@@ -208,7 +208,7 @@ spec fn follows_sheet(found: [Report], listed: Map<Text, Entry>) -> Bool {
 spec fn has_just_the_traps(found: [Report], listed: Map<Text, Entry>, names: [Text]) -> Bool {
   every trap: Text {
     found.any(report => report.trap == trap)
-      == (listed.has(trap) or names.any(name => session.is_file_of(name, trap, "wav")))
+      == (listed.has(trap) or names.any(name => session.is_file_of(name, trap, :recording)))
   }
 }
 

@@ -7,17 +7,26 @@ import ./readings { Logged }
 import ./reports { Loaded }
 import ./wav { AudioFault, Powers }
 
+// The two files that a trap has.
+pub table FileKind | extension: Str {
+  recording        | "wav"
+  log              | "csv"
+}
+
 // The names of a folder's recordings and logs, by trap. A file is only ever opened by a name from
 // the folder's listing, so a trap's name on the sheet can't lead out of the folder.
 pub type Session {
   pub readonly folder: Path,
   pub readonly names: ProofOnly<List<Text>>,
-  recordings: Map<Text, List<Text>>,
-  logs: Map<Text, List<Text>>,
+  index: Index,
   // What each of those names led to when the session was opened.
   first_seen: Map<Text, Sighting>,
 }
-  claim is_index_of(@recordings, @names, "wav") and is_index_of(@logs, @names, "csv")
+  claim is_index_of(@index, @names)
+
+// The names of each trap's files of each kind. It has two of a kind if their extensions differ in
+// case.
+type Index = Map<(Text, FileKind), List<Text>>
 
 // A file's size and modification time, or the system's message if it couldn't be looked up. Its
 // inode is left out, since on a recorder's FAT card that can change while the file stays the same.
@@ -51,52 +60,45 @@ pub fn open(folder: Path) -> Session {
       seen is :failed(_) or was_found(path_in(folder, earlier), seen)
     }
 
-    if trap_of(name, "wav") is none and trap_of(name, "csv") is none { continue }
+    if trap_and_kind(name) is none { continue }
     first_seen[name] = look_up(path_in(folder, name))
   }
 
-  Session {
-    folder,
-    names: proof_only(names),
-    recordings: by_trap(names, "wav"),
-    logs: by_trap(names, "csv"),
-    first_seen,
-  }
+  Session { folder, names: proof_only(names), index: index_of(names), first_seen }
 }
 
-fn by_trap(names: [Text], extension: Str) -> Map<Text, List<Text>> {
-  proved require extension == "wav" or extension == "csv"
+fn index_of(names: [Text]) -> Index {
+  claim is_index_of(result, names)
 
-  claim is_index_of(result, names, extension)
-
-  var found = Map<Text, List<Text>>()
+  var index: Index = Map()
   for at, name in names {
-    invariant is_index_of(found, names[..at], extension)
+    invariant is_index_of(index, names[..at])
 
-    if trap_of(name, extension) is some(trap) { found.get_or_insert(trap, []).push(name) }
+    if trap_and_kind(name) is some(key) { index.get_or_insert(key, []).push(name) }
   }
 
-  found
+  index
 }
 
-fn trap_of(name: Str, extension: Str) -> Str? {
-  proved require extension == "wav" or extension == "csv"
-
-  claim every trap: Text { (result == trap) == is_file_of(name, trap, extension) }
+fn trap_and_kind(name: Str) -> (Text, FileKind)? {
+  claim every trap: Text {
+    every kind: FileKind { (result == (trap, kind)) == is_file_of(name, trap, kind) }
+  }
 
   // A Mac leaves a ._T1.wav beside each file on a recorder's card.
   if name.starts_with("._") { return none }
-  (trap, ending) = name.cut_last('.')
-  if (try ending).equals_no_case_ascii(extension) { trap } else { none }
+  (trap, after_dot) = name.cut_last('.')
+  ending = try after_dot
+  (trap, try FileKind.all.first_where(kind => ending.equals_no_case_ascii(kind.extension)))
 }
 
 // Returns the traps that have a recording, sorted by their files' names.
 pub fn Session.recorded_traps(self) -> List<Text> {
   claim every trap: Text {
-    result.has(trap) == any name in @names { is_file_of(name, trap, "wav") }
+    result.has(trap) == any name in @names { is_file_of(name, trap, :recording) }
   }
 
-  @recordings.keys()
+  @index.keys().filter_map(((trap, kind)) => if kind == :recording { some(trap) } else { none })
 }
 
 // Returns the trap's recording and its log. Each is refused if it has changed since the session was
@@ -105,48 +107,48 @@ pub fn Session.load(self, trap: Str) -> (Loaded<Powers>, Loaded<List<Logged>>) {
   // **Rule 15.** A file is only used if it's as it was at first, when it's looked up after both
   // were read.
   claim before look_up(_) { Session.recording returned _ and Session.log returned _ }
-  claim if result.0 is :loaded(_) { @is_as_first_seen(trap, "wav") }
-  claim if result.1 is :loaded(_) { @is_as_first_seen(trap, "csv") }
+  claim if result.0 is :loaded(_) { @is_as_first_seen(trap, :recording) }
+  claim if result.1 is :loaded(_) { @is_as_first_seen(trap, :log) }
 
   // **Rules 6 and 7.** Each is what was read for this trap, unless its own recheck refused it.
   claim any Session.recording(files, heard) returned recording {
     identical(files, self)
       and heard == trap
       and (identical(result.0, recording)
-        or (result.0 is :failed(_) and Session.recheck(_, trap, "wav") returned some(_)))
+        or (result.0 is :failed(_) and Session.recheck(_, trap, :recording) returned some(_)))
   }
 
   claim any Session.log(files, logged) returned log {
     identical(files, self)
       and logged == trap
       and (identical(result.1, log)
-        or (result.1 is :failed(_) and Session.recheck(_, trap, "csv") returned some(_)))
+        or (result.1 is :failed(_) and Session.recheck(_, trap, :log) returned some(_)))
   }
 
   var recording = @recording(trap), log = @log(trap)
 
   // This waits until both are read, since either may be replaced while the other is open. A change
   // outranks a file's other faults, which it may have caused.
-  if @recheck(trap, "wav") is some(fault) { recording = :failed(:recording_file(fault)) }
-  if @recheck(trap, "csv") is some(fault) { log = :failed(:log_file(fault)) }
+  if @recheck(trap, :recording) is some(fault) { recording = :failed(:recording_file(fault)) }
+  if @recheck(trap, :log) is some(fault) { log = :failed(:log_file(fault)) }
   (recording, log)
 }
 
 fn Session.recording(self, trap: Str) -> Loaded<Powers> {
   // **Rule 6.** The sound is from the trap's own file, and is only used if that didn't change.
-  claim if result is :loaded(_) { @has_one_file(trap, "wav") }
+  claim if result is :loaded(_) { @has_one_file(trap, :recording) }
   claim if result is :loaded(powers) {
-    @was_unchanged(trap, "wav") and any wav.window_powers(file) returned measured {
-      identical(measured, powers) and @is_own_file(file.name, trap, "wav")
+    @was_unchanged(trap, :recording) and any wav.window_powers(file) returned measured {
+      identical(measured, powers) and @is_own_file(file.name, trap, :recording)
     }
   }
 
   // **Rule 7.** It's only refused for a fault of its own.
   claim if result is :failed(_) {
-    @is_refused_at_opening(trap, "wav") or io.File.fail_if_changed failed _
+    @is_refused_at_opening(trap, :recording) or io.File.fail_if_changed failed _
   }
 
-  file = @open_file(trap, @recordings) catch fault { return :failed(:recording_file(fault)) }
+  file = @open_file(trap, :recording) catch fault { return :failed(:recording_file(fault)) }
   {
     :loaded(file.fail_if_changed(() => wav.window_powers(file)))
   } catch e {
@@ -159,23 +161,23 @@ fn Session.recording(self, trap: Str) -> Loaded<Powers> {
 
 fn Session.log(self, trap: Str) -> Loaded<List<Logged>> {
   // **Rule 6.** The readings are from the trap's own file, and are only used if that didn't change.
-  claim if result is :loaded(_) { @has_one_file(trap, "csv") }
+  claim if result is :loaded(_) { @has_one_file(trap, :log) }
   claim if result is :loaded(rows) {
-    @was_unchanged(trap, "csv") and any io.File.read_all(file, _) returned bytes {
+    @was_unchanged(trap, :log) and any io.File.read_all(file, _) returned bytes {
       readings.parse_log(bytes) returns parsed
         and identical(parsed, rows)
-        and @is_own_file(file.name, trap, "csv")
+        and @is_own_file(file.name, trap, :log)
     }
   }
 
   // **Rule 7.** It's only refused for a fault of its own.
   claim if result is :failed(_) {
-    @is_refused_at_opening(trap, "csv")
+    @is_refused_at_opening(trap, :log)
       or io.File.fail_if_changed failed _
       or readings.parse_log failed _
   }
 
-  file = @open_file(trap, @logs) catch fault { return :failed(:log_file(fault)) }
+  file = @open_file(trap, :log) catch fault { return :failed(:log_file(fault)) }
 
   // Unlike `io.read`, this refuses a pipe, which could hold up the whole survey.
   bytes = file.fail_if_changed(() => file.read_all()) catch error {
@@ -185,9 +187,15 @@ fn Session.log(self, trap: Str) -> Loaded<List<Logged>> {
   :loaded(readings.parse_log(bytes) catch fault { return :failed(:log(fault)) })
 }
 
-fn Session.open_file(self, trap: Str, files: Map<Text, List<Text>>) -> io.File fails FileFault {
-  names = files.get(trap) else fail :missing
+// Returns the name of the trap's only file of this kind.
+fn Session.only_name(self, trap: Str, kind: FileKind) -> Str fails FileFault {
+  names = @index.get((trap, kind)) else fail :missing
   [name] = names else fail :ambiguous
+  name
+}
+
+fn Session.open_file(self, trap: Str, kind: FileKind) -> io.File fails FileFault {
+  name = @only_name(trap, kind)
   file = io.open(path_in(@folder, name)) catch error { fail fault_of(error) }
 
   // The name may lead to another file now, and back to the first by the time that it's rechecked.
@@ -197,14 +205,10 @@ fn Session.open_file(self, trap: Str, files: Map<Text, List<Text>>) -> io.File f
 }
 
 // Looks the trap's file up again, if it has just one.
-fn Session.recheck(self, trap: Str, extension: Str) -> FileFault? {
-  proved require extension == "wav" or extension == "csv"
+fn Session.recheck(self, trap: Str, kind: FileKind) -> FileFault? {
+  claim (result is none) == (not @has_one_file(trap, kind) or @is_as_first_seen(trap, kind))
 
-  claim (result is none)
-    == (not @has_one_file(trap, extension) or @is_as_first_seen(trap, extension))
-
-  files = if extension == "wav" { @recordings } else { @logs }
-  [name] = try files.get(trap) else return none
+  name = @only_name(trap, kind) catch _ { return none }
   @compare(name, look_up(path_in(@folder, name)))
 }
 
@@ -222,8 +226,10 @@ fn fault_of(error: io.Error) -> FileFault {
 
 fn path_in(folder: Path, name: Str) -> Path { "{folder}/{name}" }
 
-// Whether `name` is TRAP.EXTENSION, with its extension in any case, and isn't a Mac's ._ file.
-pub spec fn is_file_of(name: [u8], trap: [u8], extension: [u8]) -> Bool {
+// Whether `name` is TRAP.wav or TRAP.csv, as `kind` says, with its extension in any case, and isn't
+// a Mac's ._ file.
+pub spec fn is_file_of(name: [u8], trap: [u8], kind: FileKind) -> Bool {
+  extension = if kind == :recording { "wav" } else { "csv" }
   name.size == trap.size + 1 + extension.size
     and name[..trap.size] == trap
     and name[trap.size] == '.'
@@ -231,43 +237,41 @@ pub spec fn is_file_of(name: [u8], trap: [u8], extension: [u8]) -> Bool {
     and not name.starts_with("._")
 }
 
-spec fn Session.has_one_file(self, trap: Str, extension: Str) -> Bool {
-  @names.count(name => is_file_of(name, trap, extension)) == 1
+spec fn Session.has_one_file(self, trap: Str, kind: FileKind) -> Bool {
+  @names.count(name => is_file_of(name, trap, kind)) == 1
 }
 
-// Whether `path` is that of the trap's only file with this extension.
-spec fn Session.is_own_file(self, path: Str, trap: Str, extension: Str) -> Bool {
-  @has_one_file(trap, extension) and any name in @names {
-    is_file_of(name, trap, extension) and path == path_in(@folder, name).display()
+// Whether `path` is that of the trap's only file of this kind.
+spec fn Session.is_own_file(self, path: Str, trap: Str, kind: FileKind) -> Bool {
+  @has_one_file(trap, kind) and any name in @names {
+    is_file_of(name, trap, kind) and path == path_in(@folder, name).display()
   }
 }
 
 // Whether the file that was opened for the trap was as first seen, and no change was seen while it
 // was read.
-spec fn Session.was_unchanged(self, trap: Str, extension: Str) -> Bool {
+spec fn Session.was_unchanged(self, trap: Str, kind: FileKind) -> Bool {
   io.File.fail_if_changed never failed
-    and any io.File.fail_if_changed(file, _) returned _ { @is_own_file(file.name, trap, extension) }
-    and @opened_as_first_seen(trap, extension)
+    and any io.File.fail_if_changed(file, _) returned _ { @is_own_file(file.name, trap, kind) }
+    and @opened_as_first_seen(trap, kind)
 }
 
-spec fn Session.opened_as_first_seen(self, trap: Str, extension: Str) -> Bool {
+spec fn Session.opened_as_first_seen(self, trap: Str, kind: FileKind) -> Bool {
   any name in @names {
-    is_file_of(name, trap, extension) and any io.File.stat(file) returned stat {
+    is_file_of(name, trap, kind) and any io.File.stat(file) returned stat {
       file.name == path_in(@folder, name).display()
         and @first_seen.get(name) == some(Sighting.file(stat.size, stat.modified))
     }
   }
 }
 
-spec fn Session.is_refused_at_opening(self, trap: Str, extension: Str) -> Bool {
-  not @has_one_file(trap, extension)
-    or io.open failed _
-    or not @opened_as_first_seen(trap, extension)
+spec fn Session.is_refused_at_opening(self, trap: Str, kind: FileKind) -> Bool {
+  not @has_one_file(trap, kind) or io.open failed _ or not @opened_as_first_seen(trap, kind)
 }
 
-spec fn Session.is_as_first_seen(self, trap: Str, extension: Str) -> Bool {
+spec fn Session.is_as_first_seen(self, trap: Str, kind: FileKind) -> Bool {
   any name in @names {
-    is_file_of(name, trap, extension)
+    is_file_of(name, trap, kind)
       and @first_seen.get(name) is some(first)
       and was_found(path_in(@folder, name), first)
   }
@@ -285,10 +289,16 @@ spec fn was_found(path: Path, seen: Sighting) -> Bool {
   }
 }
 
-// Whether `files` has just the names with this extension, each under its own trap.
-spec fn is_index_of(files: Map<Text, List<Text>>, names: [Text], extension: Str) -> Bool {
+// Whether `index` has just the names of traps' files, each under its own trap and kind.
+spec fn is_index_of(index: Index, names: [Text]) -> Bool {
   every trap: Text {
-    own = names.filter(name => is_file_of(name, trap, extension))
-    if files.get(trap) is some(listed) { listed == own and own.size > 0 } else { own.size == 0 }
+    every kind: FileKind {
+      own = names.filter(name => is_file_of(name, trap, kind))
+      if index.get((trap, kind)) is some(listed) {
+        listed == own and own.size > 0
+      } else {
+        own.size == 0
+      }
+    }
   }
 }
