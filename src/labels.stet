@@ -4,6 +4,7 @@ import ./details { DetailFault, TrapType }
 import ./duty { Duty }
 import ./pressures { PressureFault }
 import ./readings { LogFault, PipeTemperature, Temperatures }
+import ./session { FileFault }
 import ./steam { Degrees }
 import ./wav { AudioFault }
 
@@ -39,9 +40,6 @@ pub type Reason =
   | not_steady
   | drains_without_pause
 
-// Why one of a trap's files wasn't used. `failed` has the system's message.
-pub type FileFault = missing | ambiguous | failed(Text) | changed
-
 pub Label is Shown {
   fn text(self) -> Text {
     match self {
@@ -76,17 +74,6 @@ pub Reason is Shown {
         "at this pressure, condensate would be as hot as it is downstream"
       :not_steady => "its temperatures weren't steady"
       :drains_without_pause => "a good float trap also drains without a pause"
-    }
-  }
-}
-
-pub FileFault is Shown {
-  fn text(self) -> Text {
-    match self {
-      :missing => "is missing"
-      :ambiguous => "is there twice, under names that differ only in case"
-      :failed(message) => "couldn't be read ({message})"
-      :changed => "changed during the survey"
     }
   }
 }

@@ -4,9 +4,9 @@ import ./details { Details }
 import ./duty { Duty, Seconds, Span }
 import ./labels { Label, Margin, Reason, Spread, Subcooling }
 import ./pressures { Entry }
-import ./readings { Logged, Means, Temperatures }
+import ./readings { Means, Temperatures }
+import ./session { Log, Recording }
 import ./steam { Degrees, LinePressure }
-import ./wav { Powers }
 
 // A sound level in decibels from full scale, where a full-scale square wave is 0.
 pub type Level = Int where it <= 0
@@ -53,19 +53,13 @@ pub data Report {
   sound_dbfs: F64? = none,
 }
 
-// What came of reading one of a trap's files.
-pub type Loaded<T> = loaded(T) | failed(FileReason)
-
-// A file's fault can't pass for something that the sheet says.
-pub type FileReason = Reason where it is :recording_file(_) | :recording(_) | :log_file(_) | :log(_)
-
 // If several things are wrong, the label names the first: what the sheet says, then the recording,
 // then that none of it is left to judge, and then the log.
 pub fn report(
   trap: Str,
   entry: Entry,
-  recording: Loaded<Powers>,
-  log: Loaded<List<Logged>>,
+  recording: Recording,
+  log: Log,
   settings: Settings,
 ) -> Report {
   claim result.trap == trap
@@ -119,15 +113,16 @@ fn can_drain(line: LinePressure, details: Details) -> Bool {
 // How much a trap's two files showed.
 type Observed = fully(Duty, Means) | partly(Duty?, Reason)
 
-fn observe(recording: Loaded<Powers>, log: Loaded<List<Logged>>, settings: Settings) -> Observed {
-  match (recording, log) {
-    (:failed(reason), _) => :partly(none, reason)
-    (:loaded(powers), _) if has_dropout(powers, settings.min_stretch) => :partly(none, :no_signal)
-    (:loaded(powers), _) => observe_judged_part(powers, log, settings)
+fn observe(recording: Recording, log: Log, settings: Settings) -> Observed {
+  match recording {
+    :bad_file(fault) => :partly(none, :recording_file(fault))
+    :bad_contents(fault) => :partly(none, :recording(fault))
+    :loaded(powers) if has_dropout(powers, settings.min_stretch) => :partly(none, :no_signal)
+    :loaded(powers) => observe_judged_part(powers, log, settings)
   }
 }
 
-fn observe_judged_part(powers: [F64], log: Loaded<List<Logged>>, settings: Settings) -> Observed {
+fn observe_judged_part(powers: [F64], log: Log, settings: Settings) -> Observed {
   start = settings.lead_in.units
   end = powers.size - settings.lead_out.units
   if start >= end { return :partly(none, :too_short) }
@@ -135,7 +130,8 @@ fn observe_judged_part(powers: [F64], log: Loaded<List<Logged>>, settings: Setti
   judged = powers[start..end]
   heard = listen(judged, settings, skipped: start)
   match log {
-    :failed(reason) => :partly(heard, reason)
+    :bad_file(fault) => :partly(heard, :log_file(fault))
+    :bad_contents(fault) => :partly(heard, :log(fault))
     :loaded(rows) => {
       means = readings.means(judged, rows, skipped: start) catch fault {
         return :partly(heard, :log(fault))
@@ -223,7 +219,7 @@ spec fn judged_part(powers: [F64], settings: Settings) -> [F64] {
 }
 
 // **Rule 6.** The report has the judged part's duty pattern under these settings, if it was usable.
-pub spec fn has_duty_of(found: Report, recording: Loaded<Powers>, settings: Settings) -> Bool {
+pub spec fn has_duty_of(found: Report, recording: Recording, settings: Settings) -> Bool {
   :loaded(powers) = recording else return found.duty is none
   judged = judged_part(powers, settings)
   if is_dead(recording, settings) or judged.is_empty() { return found.duty is none }
@@ -237,8 +233,8 @@ pub spec fn has_duty_of(found: Report, recording: Loaded<Powers>, settings: Sett
 // **Rule 6.** The report has the means of this judged part and this log, if there are any.
 pub spec fn has_means_of(
   found: Report,
-  recording: Loaded<Powers>,
-  log: Loaded<List<Logged>>,
+  recording: Recording,
+  log: Log,
   settings: Settings,
 ) -> Bool {
   if recording is :loaded(powers)
@@ -261,8 +257,8 @@ pub spec fn has_means_of(
 // **Rule 14.** No gap reaches into a lead, and no lowest or highest was logged in one.
 pub spec fn is_from_judged_part(
   found: Report,
-  recording: Loaded<Powers>,
-  log: Loaded<List<Logged>>,
+  recording: Recording,
+  log: Log,
   settings: Settings,
 ) -> Bool {
   :loaded(powers) = recording else return found.duty is none and found.temperatures is none
@@ -286,8 +282,8 @@ pub spec fn is_from_judged_part(
 // the report says of it.
 pub spec fn is_steady_if_faulty(
   label: Label,
-  recording: Loaded<Powers>,
-  log: Loaded<List<Logged>>,
+  recording: Recording,
+  log: Log,
   settings: Settings,
 ) -> Bool {
   if label is not :leaking | :blowing_through | :plugged { return true }
@@ -302,16 +298,12 @@ pub spec fn is_steady_if_faulty(
 }
 
 // **Rule 9.** Nothing is concluded from a probe that went dead, wherever in the recording it did.
-pub spec fn is_unreadable_if_dead(
-  label: Label,
-  recording: Loaded<Powers>,
-  settings: Settings,
-) -> Bool {
+pub spec fn is_unreadable_if_dead(label: Label, recording: Recording, settings: Settings) -> Bool {
   label is :unreadable(_) or not is_dead(recording, settings)
 }
 
 // Whether the recording has flat windows in a row for as long as the shortest pause.
-spec fn is_dead(recording: Loaded<Powers>, settings: Settings) -> Bool {
+spec fn is_dead(recording: Recording, settings: Settings) -> Bool {
   recording is :loaded(powers) and has_flat_stretch(powers, settings.min_stretch.units)
 }
 
@@ -327,8 +319,8 @@ spec fn is_flat(powers: [F64], start: Int, end: Int) -> Bool {
 spec fn names_first_fault(
   label: Label,
   entry: Entry,
-  recording: Loaded<Powers>,
-  log: Loaded<List<Logged>>,
+  recording: Recording,
+  log: Log,
   settings: Settings,
 ) -> Bool {
   match (entry.pressure, recording, log) {
@@ -339,7 +331,10 @@ spec fn names_first_fault(
     _ if is_dead(recording, settings) => label == :unreadable(:no_signal)
     (_, :loaded(powers), _) if judged_part(powers, settings).is_empty() =>
       label == :unreadable(:too_short)
-    (_, :failed(reason), _) | (_, _, :failed(reason)) => label == :unreadable(reason)
+    (_, :bad_file(fault), _) => label == :unreadable(:recording_file(fault))
+    (_, :bad_contents(fault), _) => label == :unreadable(:recording(fault))
+    (_, _, :bad_file(fault)) => label == :unreadable(:log_file(fault))
+    (_, _, :bad_contents(fault)) => label == :unreadable(:log(fault))
     else => label is not :unreadable(:no_signal | :cannot_drain)
   }
 }

@@ -1,11 +1,13 @@
+import ./readings { Logged }
+
 const usual = Settings { margin: 10 }
 const at_7_bar = Entry { pressure: :known(7) }
 const unlisted = Entry { pressure: :unknown(:not_listed) }
 
 // Twenty seconds at one level.
-fn steady(power: F64) -> Loaded<Powers> { :loaded(List.filled(200, power)) }
+fn steady(power: F64) -> Recording { :loaded(List.filled(200, power)) }
 
-fn log_of(downstream: F64, seconds: F64 = 1.0) -> Loaded<List<Logged>> {
+fn log_of(downstream: F64, seconds: F64 = 1.0) -> Log {
   :loaded([Logged { seconds, upstream: 169.0, downstream }])
 }
 
@@ -67,7 +69,7 @@ test "with no pressure, the sound and the temperatures are still reported" {
 }
 
 test "with no usable log, the sound and saturation are still reported" {
-  missing = report("T1", at_7_bar, steady(1.0), :failed(:log_file(:missing)), usual)
+  missing = report("T1", at_7_bar, steady(1.0), :bad_file(:missing), usual)
   late = report("T1", at_7_bar, steady(1.0), log_of(165.0, seconds: 21.0), usual)
   expect missing.label == :unreadable(:log_file(:missing))
   expect late.label == :unreadable(:log(:none_during_recording))
@@ -77,7 +79,7 @@ test "with no usable log, the sound and saturation are still reported" {
 }
 
 test "with no recording, only saturation is reported" {
-  expect report("T1", at_7_bar, :failed(:recording(:cut_short)), log_of(165.0), usual) == Report {
+  expect report("T1", at_7_bar, :bad_contents(:cut_short), log_of(165.0), usual) == Report {
     trap: "T1",
     label: :unreadable(:recording(:cut_short)),
     pressure: 7,
@@ -100,7 +102,7 @@ test "flat windows are a dead probe if they last as long as a pause, anywhere, a
 }
 
 test "a dead probe ranks after the pressure and before the log, and leaves only saturation" {
-  log = each(log_of(165.0), log_of(165.0, seconds: 21.0), :failed(:log_file(:missing)))
+  log = each(log_of(165.0), log_of(165.0, seconds: 21.0), :bad_file(:missing))
   expect report("T1", at_7_bar, steady(0.0), log, usual)
     == Report { trap: "T1", label: :unreadable(:no_signal), pressure: 7, saturation: 170.5 }
   expect report("T1", unlisted, steady(0.0), log, usual)
@@ -110,8 +112,7 @@ test "a dead probe ranks after the pressure and before the log, and leaves only 
 test "a bad detail ranks after the pressure and before the files, and the evidence is kept" {
   details = Details { return_pressure: 6, orifice: 3 }
   entry = Entry { ..at_7_bar, details, fault: :bad_cell(:trap_type, 2) }
-  (recording, log) =
-    (each(steady(1.0), steady(0.0)), each(log_of(165.0), :failed(:log_file(:missing))))
+  (recording, log) = (each(steady(1.0), steady(0.0)), each(log_of(165.0), :bad_file(:missing)))
   expect report("T1", entry, recording, log, usual) == Report {
     ..report("T1", at_7_bar, recording, log, usual),
     label: :unreadable(:detail(:bad_cell(:trap_type, 2))),
@@ -130,12 +131,12 @@ test "a bad detail ranks after the pressure and before the files, and the eviden
 
 test "nothing to judge ranks after the sheet and the recording, and before the log" {
   settings = Settings { ..usual, lead_in: 20 }
-  log = each(log_of(165.0), :failed(:log_file(:missing)), :failed(:log(:bad_reading(2))))
-  (entry, recording, reason): (Entry, Loaded<Powers>, Reason) = each(
+  log = each(log_of(165.0), :bad_file(:missing), :bad_contents(:bad_reading(2)))
+  (entry, recording, reason): (Entry, Recording, Reason) = each(
     (Entry { ..at_7_bar, details: Details { in_service: false } }, steady(1.0), :out_of_service),
     (unlisted, steady(1.0), :pressure(:not_listed)),
     (Entry { ..at_7_bar, details: Details { return_pressure: 7 } }, steady(1.0), :cannot_drain),
-    (at_7_bar, :failed(:recording(:cut_short)), :recording(:cut_short)),
+    (at_7_bar, :bad_contents(:cut_short), :recording(:cut_short)),
     (at_7_bar, steady(0.0), :no_signal),
     (at_7_bar, steady(1.0), :too_short),
   )
@@ -146,7 +147,7 @@ test "nothing to judge ranks after the sheet and the recording, and before the l
 
 test "one window is something to judge, so a log's fault comes first" {
   settings = Settings { ..usual, lead_in: 15, lead_out: 4.9 }
-  found = report("T1", at_7_bar, steady(1.0), :failed(:log_file(:missing)), settings)
+  found = report("T1", at_7_bar, steady(1.0), :bad_file(:missing), settings)
   expect found.label == :unreadable(:log_file(:missing))
   expect found.duty?.length == 0.1
 }

@@ -1,10 +1,19 @@
 // Finds each trap's files in a session's folder, and reads them.
+//
+// **Rule 15.** Each file's size and modification time are noted when the session is opened. A
+// change is then looked for at three moments, since each catches one that the other two would miss:
+//
+// 1. When the file is opened. Its name may lead to another take just then, and back to the first
+//    one afterward. See `open_file` and `matched_when_opened`.
+// 2. Across its reads. The open file may be written to, and no look-up will show that if its name
+//    then goes to an untouched copy. See `fail_if_changed` and `held_still_while_read`.
+// 3. Once both of the trap's files are read. An open file doesn't show that its name now leads to
+//    another, and either may be replaced while the other is open. See `recheck` and
+//    `matched_after_both_reads`.
 
 import io
 import system { FileTime }
-import ./labels { FileFault }
-import ./readings { Logged }
-import ./reports { Loaded }
+import ./readings { LogFault, Logged }
 import ./wav { AudioFault, Powers }
 
 // The two files that a trap has.
@@ -12,6 +21,26 @@ pub table FileKind | extension: Str {
   recording        | "wav"
   log              | "csv"
 }
+
+// Why one of a trap's files wasn't used. `failed` has the system's message.
+pub type FileFault = missing | ambiguous | failed(Text) | changed
+
+pub FileFault is Shown {
+  fn text(self) -> Text {
+    match self {
+      :missing => "is missing"
+      :ambiguous => "is there twice, under names that differ only in case"
+      :failed(message) => "couldn't be read ({message})"
+      :changed => "changed during the survey"
+    }
+  }
+}
+
+// What came of reading one of a trap's files. `Fault` is what can be wrong with its contents.
+pub type Loaded<T, Fault> = loaded(T) | bad_file(FileFault) | bad_contents(Fault)
+
+pub type Recording = Loaded<Powers, AudioFault>
+pub type Log = Loaded<List<Logged>, LogFault>
 
 // The names of a folder's recordings and logs, by trap. A file is only ever opened by a name from
 // the folder's listing, so a trap's name on the sheet can't lead out of the folder.
@@ -103,67 +132,74 @@ pub fn Session.recorded_traps(self) -> List<Text> {
 
 // Returns the trap's recording and its log. Each is refused if it has changed since the session was
 // opened.
-pub fn Session.load(self, trap: Str) -> (Loaded<Powers>, Loaded<List<Logged>>) {
+pub fn Session.load(self, trap: Str) -> (Recording, Log) {
   // **Rule 15.** A file is only used if it's as it was at first, when it's looked up after both
   // were read.
   claim before look_up(_) { Session.recording returned _ and Session.log returned _ }
-  claim if result.0 is :loaded(_) { @is_as_first_seen(trap, :recording) }
-  claim if result.1 is :loaded(_) { @is_as_first_seen(trap, :log) }
+  claim if result.0 is :loaded(_) { @matched_after_both_reads(trap, :recording) }
+  claim if result.1 is :loaded(_) { @matched_after_both_reads(trap, :log) }
 
   // **Rules 6 and 7.** Each is what was read for this trap, unless its own recheck refused it.
   claim any Session.recording(files, heard) returned recording {
     identical(files, self)
       and heard == trap
       and (identical(result.0, recording)
-        or (result.0 is :failed(_) and Session.recheck(_, trap, :recording) returned some(_)))
+        or (result.0 is :bad_file(_) and Session.recheck(_, trap, :recording) returned some(_)))
   }
 
   claim any Session.log(files, logged) returned log {
     identical(files, self)
       and logged == trap
       and (identical(result.1, log)
-        or (result.1 is :failed(_) and Session.recheck(_, trap, :log) returned some(_)))
+        or (result.1 is :bad_file(_) and Session.recheck(_, trap, :log) returned some(_)))
   }
 
   var recording = @recording(trap), log = @log(trap)
 
-  // This waits until both are read, since either may be replaced while the other is open. A change
-  // outranks a file's other faults, which it may have caused.
-  if @recheck(trap, :recording) is some(fault) { recording = :failed(:recording_file(fault)) }
-  if @recheck(trap, :log) is some(fault) { log = :failed(:log_file(fault)) }
+  // A change outranks a file's other faults, which it may have caused.
+  if @recheck(trap, :recording) is some(fault) { recording = :bad_file(fault) }
+  if @recheck(trap, :log) is some(fault) { log = :bad_file(fault) }
   (recording, log)
 }
 
-fn Session.recording(self, trap: Str) -> Loaded<Powers> {
+fn Session.recording(self, trap: Str) -> Recording {
   // **Rule 6.** The sound is from the trap's own file, and is only used if that didn't change.
   claim if result is :loaded(_) { @has_one_file(trap, :recording) }
+  claim if result is :loaded(_) {
+    @matched_when_opened(trap, :recording) and @held_still_while_read(trap, :recording)
+  }
+
   claim if result is :loaded(powers) {
-    @was_unchanged(trap, :recording) and any wav.window_powers(file) returned measured {
+    any wav.window_powers(file) returned measured {
       identical(measured, powers) and @is_own_file(file.name, trap, :recording)
     }
   }
 
   // **Rule 7.** It's only refused for a fault of its own.
-  claim if result is :failed(_) {
+  claim if result is not :loaded(_) {
     @is_refused_at_opening(trap, :recording) or io.File.fail_if_changed failed _
   }
 
-  file = @open_file(trap, :recording) catch fault { return :failed(:recording_file(fault)) }
+  file = @open_file(trap, :recording) catch fault { return :bad_file(fault) }
   {
     :loaded(file.fail_if_changed(() => wav.window_powers(file)))
   } catch e {
     match e {
-      AudioFault(fault) => :failed(:recording(fault))
-      io.Error(error) => :failed(:recording_file(fault_of(error)))
+      AudioFault(fault) => :bad_contents(fault)
+      io.Error(error) => :bad_file(fault_of(error))
     }
   }
 }
 
-fn Session.log(self, trap: Str) -> Loaded<List<Logged>> {
+fn Session.log(self, trap: Str) -> Log {
   // **Rule 6.** The readings are from the trap's own file, and are only used if that didn't change.
   claim if result is :loaded(_) { @has_one_file(trap, :log) }
+  claim if result is :loaded(_) {
+    @matched_when_opened(trap, :log) and @held_still_while_read(trap, :log)
+  }
+
   claim if result is :loaded(rows) {
-    @was_unchanged(trap, :log) and any io.File.read_all(file, _) returned bytes {
+    any io.File.read_all(file, _) returned bytes {
       readings.parse_log(bytes) returns parsed
         and identical(parsed, rows)
         and @is_own_file(file.name, trap, :log)
@@ -171,24 +207,29 @@ fn Session.log(self, trap: Str) -> Loaded<List<Logged>> {
   }
 
   // **Rule 7.** It's only refused for a fault of its own.
-  claim if result is :failed(_) {
+  claim if result is not :loaded(_) {
     @is_refused_at_opening(trap, :log)
       or io.File.fail_if_changed failed _
       or readings.parse_log failed _
   }
 
-  file = @open_file(trap, :log) catch fault { return :failed(:log_file(fault)) }
+  file = @open_file(trap, :log) catch fault { return :bad_file(fault) }
 
   // Unlike `io.read`, this refuses a pipe, which could hold up the whole survey.
   bytes = file.fail_if_changed(() => file.read_all()) catch error {
-    return :failed(:log_file(fault_of(error)))
+    return :bad_file(fault_of(error))
   }
 
-  :loaded(readings.parse_log(bytes) catch fault { return :failed(:log(fault)) })
+  :loaded(readings.parse_log(bytes) catch fault { return :bad_contents(fault) })
 }
 
 // Returns the name of the trap's only file of this kind.
 fn Session.only_name(self, trap: Str, kind: FileKind) -> Str fails FileFault {
+  claim succeeds == @has_one_file(trap, kind)
+  claim if succeeds {
+    any name in @names { name == result and is_file_of(name, trap, kind) }
+  }
+
   names = @index.get((trap, kind)) else fail :missing
   [name] = names else fail :ambiguous
   name
@@ -197,8 +238,6 @@ fn Session.only_name(self, trap: Str, kind: FileKind) -> Str fails FileFault {
 fn Session.open_file(self, trap: Str, kind: FileKind) -> io.File fails FileFault {
   name = @only_name(trap, kind)
   file = io.open(path_in(@folder, name)) catch error { fail fault_of(error) }
-
-  // The name may lead to another file now, and back to the first by the time that it's rechecked.
   stat = file.stat() catch error { fail fault_of(error) }
   if @compare(name, sighting(stat)) is some(fault) { fail fault }
   file
@@ -206,7 +245,7 @@ fn Session.open_file(self, trap: Str, kind: FileKind) -> io.File fails FileFault
 
 // Looks the trap's file up again, if it has just one.
 fn Session.recheck(self, trap: Str, kind: FileKind) -> FileFault? {
-  claim (result is none) == (not @has_one_file(trap, kind) or @is_as_first_seen(trap, kind))
+  claim (result is none) == (not @has_one_file(trap, kind) or @matched_after_both_reads(trap, kind))
 
   name = @only_name(trap, kind) catch _ { return none }
   @compare(name, look_up(path_in(@folder, name)))
@@ -248,15 +287,12 @@ spec fn Session.is_own_file(self, path: Str, trap: Str, kind: FileKind) -> Bool 
   }
 }
 
-// Whether the file that was opened for the trap was as first seen, and no change was seen while it
-// was read.
-spec fn Session.was_unchanged(self, trap: Str, kind: FileKind) -> Bool {
-  io.File.fail_if_changed never failed
-    and any io.File.fail_if_changed(file, _) returned _ { @is_own_file(file.name, trap, kind) }
-    and @opened_as_first_seen(trap, kind)
+spec fn Session.is_refused_at_opening(self, trap: Str, kind: FileKind) -> Bool {
+  not @has_one_file(trap, kind) or io.open failed _ or not @matched_when_opened(trap, kind)
 }
 
-spec fn Session.opened_as_first_seen(self, trap: Str, kind: FileKind) -> Bool {
+// Whether the file that was opened for the trap was as first seen.
+spec fn Session.matched_when_opened(self, trap: Str, kind: FileKind) -> Bool {
   any name in @names {
     is_file_of(name, trap, kind) and any io.File.stat(file) returned stat {
       file.name == path_in(@folder, name).display()
@@ -265,11 +301,14 @@ spec fn Session.opened_as_first_seen(self, trap: Str, kind: FileKind) -> Bool {
   }
 }
 
-spec fn Session.is_refused_at_opening(self, trap: Str, kind: FileKind) -> Bool {
-  not @has_one_file(trap, kind) or io.open failed _ or not @opened_as_first_seen(trap, kind)
+// Whether the trap's file was watched while it was read, and no change was seen.
+spec fn Session.held_still_while_read(self, trap: Str, kind: FileKind) -> Bool {
+  io.File.fail_if_changed never failed
+    and any io.File.fail_if_changed(file, _) returned _ { @is_own_file(file.name, trap, kind) }
 }
 
-spec fn Session.is_as_first_seen(self, trap: Str, kind: FileKind) -> Bool {
+// Whether a look-up of the trap's file found it as first seen. `load` claims when that's made.
+spec fn Session.matched_after_both_reads(self, trap: Str, kind: FileKind) -> Bool {
   any name in @names {
     is_file_of(name, trap, kind)
       and @first_seen.get(name) is some(first)

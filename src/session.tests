@@ -20,7 +20,7 @@ test "a recording that's rewritten or added to after any of its windows is refus
   turn = each(1..=Disk.read_at_yielding.calls.size)
   contents = recorder.sketched(each("..", "###"))
   with Disk = EventfulDisk { event: :rewrite("day/T1.wav", contents), turn } {
-    expect files.recording("T1") is :failed(:recording_file(:changed))
+    expect files.recording("T1") is :bad_file(:changed)
   }
 }
 
@@ -28,7 +28,7 @@ test "a recording that's cut with windows still to read is refused" {
   files = session_with("day/T1.wav", recorder.sketched("##"))
   contents = recorder.sketched("#")
   with Disk = EventfulDisk { event: :rewrite("day/T1.wav", contents), turn: each(1..20) } {
-    expect files.recording("T1") is :failed(:recording(:cut_short))
+    expect files.recording("T1") is :bad_contents(:cut_short)
   }
 }
 
@@ -40,7 +40,7 @@ test "a log that's rewritten, added to or cut after any of its reads is refused"
   turn = each(1..=Disk.read_at_yielding.calls.size)
   contents = concat([header, each("0,169,165\n", "0,169,100\n1,169,165\n", "0,169,10")])
   with Disk = EventfulDisk { event: :rewrite("day/T1.csv", contents), turn } {
-    expect files.log("T1") is :failed(:log_file(:changed))
+    expect files.log("T1") is :bad_file(:changed)
   }
 }
 
@@ -49,7 +49,7 @@ test "a trap's name has to match exactly, and subfolders aren't searched" {
   files = session_with("day/T1.wav", recorder.sketched("#"))
   expect files.recorded_traps() == ["T1"]
   trap = each("t1", "T", "T1 ", "T1.wav", "T2", "old/T2")
-  expect files.recording(trap) is :failed(:recording_file(:missing))
+  expect files.recording(trap) is :bad_file(:missing)
 }
 
 test "a link is followed inside the folder, and refused if it leads out" {
@@ -64,6 +64,6 @@ test "a link is followed inside the folder, and refused if it leads out" {
   file_details.make_symlink("../outside.log", "day/T2.csv")
   files = open("day")
   expect files.recording("T1") is :loaded(_) and files.log("T1") is :loaded(_)
-  expect files.recording("T2") is :failed(:recording_file(:failed(_)))
-  expect files.log("T2") is :failed(:log_file(:failed(_)))
+  expect files.recording("T2") is :bad_file(:failed(_))
+  expect files.log("T2") is :bad_file(:failed(_))
 }
