@@ -3,13 +3,13 @@
 import io
 import system
 import tasks
+import ./src/csv_files { SheetFault }
 import ./src/labels
-import ./src/pressures { Entry }
 import ./src/readings
 import ./src/repairs { RepairList }
 import ./src/reports { Report, Settings }
 import ./src/session { Session }
-import ./src/sheet { SheetFault }
+import ./src/sheets { Entry }
 import ./src/steam { Degrees, LinePressure }
 import ./src/wav
 
@@ -59,7 +59,7 @@ export fn survey(folder: Str, sheet: Str, settings: Settings) waits -> List<Repo
   claim if succeeds {
     any io.read(sheet_path, _) returned bytes {
       sheet_path == system.any_path(sheet)
-        and pressures.parse(bytes) returns listed
+        and sheets.parse(bytes) returns listed
         and follows_sheet(result, listed)
         and any io.list_names(folder_path) returned names {
           folder_path == system.any_path(folder) and has_just_the_traps(result, listed, names)
@@ -86,7 +86,7 @@ export fn survey(folder: Str, sheet: Str, settings: Settings) waits -> List<Repo
     io.list_names(system.any_path(folder)) failed _
       or io.read(system.any_path(sheet)) failed _
       or (any io.read(sheet_path, _) returned bytes {
-        sheet_path == system.any_path(sheet) and pressures.parse(bytes) fails _
+        sheet_path == system.any_path(sheet) and sheets.parse(bytes) fails _
       })
       or (fails :canceled and may_go_on returned false)
   }
@@ -102,7 +102,7 @@ export fn survey(folder: Str, sheet: Str, settings: Settings) waits -> List<Repo
     fail if e.reason is :canceled { :canceled } else { :sheet_unreadable("{e}") }
   }
 
-  var entries = pressures.parse(bytes) catch fault { fail :bad_sheet(fault) }
+  var entries = sheets.parse(bytes) catch fault { fail :bad_sheet(fault) }
   spec on_sheet = entries
   recorded = files.recorded_traps()
   for done, trap in recorded {

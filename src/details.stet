@@ -1,6 +1,6 @@
 // Reads what the sheet says of a trap, beside its line's pressure.
 
-import ./sheet { Row }
+import ./csv_files { Row }
 import ./steam { LinePressure }
 
 pub type TrapType = disc | bucket | float | thermostatic

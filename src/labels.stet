@@ -2,9 +2,9 @@
 
 import ./details { DetailFault, TrapType }
 import ./duty { Duty }
-import ./pressures { PressureFault }
 import ./readings { LogFault, PipeTemperature, Temperatures }
 import ./session { FileFault }
+import ./sheets { PressureFault }
 import ./steam { Degrees }
 import ./wav { AudioFault }
 

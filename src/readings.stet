@@ -1,6 +1,6 @@
 // Lines a temperature log up with a recording's windows, and averages across them.
 
-import ./sheet { Row, SheetFault }
+import ./csv_files { Row, SheetFault }
 import ./steam { Degrees }
 
 // A pipe's temperature in °C, from the coldest weather to the hottest steam plant. A thermometer's
@@ -55,7 +55,7 @@ pub data Means {
 }
 
 pub fn parse_log(bytes: [u8]) -> List<Logged> fails LogFault {
-  rows = sheet.rows(bytes, ["seconds", "upstream_c", "downstream_c"]) catch fault {
+  rows = csv_files.rows(bytes, ["seconds", "upstream_c", "downstream_c"]) catch fault {
     fail :bad_csv(fault)
   }
 

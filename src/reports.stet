@@ -3,9 +3,9 @@
 import ./details { Details }
 import ./duty { Duty, Seconds, Span }
 import ./labels { Label, Margin, Reason, Spread, Subcooling }
-import ./pressures { Entry }
 import ./readings { Means, Temperatures }
 import ./session { Log, Recording }
+import ./sheets { Entry }
 import ./steam { Degrees, LinePressure }
 
 // A sound level in decibels from full scale, where a full-scale square wave is 0.

@@ -1,9 +1,9 @@
-// Reads named columns from a CSV file, as a spreadsheet or a logger writes one.
+// Reads named columns from a CSV file, which is the sheet or a log.
 
 import csv
 import system
 
-// What's wrong with a CSV file. A number is a line's, counted from 1.
+// What's wrong with the sheet, or with a log, as a CSV file. A number is a line's, counted from 1.
 pub type SheetFault =
   | missing_column(Text)
   | repeated_column(Text)

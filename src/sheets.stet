@@ -1,7 +1,7 @@
-// Reads the sheet of line pressures and traps' details.
+// Reads the sheet, which gives each trap its line pressure and its details.
 
+import ./csv_files { Row, SheetFault }
 import ./details { DetailFault, Details }
-import ./sheet { Row, SheetFault }
 import ./steam { LinePressure }
 
 // Why a trap has no pressure. A number is a line of the sheet, counted from 1.
@@ -25,7 +25,7 @@ pub data Entry { pressure: Pressure, details: Details = Details {}, fault: Detai
 // Returns each trap's entry, in the sheet's order. A bad pressure or detail only spoils its own
 // trap.
 pub fn parse(bytes: [u8]) -> Map<Text, Entry> fails SheetFault {
-  claim if sheet.rows(bytes, ["trap", "pressure_barg"], details.columns) returns rows {
+  claim if csv_files.rows(bytes, ["trap", "pressure_barg"], details.columns) returns rows {
     fails == rows.any(row => row.is_header or row.cells[0].is_empty())
       and if succeeds { are_entries_of(result, rows) }
   } else {
@@ -33,7 +33,7 @@ pub fn parse(bytes: [u8]) -> Map<Text, Entry> fails SheetFault {
   }
 
   var entries = Map<Text, Entry>()
-  rows = sheet.rows(bytes, ["trap", "pressure_barg"], details.columns)
+  rows = csv_files.rows(bytes, ["trap", "pressure_barg"], details.columns)
   for at, row in rows {
     invariant are_entries_of(entries, rows[..at])
 
