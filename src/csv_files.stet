@@ -21,24 +21,35 @@ pub SheetFault is Shown {
   }
 }
 
-// `cells` has a trimmed cell for each column that was asked for, in that order. A row is a
-// header if it has the name of each column that the file must have, in any of its cells.
-pub data Row {
-  line: Int,
-  cells: List<Text>,
-  is_header: Bool,
+// A row under the header. Its cells are found by the names that `rows` was given.
+pub type Row {
+  pub readonly line: Int,
+  cells: [Text],
+  positions: [(Str, Size)],
   may_be_shifted: Bool,
   has_decimal_commas: Bool,
 }
 
-// Returns none unless the cell is a finite number, in a row whose cells are in their own columns.
-pub fn Row.number(self, column: Size) -> F64? {
-  require column < @cells.size
+// Returns the trimmed cell, which is blank if the file lacks that column or the row ends before it.
+pub fn Row.cell(self, column: Str) -> Str {
+  for (name, at) in @positions {
+    if name == column and at < @cells.size { return @cells[at].trim() }
+  }
 
+  ""
+}
+
+// Returns none unless the cell is a finite number, in a row whose cells are in their own columns.
+pub fn Row.number(self, column: Str) -> F64? {
   if @may_be_shifted { return none }
-  cell = @cells[column]
+  cell = @cell(column)
   number = try if @has_decimal_commas { cell.replace(",", ".").to_float() } else { cell.to_float() }
   if number.is_finite() { number } else { none }
+}
+
+// Whether the row has each of these names, in any of its cells, as a header would.
+pub fn Row.has_names(self, names: [Str]) -> Bool {
+  names.all(name => @cells.any(cell => is_named(unmarked(cell), name)))
 }
 
 const separators: List<csv.Separator> = [',', ';', '\t', '|']
@@ -46,45 +57,50 @@ const separators: List<csv.Separator> = [',', ';', '\t', '|']
 // Pipe sizes are written as 3/4", often with no quotes around the cell.
 const leniency = csv.Leniency { quotes: :allow_bare }
 
-// Returns the rows under the header, apart from blank ones. The `optional` columns follow
-// `columns` in each row, and are blank if the file lacks them. All the names are words in lower
-// case, joined by underscores.
-pub fn rows(bytes: [u8], columns: [Str], optional: [Str] = []) -> List<Row> fails SheetFault {
-  claim if succeeds {
-    every row in result { row.cells.size == columns.size + optional.size }
-  }
-
+// Returns what `convert` makes of each row under the header, apart from blank ones. The file must
+// have the `required` columns. All the names are words in lower case, joined by underscores.
+pub fn rows<T: Owned>(
+  bytes: [u8],
+  required: [Str],
+  optional: [Str],
+  convert: pure fn(Row) -> T,
+) -> List<T> fails SheetFault {
   // **Rule 7.** The file is read to its end.
   claim if succeeds { last csv.Reader.next returned false }
 
   // The file may be in an old Windows encoding. This keeps names apart, as a folder's listing does.
   text = with_line_feeds(system.decode_file_name(bytes))
-  separator = find_separator(text, columns)
+  separator = find_separator(text, required)
   repaired = csv.repair(text, separator, leniency)
   if first_joined_line(repaired, separator) is some(line) { fail SheetFault.bad_line(line) }
 
   var reader = csv.reader(repaired, separator)
   header = read_header(edit reader)
-  required = columns.map(name => position(header, name) else fail SheetFault.missing_column(name))
-  positions: List<Size?> =
-    required.map(at => some(at)) + optional.map(name => position(header, name))
-  var found = List<Row>()
+  var positions = List<(Str, Size)>()
+  for name in required {
+    positions.push((name, position(header, name) else fail SheetFault.missing_column(name)))
+  }
+
+  // A number in an optional column may be the second half of a required one.
+  required_positions = positions.map(((_, at)) => at)
+  for name in optional {
+    if position(header, name) is some(at) { positions.push((name, at)) }
+  }
+
+  var found = List<T>()
   while advance(edit reader) {
-    found.push(Row {
+    row = Row {
       line: reader.line,
-      cells: positions.map(at => cell_at(reader.row, at)),
-      is_header: columns.all(name => reader.row.any(cell => is_named(unmarked(cell), name))),
-      // A number in an optional column may be the second half of a required one.
-      may_be_shifted: may_be_shifted(reader.row, header.size, required),
+      cells: reader.row,
+      positions,
+      may_be_shifted: may_be_shifted(reader.row, header.size, required_positions),
       has_decimal_commas: separator != ',',
-    })
+    }
+
+    found.push(convert(row))
   }
 
   found
-}
-
-fn cell_at(cells: [Text], position: Size?) -> Text {
-  if position is some(at) and at < cells.size { "{cells[at].trim()}" } else { "" }
 }
 
 // Breaks inside quotes change too, so that no name or line number depends on their kind.
@@ -122,7 +138,7 @@ fn read_header(edit reader: csv.Reader) -> List<Text> {
 }
 
 // **Rule 16.** Whether the cell has this name, whatever its case, spaces, hyphens and underscores.
-// It's asked of every row's cells, so it stops at the first letter that differs.
+// It's asked of all the sheet's cells, so it stops at the first letter that differs.
 fn is_named(cell: Str, name: Str) -> Bool {
   var at = 0
   for letter in cell.chars {

@@ -11,10 +11,23 @@ table LineEnd | mark: Str {
   cr          | "\r"
 }
 
+// A row's cells, as text and as numbers, for the columns "name" and "size" and then any others.
+data Cells { line: Int, cells: List<Text>, numbers: List<F64?> }
+
+fn rows_in(text: Str, optional: [Str] = []) -> List<Cells> {
+  required: List<Str> = ["name", "size"]
+  columns = required + optional
+  rows(text, required, optional, row => Cells {
+    line: row.line,
+    cells: columns.map(name => "{row.cell(name)}"),
+    numbers: columns.map(name => row.number(name)),
+  })
+}
+
 // The number in a sheet's only row.
 fn number_in(text: Str) -> F64? {
-  [row] = rows(text, ["name", "size"]) else panic("the sheet has one row")
-  row.number(1)
+  [row] = rows_in(text) else panic("the sheet has one row")
+  row.numbers[1]
 }
 
 test "every row reads back in order, with its line, however the sheet is written" (
@@ -39,8 +52,7 @@ test "every row reads back in order, with its line, however the sheet is written
     expected.push((line, "T{name}", F64(whole)))
   }
 
-  expect rows(text, ["name", "size"]).map(row => (row.line, row.cells[0], row.number(1)))
-    == expected
+  expect rows_in(text).map(row => (row.line, row.cells[0], row.numbers[1])) == expected
 }
 
 test "every row reads back with its line, whatever mix of line endings is around it and inside it" (
@@ -64,7 +76,7 @@ test "every row reads back with its line, whatever mix of line endings is around
   }
 
   text.add(last_end?.mark else "")
-  expect rows(text, ["name", "size"]).map(row => (row.line, row.cells)) == expected
+  expect rows_in(text).map(row => (row.line, row.cells)) == expected
 }
 
 type Note = first | middle | last
@@ -81,7 +93,7 @@ test "whichever rows have a ditto mark, none gets another's number" (
     lines.push([notes[0], "T{at}", notes[1], "{at}", notes[2]].join(separator.mark))
   }
 
-  found = rows(lines.join(line_end.mark), ["name", "size"]) catch fault {
+  found = rows_in(lines.join(line_end.mark)) catch fault {
     expect fault is :bad_line(_) and dittos.any(ditto => ditto is not none)
     return
   }
@@ -97,12 +109,12 @@ test "whichever rows have a ditto mark, none gets another's number" (
     }
   }
 
-  expect found.map(row => (row.cells[0], row.number(1))) == expected
+  expect found.map(row => (row.cells[0], row.numbers[1])) == expected
 }
 
 test "ditto marks that only quote a line break, or only separators, are read as a quoted cell" {
-  found = rows("area,name,size,note\nx,T1,7,\"\n\",T2,2,x", ["name", "size"])
-  expect found.map(row => (row.cells[0], row.number(1))) == [("T1", none)]
+  found = rows_in("area,name,size,note\nx,T1,7,\"\n\",T2,2,x")
+  expect found.map(row => (row.cells[0], row.numbers[1])) == [("T1", none)]
   expect number_in("name,type,make,size,age\nT1,\",\",7,3") == 3.0
 }
 
@@ -119,9 +131,9 @@ test "a quoted cell is refused, at its row's first line, if it has a line break 
     ("{header}{end}\"T{end}1\"{between}7{between}{between}{cell}{end}", 2),
   )
   if inside == between {
-    expect rows(text, ["name", "size"]) fails :bad_line(at) and at == line
+    expect rows_in(text) fails :bad_line(at) and at == line
   } else {
-    expect rows(text, ["name", "size"]) succeeds
+    expect rows_in(text) succeeds
   }
 }
 
@@ -135,7 +147,7 @@ test "a row reads the same, whatever separators the rows above it have or lack" 
     text.add("x{marks.map(other => "{other.mark}x").join("")}\n")
   }
 
-  found = rows("{text}T1{between}7\n", ["name", "size"])
+  found = rows_in("{text}T1{between}7\n")
   expect found.size == others.size + 1
   expect found[others.size].cells == ["T1", "7"]
 }
@@ -143,7 +155,7 @@ test "a row reads the same, whatever separators the rows above it have or lack" 
 test "the header may be quoted, follow blank rows, and have other separators in its names" {
   expect number_in(`"name";"size"` + "\nT1;7") == 7.0
   expect number_in(";;\nname;size;area, floor, room, bay\nT1;7") == 7.0
-  expect rows("name;weight\nT1;7", ["name", "size"]) fails :missing_column("size")
+  expect rows_in("name;weight\nT1;7") fails :missing_column("size")
 }
 
 test "a decimal comma is only read where commas don't separate the cells" {
@@ -179,7 +191,7 @@ test "whichever cell a stray separator splits, a number is never taken from the 
   expect number is none or (number == 7.0 and columns[split].0 != "size")
 }
 
-fn with_optional(text: Str) -> List<Row> { rows(text, ["name", "size"], ["age", "make"]) }
+fn with_optional(text: Str) -> List<Cells> { rows_in(text, ["age", "make"]) }
 
 test "an optional column is read wherever it is, and is blank if it's absent" {
   expect with_optional(" MAKE ;name;size\n x ;T1;7")[0].cells == ["T1", "7", "", "x"]
@@ -192,6 +204,6 @@ test "an optional column can't be repeated" {
 }
 
 test "a number that's split into an optional column isn't read as two" {
-  expect with_optional("name,size,age\nT1,7,5,")[0].number(each(1, 2)) is none
-  expect with_optional("name,age,size,make\nT1,5,7,x,")[0].number(1) == 7.0
+  expect with_optional("name,size,age\nT1,7,5,")[0].numbers[each(1, 2)] is none
+  expect with_optional("name,age,size,make\nT1,5,7,x,")[0].numbers[1] == 7.0
 }

@@ -55,15 +55,16 @@ pub data Means {
 }
 
 pub fn parse_log(bytes: [u8]) -> List<Logged> fails LogFault {
-  rows = csv_files.rows(bytes, ["seconds", "upstream_c", "downstream_c"]) catch fault {
+  columns = ["seconds", "upstream_c", "downstream_c"]
+  rows = csv_files.rows(bytes, columns, [], row => (row.line, logged_in(row))) catch fault {
     fail :bad_csv(fault)
   }
 
   var log = List<Logged>()
-  for row in rows {
+  for (line, reading) in rows {
     // A thermometer that failed once may have been wrong on the other lines too.
-    logged = logged_in(row) else fail :bad_reading(row.line)
-    if log.last() is some(last) and logged.seconds < last.seconds { fail :out_of_order(row.line) }
+    logged = reading else fail :bad_reading(line)
+    if log.last() is some(last) and logged.seconds < last.seconds { fail :out_of_order(line) }
     log.push(logged)
   }
 
@@ -71,11 +72,9 @@ pub fn parse_log(bytes: [u8]) -> List<Logged> fails LogFault {
 }
 
 fn logged_in(row: Row) -> Logged? {
-  require row.cells.size == 3
-
-  seconds = try row.number(0)
-  upstream = try row.number(1)
-  downstream = try row.number(2)
+  seconds = try row.number("seconds")
+  upstream = try row.number("upstream_c")
+  downstream = try row.number("downstream_c")
   if not (is_plausible(upstream) and is_plausible(downstream)) { return none }
   Logged { seconds, upstream, downstream }
 }

@@ -1,7 +1,6 @@
 // How a trap's details change its label.
 
 import system { FakeDisk }
-import /src/details
 import /src/labels { Label }
 import /src/readings
 import /src/recorder
@@ -166,7 +165,7 @@ test "details never call for a repair that the sheet wouldn't without them, or o
 
   plain = survey_of("trap,pressure_barg,a,b,c,d\n{lines}", brief)
     .map(report => (report.trap, report.label))
-  full = survey_of("trap,pressure_barg,{details.columns.join(",")}\n{lines}", brief)
+  full = survey_of("trap,pressure_barg,trap_type,in_service,return_barg,orifice_mm\n{lines}", brief)
   for repair in repair_list(full).repairs {
     expect plain.has((repair.trap, repair.label))
     expect not rows.any(row => row.0.name == repair.trap and row.1[2].serviced == "no")
