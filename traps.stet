@@ -7,8 +7,9 @@ import ./src/csv_files { SheetFault }
 import ./src/labels
 import ./src/readings
 import ./src/repairs { RepairList }
-import ./src/reports { Report, Settings }
+import ./src/reports { Report }
 import ./src/session { Session }
+import ./src/settings { Settings }
 import ./src/sheets { Entry }
 import ./src/steam { Degrees, LinePressure }
 import ./src/wav

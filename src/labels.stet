@@ -4,18 +4,10 @@ import ./details { DetailFault, TrapType }
 import ./duty { Duty }
 import ./readings { LogFault, PipeTemperature, Temperatures }
 import ./session { FileFault }
+import ./settings { Margin, Spread, Subcooling }
 import ./sheets { PressureFault }
 import ./steam { Degrees }
 import ./wav { AudioFault }
-
-// How far from saturation still counts as near it, in °C.
-pub type Margin = Degrees where it >= 0
-
-// A side's highest reading less its lowest, in °C.
-pub type Spread = Degrees where it >= 0
-
-// How far below saturation a thermostatic trap lets condensate cool before it opens, in °C.
-pub type Subcooling = Degrees where it >= 0
 
 pub type Label = cycling | leaking | blowing_through | plugged | unreadable(Reason)
 

@@ -1,3 +1,4 @@
+import ./duty { Seconds }
 import ./readings { Logged }
 
 const usual = Settings { margin: 10 }
@@ -36,19 +37,6 @@ test "each setting is obeyed" {
     (Settings { ..usual, min_length: 20.1 }, Label.unreadable(:too_short)),
   )
   expect report("T1", at_7_bar, :loaded(powers), log_of(165.0), settings).label == expected
-}
-
-test "the defaults are the ones that README.md gives" {
-  expect usual == Settings {
-    margin: 10,
-    quiet_below_dbfs: -40,
-    min_stretch: 0.5,
-    min_length: 15,
-    max_spread: 20,
-    subcooling: 30,
-    lead_in: 0,
-    lead_out: 0,
-  }
 }
 
 test "a window that's exactly at the quiet level is loud, and one just under it is quiet" {

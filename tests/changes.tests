@@ -7,7 +7,8 @@ import tasks
 import /src/disks { EventfulDisk }
 import /src/labels { Label }
 import /src/recorder
-import /src/reports { Report, Settings }
+import /src/reports { Report }
+import /src/settings { Settings }
 import /src/steam { Degrees, LinePressure }
 import ./helpers {
   continuous, hot_rows, log_of, names_and_labels, record, save_files, save_sheet, sheet_at,

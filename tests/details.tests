@@ -5,7 +5,7 @@ import /src/labels { Label }
 import /src/readings
 import /src/recorder
 import /src/repairs { Repair, RepairList }
-import /src/reports { Settings }
+import /src/settings { Settings }
 import /src/steam { Degrees }
 import /traps { repair_list }
 import ./helpers {

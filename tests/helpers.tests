@@ -3,7 +3,8 @@
 import system { FakeDisk }
 import tasks
 import /src/recorder
-import /src/reports { Report, Settings }
+import /src/reports { Report }
+import /src/settings { Settings }
 import /src/steam { Degrees, LinePressure }
 import /traps
 

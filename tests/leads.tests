@@ -6,7 +6,8 @@ import /src/labels { Label }
 import /src/readings { Extremes, Temperatures }
 import /src/recorder
 import /src/repairs { Repair, RepairList }
-import /src/reports { Lead, Report, Settings }
+import /src/reports { Report }
+import /src/settings { Lead, Settings }
 import /traps { repair_list }
 import ./helpers { continuous, hot_rows, log_of, report_on, save_sheet, sheet_at, surveyed, usual }
 

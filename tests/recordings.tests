@@ -2,7 +2,8 @@
 
 import system { FakeDisk }
 import /src/recorder
-import /src/reports { Lead, Report, Settings }
+import /src/reports { Report }
+import /src/settings { Lead, Settings }
 import ./helpers {
   brief, continuous, hot_rows, names_and_labels, record, report_on, save_sheet, sheet_at, silent,
   surveyed, usual,

@@ -5,7 +5,7 @@ import /src/labels { Label }
 import /src/readings { Extremes }
 import /src/recorder
 import /src/repairs { Repair }
-import /src/reports { Settings }
+import /src/settings { Settings }
 import /src/steam { Degrees, LinePressure }
 import /traps { repair_list }
 import ./helpers {
