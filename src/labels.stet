@@ -4,7 +4,7 @@ import ./details { DetailFault, TrapType }
 import ./duty { Duty }
 import ./readings { LogFault, PipeTemperature, Temperatures }
 import ./session { FileFault }
-import ./settings { Margin, Spread, Subcooling }
+import ./settings { Margin, Settings, Subcooling }
 import ./sheets { PressureFault }
 import ./steam { Degrees }
 import ./wav { AudioFault }
@@ -70,10 +70,21 @@ pub Reason is Shown {
   }
 }
 
-// A good trap's condensate flashes down to saturation in its return line, which is 100 °C in an
-// open one, and a thermometer may read 5 °C high.
-fn hottest_condensate(return_saturation: PipeTemperature?) -> Degrees {
-  max(return_saturation else 100, 100) + 5
+// All that a trap's label is decided on, apart from the settings.
+pub data Evidence {
+  duty: Duty,
+  temperatures: Temperatures,
+  // The saturation temperature at the line's pressure.
+  saturation: Degrees,
+  // The same at the return line's, if the sheet gives that.
+  return_saturation: Degrees?,
+  trap_type: TrapType?,
+}
+
+// A good trap's condensate flashes down to saturation in its return line, which is the boiling
+// point in an open one, and a thermometer may read 5 °C high.
+fn hottest_condensate(return_saturation: Degrees?) -> Degrees {
+  max(return_saturation else steam.boiling_point, steam.boiling_point) + 5
 }
 
 // A subcooled side is below the margin, but no colder than the condensate that its trap holds back.
@@ -81,7 +92,7 @@ type Heat = cool | subcooled | near | above
 
 fn heat(
   temperature: PipeTemperature,
-  saturation: PipeTemperature,
+  saturation: Degrees,
   margin: Margin,
   subcooling: Subcooling,
 ) -> Heat {
@@ -94,59 +105,52 @@ fn heat(
   }
 }
 
-pub fn decide(
-  duty: Duty,
-  temperatures: Temperatures,
-  saturation: PipeTemperature,
-  margin: Margin,
-  max_spread: Spread,
-  return_saturation: PipeTemperature? = none,
-  trap_type: TrapType? = none,
-  subcooling: Subcooling = 0,
-) -> Label {
-  claim is_supported(result, duty, temperatures, saturation, margin)
-  claim follows_table(
-    result, duty, temperatures, saturation, margin, max_spread, return_saturation, trap_type,
-    subcooling,
-  )
-  claim is_faulty_without_details(result, duty, temperatures, saturation, margin, max_spread)
+pub fn decide(evidence: Evidence, settings: Settings) -> Label {
+  claim is_supported(result, evidence, settings)
+  claim follows_table(result, evidence, settings)
+  claim is_faulty_without_details(result, evidence, settings)
 
   // No fitter is sent to a trap that cycles, or for heat that boiling condensate explains on a
   // thermometer that reads up to 5 °C high.
-  claim if result is :blowing_through | :leaking | :plugged { duty.gaps.size < 2 }
-  claim if result is :blowing_through { temperatures.downstream - 5 > 100 }
-  claim if result is :blowing_through and return_saturation is some(condensate) {
-    temperatures.downstream - 5 > condensate
+  claim if result is :blowing_through | :leaking | :plugged { evidence.duty.gaps.size < 2 }
+  claim if result is :blowing_through { evidence.temperatures.downstream - 5 > 100 }
+  claim if result is :blowing_through and evidence.return_saturation is some(condensate) {
+    evidence.temperatures.downstream - 5 > condensate
   }
 
   // Nor is one sent to a float trap for draining as a good one does.
-  claim if trap_type == :float { result is not :leaking }
+  claim if evidence.trap_type == :float { result is not :leaking }
 
   // Or to a thermostatic one for holding back condensate that hasn't cooled yet.
-  claim if trap_type == :thermostatic and result is :plugged {
-    temperatures.upstream + margin + subcooling < saturation
+  claim if evidence.trap_type == :thermostatic and result is :plugged {
+    evidence.temperatures.upstream + settings.margin + settings.subcooling < evidence.saturation
   }
 
   // A trap that has gone cold is never passed as good. Only a thermostatic one may run cooler.
-  claim if saturation - temperatures.upstream > margin and result is :cycling {
-    trap_type == :thermostatic and saturation - temperatures.upstream <= margin + subcooling
+  claim if evidence.saturation - evidence.temperatures.upstream > settings.margin
+      and result is :cycling {
+    evidence.trap_type == :thermostatic
+      and evidence.saturation - evidence.temperatures.upstream
+        <= settings.margin + settings.subcooling
   }
 
   // **Rule 17.** Steam is only said to pass where the pipe is hot enough to hold some.
   claim if result is :leaking | :blowing_through {
-    may_hold_steam(temperatures.upstream, saturation, margin)
+    may_hold_steam(evidence.temperatures.upstream, evidence.saturation, settings.margin)
   }
 
   // A trap that's heard to pass something is never called plugged.
-  claim if result is :plugged { duty.pattern is :silent }
+  claim if result is :plugged { evidence.duty.pattern is :silent }
 
+  Evidence { duty, temperatures, saturation, return_saturation, trap_type } = evidence
+  Settings { margin, max_spread, subcooling, .. } = settings
   held_back: Subcooling = if trap_type == :thermostatic { subcooling } else { 0 }
   upstream = heat(temperatures.upstream, saturation, margin, subcooling: held_back)
   downstream = heat(temperatures.downstream, saturation, margin, subcooling: 0)
   is_hotter_than_condensate = temperatures.downstream > hottest_condensate(return_saturation)
 
   // No subcooling excuses this, since a trap that leaks has steam behind it, and not condensate.
-  is_cold = temperatures.upstream < 100 and saturation - temperatures.upstream > margin
+  is_cold = upstream is :cool | :subcooled and temperatures.upstream < steam.boiling_point
   label: Label = match (duty.pattern, upstream, downstream) {
     (:too_short, _, _) => :unreadable(:too_short)
     (:continuous, _, :cool) if is_cold => :unreadable(:cold_but_sounding)
@@ -179,13 +183,9 @@ pub spec fn may_hold_steam(pipe: Degrees, saturation: Degrees, margin: Degrees) 
 }
 
 // **Rules 1 to 4,** in the spec's words.
-pub spec fn is_supported(
-  label: Label,
-  duty: Duty,
-  temperatures: Temperatures,
-  saturation: Degrees,
-  margin: Degrees,
-) -> Bool {
+pub spec fn is_supported(label: Label, evidence: Evidence, settings: Settings) -> Bool {
+  Evidence { duty, temperatures, saturation, .. } = evidence
+  margin = settings.margin
   is_continuous = duty.pattern is :continuous
   is_cool_downstream = temperatures.downstream < saturation - margin
   if is_continuous and is_cool_downstream { return label is :leaking | :unreadable(_) }
@@ -200,17 +200,9 @@ pub spec fn is_supported(
 
 // README.md's table, both ways: a trap has one of the four labels exactly when it fits that label's
 // row. So any other trap is unreadable.
-pub spec fn follows_table(
-  label: Label,
-  duty: Duty,
-  temperatures: Temperatures,
-  saturation: Degrees,
-  margin: Degrees,
-  max_spread: Degrees,
-  return_saturation: Degrees?,
-  trap_type: TrapType?,
-  subcooling: Degrees,
-) -> Bool {
+pub spec fn follows_table(label: Label, evidence: Evidence, settings: Settings) -> Bool {
+  Evidence { duty, temperatures, saturation, return_saturation, trap_type } = evidence
+  Settings { margin, max_spread, subcooling, .. } = settings
   Temperatures { upstream, downstream, upstream_extremes, downstream_extremes } = temperatures
   is_steady = upstream_extremes.highest - upstream_extremes.lowest <= max_spread
     and downstream_extremes.highest - downstream_extremes.lowest <= max_spread
@@ -238,12 +230,9 @@ pub spec fn follows_table(
 // **Rule 12.** A label that calls for a repair is also the table's for a trap with no details.
 pub spec fn is_faulty_without_details(
   label: Label,
-  duty: Duty,
-  temperatures: Temperatures,
-  saturation: Degrees,
-  margin: Degrees,
-  max_spread: Degrees,
+  evidence: Evidence,
+  settings: Settings,
 ) -> Bool {
-  label is :cycling | :unreadable(_)
-    or follows_table(label, duty, temperatures, saturation, margin, max_spread, none, none, 0)
+  without_details = Evidence { ..evidence, return_saturation: none, trap_type: none }
+  label is :cycling | :unreadable(_) or follows_table(label, without_details, settings)
 }

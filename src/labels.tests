@@ -1,21 +1,30 @@
+import ./settings { Spread }
+
 const continuous = "##########"
 const intermittent = "##..##..##"
 const silent = ".........."
 
-// Labels a sketch of the sound, with a margin of 10 °C. Saturation at 7 bar is 170.5 °C.
+const usual = Settings { margin: 10 }
+
+// The evidence of a trap with this sketch of its sound, and no details.
+fn evidence_of(sketch: Str, temperatures: Temperatures, saturation: Degrees) -> Evidence {
+  Evidence {
+    duty: heard(sketch),
+    temperatures,
+    saturation,
+    return_saturation: none,
+    trap_type: none,
+  }
+}
+
+// Saturation at 7 bar is 170.5 °C.
 fn label(
   sketch: Str,
   upstream: PipeTemperature,
   downstream: PipeTemperature,
   saturation: PipeTemperature = 170.5,
 ) -> Label {
-  decide(
-    heard(sketch),
-    readings.constant(upstream, downstream),
-    saturation,
-    margin: 10,
-    max_spread: 20,
-  )
+  decide(evidence_of(sketch, readings.constant(upstream, downstream), saturation), usual)
 }
 
 fn heard(sketch: Str) -> Duty {
@@ -81,7 +90,7 @@ test "too wide a spread, on either side, only changes a label that calls for a r
 
   if_steady = label(sketch, upstream, downstream, saturation)
   is_refused = spread == 20.1 and if_steady is not :cycling | :unreadable(_)
-  expect decide(heard(sketch), temperatures, saturation, margin: 10, max_spread: 20)
+  expect decide(evidence_of(sketch, temperatures, saturation), usual)
     == if is_refused { :unreadable(:not_steady) } else { if_steady }
 }
 
@@ -104,18 +113,10 @@ fn thermostatic_label(
   sketch: Str,
   upstream: PipeTemperature,
   downstream: PipeTemperature,
-  subcooling: Subcooling = 30,
+  subcooling: Subcooling = usual.subcooling,
 ) -> Label {
-  temperatures = readings.constant(upstream, downstream)
-  decide(
-    heard(sketch),
-    temperatures,
-    170.5,
-    10,
-    20,
-    trap_type: :thermostatic,
-    subcooling: subcooling,
-  )
+  evidence = evidence_of(sketch, readings.constant(upstream, downstream), 170.5)
+  decide(Evidence { ..evidence, trap_type: :thermostatic }, Settings { ..usual, subcooling })
 }
 
 test "a subcooled trap is judged as a hot one, unless its sound is continuous" {

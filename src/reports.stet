@@ -2,7 +2,7 @@
 
 import ./details { Details }
 import ./duty { Duty, Span }
-import ./labels { Label, Reason }
+import ./labels { Evidence, Label, Reason }
 import ./readings { Means, Temperatures }
 import ./session { Log, Recording }
 import ./settings { Settings }
@@ -56,16 +56,17 @@ pub fn report(
     (_, some(fault), _) => :unreadable(:detail(fault))
     (:known(bar), _, _) if not can_drain(bar, entry.details) => :unreadable(:cannot_drain)
     (_, _, :partly(_, reason)) => :unreadable(reason)
-    (:known(bar), none, :fully(heard, means)) => labels.decide(
-      heard,
-      means.temperatures,
-      steam.saturation(bar),
-      settings.margin,
-      settings.max_spread,
-      return_saturation,
-      entry.details.trap_type,
-      settings.subcooling,
-    )
+    (:known(bar), none, :fully(heard, means)) => {
+      evidence = Evidence {
+        duty: heard,
+        temperatures: means.temperatures,
+        saturation: steam.saturation(bar),
+        return_saturation,
+        trap_type: entry.details.trap_type,
+      }
+
+      labels.decide(evidence, settings)
+    }
   }
 
   listed = Report { trap, label, pressure, saturation, details: entry.details, return_saturation }
@@ -142,7 +143,6 @@ fn listen(powers: [F64], settings: Settings, skipped: Size = 0) -> Duty {
 // If it can drain, has no bad detail and has all of its evidence, its label meets rules 1 to 4 by
 // that evidence, and is the one that the table gives. Any other trap is unreadable.
 pub spec fn is_justified(found: Report, settings: Settings) -> Bool {
-  Settings { margin, max_spread, subcooling, .. } = settings
   if found.details.in_service == false { return found.label is :unreadable(:out_of_service) }
   if found.label is :unreadable(:out_of_service) { return false }
   if found.pressure is some(bar)
@@ -150,16 +150,19 @@ pub spec fn is_justified(found: Report, settings: Settings) -> Bool {
       and found.duty is some(heard)
       and found.temperatures is some(temperatures)
       and found.label is not :unreadable(:detail(_)) {
-    found.saturation is some(saturation)
-      and saturation == steam.saturation(bar)
-      and labels.is_supported(found.label, heard, temperatures, saturation, margin)
-      and labels.follows_table(
-        found.label, heard, temperatures, saturation, margin, max_spread, found.return_saturation,
-        found.details.trap_type, subcooling,
-      )
-      and labels.is_faulty_without_details(
-        found.label, heard, temperatures, saturation, margin, max_spread,
-      )
+    saturation = found.saturation else return false
+    evidence = Evidence {
+      duty: heard,
+      temperatures,
+      saturation,
+      return_saturation: found.return_saturation,
+      trap_type: found.details.trap_type,
+    }
+
+    saturation == steam.saturation(bar)
+      and labels.is_supported(found.label, evidence, settings)
+      and labels.follows_table(found.label, evidence, settings)
+      and labels.is_faulty_without_details(found.label, evidence, settings)
   } else {
     found.label is :unreadable(_)
   }

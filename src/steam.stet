@@ -3,6 +3,9 @@
 // Degrees Celsius, to a tenth.
 pub type Degrees = Decimal(1)
 
+// Where water boils in the open air.
+pub const boiling_point: Degrees = 100
+
 // Pressure in bar, to a thousandth.
 pub type Bar = Decimal(3)
 
