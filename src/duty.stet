@@ -1,10 +1,6 @@
 // Finds the duty pattern of a recording, from which of its windows are loud.
 
-// A time in a recording. A window is a tenth of a second, so `units` counts windows.
-pub type Seconds = Decimal(1)
-
-// A length of time that's at least one window.
-pub type Span = Seconds where it > 0
+import ./windows { Seconds, Span }
 
 pub type Pattern =
   // Loud for nine tenths of the time or more, with no pause.

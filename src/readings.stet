@@ -2,6 +2,8 @@
 
 import ./csv_files { Row, SheetFault }
 import ./steam { Degrees }
+import ./wav
+import ./windows { in_seconds }
 
 // A pipe's temperature in °C, from the coldest weather to the hottest steam plant. A thermometer's
 // error codes, such as -127 and 999.9, are outside this range.
@@ -92,8 +94,8 @@ pub fn means(powers: [F64], log: [Logged], skipped: Size = 0) -> Means fails Log
   }
 
   // Before and after these windows, the thermometers may have been off the pipe, or warming up.
-  during =
-    log.filter(logged => F64(skipped) / 10.0 <= logged.seconds <= F64(skipped + powers.size) / 10.0)
+  (from, to) = (in_seconds(F64(skipped)), in_seconds(F64(skipped + powers.size)))
+  during = log.filter(logged => from <= logged.seconds <= to)
   if during.is_empty() { fail :none_during_recording }
   average(powers, during, skipped)
 }
@@ -124,7 +126,7 @@ fn average(powers: [F64], during: [Logged], skipped: Size) -> Means {
 
   var total = Reading { power: 0.0, upstream: 0.0, downstream: 0.0 }, nearest = 0
   for window, power in powers {
-    middle = (F64(skipped + window) + 0.5) / 10.0
+    middle = in_seconds(F64(skipped + window) + 0.5)
     while during.get(nearest + 1) is some(next)
         and during[nearest].seconds + next.seconds <= 2.0 * middle {
       nearest += 1
@@ -136,7 +138,7 @@ fn average(powers: [F64], during: [Logged], skipped: Size) -> Means {
 
   mean = total / F64(powers.size)
   Means {
-    sound_dbfs: 10.0 * mean.power.log10(),
+    sound_dbfs: wav.dbfs(mean.power),
     temperatures: Temperatures {
       upstream: rounded(mean.upstream),
       downstream: rounded(mean.downstream),
@@ -183,6 +185,7 @@ spec fn are_extremes_of(found: Extremes, side: [PipeTemperature]) -> Bool {
 }
 
 // Whether it was logged during the windows from `start` up to `end`, including at their two ends.
+// It has its own 10 windows to a second, so that the code is held to README.md's 0.1 s.
 spec fn is_during(logged: Logged, start: Int, end: Int) -> Bool {
   F64(start) / 10.0 <= logged.seconds <= F64(end) / 10.0
 }

@@ -1,4 +1,4 @@
-import ./duty
+import ./windows { Seconds }
 
 // The means across a steady sound of one second.
 fn means_of(rows: Str, skipped: Size = 0) -> Means {
@@ -55,7 +55,7 @@ test "readings from outside the recording are left out" {
 // Most tenths aren't exact as floats, so a sum of two could miss a reading that's at an end.
 test "a part has the readings at its two ends, wherever it begins, and none beyond them" {
   for skipped in 1..600 {
-    (start, end) = (duty.Seconds.units(skipped), duty.Seconds.units(skipped + 10))
+    (start, end) = (Seconds.units(skipped), Seconds.units(skipped + 10))
     (before, after) = ("{start - 0.1}99,20,20", "{end}01,20,20")
     expect means_of("{before}\n{start},170,100\n{end},160,110\n{after}", skipped).temperatures
       == Temperatures {

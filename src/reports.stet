@@ -1,13 +1,15 @@
 // Puts one trap's evidence together, and labels it.
 
 import ./details { Details }
-import ./duty { Duty, Span }
+import ./duty { Duty }
 import ./labels { Evidence, Label, Reason }
 import ./readings { Means, Temperatures }
 import ./session { Log, Recording }
 import ./settings { Settings }
 import ./sheets { Entry }
 import ./steam { Degrees, LinePressure }
+import ./wav
+import ./windows { Span }
 
 // A trap's label and its evidence. An unreadable trap has as much evidence as could be read, and
 // any other has all of it. The sound and the temperatures are those of the judged part.
@@ -135,7 +137,7 @@ fn has_dropout(powers: [F64], min_stretch: Span) -> Bool {
 }
 
 fn listen(powers: [F64], settings: Settings, skipped: Size = 0) -> Duty {
-  is_loud = powers.map(power => 10.0 * power.log10() >= F64(settings.quiet_below_dbfs))
+  is_loud = powers.map(power => wav.dbfs(power) >= F64(settings.quiet_below_dbfs))
   duty.measure(is_loud, settings.min_stretch, settings.min_length, skipped)
 }
 

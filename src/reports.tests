@@ -1,5 +1,5 @@
-import ./duty { Seconds }
 import ./readings { Logged }
+import ./windows { Seconds }
 
 const usual = Settings { margin: 10 }
 const at_7_bar = Entry { pressure: :known(7) }
@@ -85,7 +85,7 @@ test "flat windows are a dead probe if they last as long as a pause, anywhere, a
     expect found.label == :unreadable(:no_signal)
   } else {
     expect found.label == :blowing_through
-    expect found.duty?.loud_time == duty.Seconds.units(200 - flat_count)
+    expect found.duty?.loud_time == Seconds.units(200 - flat_count)
   }
 }
 

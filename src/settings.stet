@@ -1,7 +1,7 @@
 // What a caller can set about how a survey is judged.
 
-import ./duty { Seconds, Span }
 import ./steam { Degrees }
+import ./windows { Seconds, Span }
 
 // How far from saturation still counts as near it, in °C.
 pub type Margin = Degrees where it >= 0

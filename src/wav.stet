@@ -3,6 +3,7 @@
 import io
 import math
 import tasks
+import ./windows { windows_per_second }
 
 // What's wrong with a recording.
 pub type AudioFault =
@@ -30,8 +31,6 @@ pub AudioFault is Shown {
   }
 }
 
-const windows_per_second = 10
-
 table Encoding | width: Int {
   pcm8         | 1
   pcm16        | 2
@@ -54,6 +53,9 @@ type Track { format: Format, start: Int, sample_count: Int }
 pub type Powers = List<F64> where not it.is_empty() and not is_over_full_scale(it)
 
 fn is_over_full_scale(powers: [F64]) -> Bool { powers.sum() > F64(powers.size) }
+
+// A power's level, in decibels from full scale.
+pub fn dbfs(power: F64) -> F64 { 10.0 * power.log10() }
 
 // It only holds one window's samples at a time, and lets other tasks run between windows.
 pub fn window_powers(file: io.File) -> Powers {

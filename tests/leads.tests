@@ -1,13 +1,13 @@
 // The time that's allowed for placing and lifting the probe.
 
 import system { FakeDisk }
-import /src/duty
 import /src/labels { Label }
 import /src/readings { Extremes, Temperatures }
 import /src/recorder
 import /src/repairs { Repair, RepairList }
 import /src/reports { Report }
 import /src/settings { Lead, Settings }
+import /src/windows { Seconds }
 import /traps { repair_list }
 import ./helpers { continuous, hot_rows, log_of, report_on, save_sheet, sheet_at, surveyed, usual }
 
@@ -103,7 +103,7 @@ test "a trap with nothing left to judge is too short, with or without a log" {
   Fs.write_file("day/A.wav", recorder.sketched(continuous))
   if each(true, false) { Fs.write_file("day/A.csv", log_of(hot_rows)) }
   save_sheet(sheet_at(7, ["A"]))
-  most: Lead = duty.Seconds.units(Int.max_value())
+  most: Lead = Seconds.units(Int.max_value())
   (lead_in, lead_out): (Lead, Lead) = each((15, 5), (60, 0), (0, 20), (most, most))
   found = surveyed(Settings { ..usual, lead_in, lead_out })
   expect found
