@@ -1,6 +1,9 @@
-// Finds the duty pattern of a recording, from which of its windows are loud.
+// Finds the duty pattern of a recording's judged part, from which of its windows are loud.
 
-import ./windows { Seconds, Span }
+import ./leads { JudgedPart }
+import ./settings { Settings }
+import ./wav
+import ./windows { Seconds }
 
 pub type Pattern =
   // Loud for nine tenths of the time or more, with no pause.
@@ -29,13 +32,21 @@ pub data Duty {
   gaps: List<Gap>,
 } where (pattern is :intermittent) == (gaps.size >= 2)
 
+pub fn measure(part: JudgedPart, settings: Settings) -> Duty {
+  claim is_duty_of(result, part, settings)
+
+  is_loud = part.powers.map(power => wav.dbfs(power) >= F64(settings.quiet_below_dbfs))
+  measure_windows(is_loud, part.start, settings)
+}
+
 // A burst is a loud stretch of at least `min_stretch`, and a pause is a quiet one. Anything shorter
 // is a knock or a slip of the probe, which neither makes a gap nor splits one in two.
 //
-// `is_loud` leaves out the recording's first `skipped` windows, but a gap's times count them.
-pub fn measure(is_loud: [Bool], min_stretch: Span, min_length: Span, skipped: Size = 0) -> Duty {
-  claim is_duty_of(result, is_loud, min_stretch, min_length, skipped)
+// A gap's times are `offset` windows later than its place in `is_loud`.
+fn measure_windows(is_loud: [Bool], offset: Size, settings: Settings) -> Duty {
+  claim fits_windows(result, is_loud, offset, settings)
 
+  Settings { min_stretch, min_length, .. } = settings
   spec width = min_stretch.units
   var gaps = List<Gap>(), run_start = 0
   var burst_end: Size? = none, pause_end: Size? = none
@@ -45,9 +56,9 @@ pub fn measure(is_loud: [Bool], min_stretch: Span, min_length: Span, skipped: Si
     invariant run_start == 0 or is_loud[run_start - 1] != is_loud[run_start]
     invariant is_latest_stretch(is_loud, true, width, at, burst_end)
     invariant is_latest_stretch(is_loud, false, width, at, pause_end)
-    invariant every gap in gaps { burst_end is some(end) and gap.end.units - skipped < end }
-    invariant has_only_gaps(gaps, is_loud, width, skipped)
-    invariant has_every_gap(gaps, is_loud, width, at, skipped)
+    invariant every gap in gaps { burst_end is some(end) and gap.end.units - offset < end }
+    invariant has_only_gaps(gaps, is_loud, width, offset)
+    invariant has_every_gap(gaps, is_loud, width, at, offset)
 
     if loud != is_loud[run_start] { run_start = at }
     if at + 1 - run_start < min_stretch.units { continue }
@@ -58,8 +69,8 @@ pub fn measure(is_loud: [Bool], min_stretch: Span, min_length: Span, skipped: Si
 
     if burst_end is some(start) and pause_end is some(paused) and paused > start {
       gaps.push(Gap {
-        start: Seconds.units(skipped + start),
-        end: Seconds.units(skipped + run_start),
+        start: Seconds.units(offset + start),
+        end: Seconds.units(offset + run_start),
       })
     }
 
@@ -83,24 +94,23 @@ pub fn measure(is_loud: [Bool], min_stretch: Span, min_length: Span, skipped: Si
   Duty { pattern, length, loud_time, gaps }
 }
 
-// README.md's words for the sound of a part that begins `skipped` windows into its recording. Just
-// one Duty fits any part.
-pub spec fn is_duty_of(
-  found: Duty,
-  is_loud: [Bool],
-  min_stretch: Span,
-  min_length: Span,
-  skipped: Int,
-) -> Bool {
+// README.md's words for the sound of a judged part. Just one Duty fits any part.
+pub spec fn is_duty_of(found: Duty, part: JudgedPart, settings: Settings) -> Bool {
+  is_loud = part.powers.map(power => 10.0 * power.log10() >= F64(settings.quiet_below_dbfs))
+  fits_windows(found, is_loud, part.start, settings)
+}
+
+spec fn fits_windows(found: Duty, is_loud: [Bool], offset: Int, settings: Settings) -> Bool {
+  Settings { min_stretch, min_length, .. } = settings
   width = min_stretch.units
   loud_count = is_loud.count(loud => loud)
   is_long_enough = is_loud.size >= min_length.units
   found.length.units == is_loud.size
     and found.loud_time.units == loud_count
     // **Rule 4.** The gaps are in the recording, none is counted twice, and none is missed.
-    and has_only_gaps(found.gaps, is_loud, width, skipped)
+    and has_only_gaps(found.gaps, is_loud, width, offset)
     and (every i in 1..found.gaps.size { found.gaps[i - 1].end < found.gaps[i].start })
-    and has_every_gap(found.gaps, is_loud, width, is_loud.size, skipped)
+    and has_every_gap(found.gaps, is_loud, width, is_loud.size, offset)
     // **Rule 1.** What continuous means.
     and (found.pattern is :continuous)
       == (is_long_enough
@@ -133,19 +143,19 @@ spec fn is_gap(is_loud: [Bool], width: Int, start: Int, end: Int) -> Bool {
     and any paused in start + width..=end { is_stretch(is_loud, false, paused - width, paused) }
 }
 
-spec fn has_only_gaps(gaps: [Gap], is_loud: [Bool], width: Int, skipped: Int) -> Bool {
+spec fn has_only_gaps(gaps: [Gap], is_loud: [Bool], width: Int, offset: Int) -> Bool {
   every gap in gaps {
-    is_gap(is_loud, width, gap.start.units - skipped, gap.end.units - skipped)
+    is_gap(is_loud, width, gap.start.units - offset, gap.end.units - offset)
   }
 }
 
 // Whether `gaps` has each gap that the first `size` windows show.
-spec fn has_every_gap(gaps: [Gap], is_loud: [Bool], width: Int, size: Int, skipped: Int) -> Bool {
+spec fn has_every_gap(gaps: [Gap], is_loud: [Bool], width: Int, size: Int, offset: Int) -> Bool {
   every end in 0..=size - width {
     every start in 0..end {
       if is_gap(is_loud, width, start, end) {
         any gap in gaps {
-          gap.start.units - skipped == start and gap.end.units - skipped == end
+          gap.start.units - offset == start and gap.end.units - offset == end
         }
       }
     }

@@ -1,6 +1,27 @@
+import ./settings { Level }
+import ./windows { Span }
+
 // Measures a sketch in which # is a loud window and . is a quiet one.
-fn measured(sketch: Str, skipped: Size = 0) -> Duty {
-  measure(sketch.bytes.map(mark => mark == '#'), min_stretch: 0.3, min_length: 1, skipped: skipped)
+pub fn measured(sketch: Str, start: Size = 0, min_stretch: Span = 0.3) -> Duty {
+  powers = sketch.bytes.map(mark => if mark == '#' { 0.1 } else { 1e-6 })
+  measure(JudgedPart { start, powers }, Settings { margin: 10, min_stretch, min_length: 1 })
+}
+
+fn loud_time_of(power: F64, quiet_below_dbfs: Level) -> Seconds {
+  measure(
+    JudgedPart { start: 0, powers: [power] },
+    Settings { margin: 10, quiet_below_dbfs },
+  ).loud_time
+}
+
+test "a window that's exactly at the quiet level is loud, and one just under it is quiet" {
+  (level, power) = each((0, 1.0), (-10, 0.1), (-40, 0.0001), (-90, 1e-9))
+  expect loud_time_of(power, level) == 0.1
+  expect loud_time_of(power * 0.999_999, level) == 0
+}
+
+test "digital silence is quiet, however low the level is set" {
+  expect loud_time_of(0.0, Int.min_value()) == 0
 }
 
 test "sound without a pause is continuous, though the probe may slip" {
@@ -23,12 +44,12 @@ test "two gaps make it intermittent, and are reported" {
 }
 
 test "windows that were skipped count in a gap's times, and in nothing else" {
-  expect measured("###...####.....###", skipped: 25) == Duty {
+  expect measured("###...####.....###", start: 25) == Duty {
     ..measured("###...####.....###"),
     gaps: [Gap { start: 2.8, end: 3.1 }, Gap { start: 3.5, end: 4 }],
   }
 
-  expect measured("#########", skipped: 25).pattern == :too_short
+  expect measured("#########", start: 25).pattern == :too_short
 }
 
 test "a probe that's placed late and lifted early makes no gaps" {

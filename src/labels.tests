@@ -9,7 +9,7 @@ const usual = Settings { margin: 10 }
 // The evidence of a trap with this sketch of its sound, and no details.
 fn evidence_of(sketch: Str, temperatures: Temperatures, saturation: Degrees) -> Evidence {
   Evidence {
-    duty: heard(sketch),
+    duty: duty.measured(sketch, min_stretch: 0.2),
     temperatures,
     saturation,
     return_saturation: none,
@@ -25,10 +25,6 @@ fn label(
   saturation: PipeTemperature = 170.5,
 ) -> Label {
   decide(evidence_of(sketch, readings.constant(upstream, downstream), saturation), usual)
-}
-
-fn heard(sketch: Str) -> Duty {
-  duty.measure(sketch.bytes.map(mark => mark == '#'), min_stretch: 0.2, min_length: 1)
 }
 
 test "blow-through takes a downstream side within the margin, on either side" {

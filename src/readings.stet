@@ -1,6 +1,7 @@
 // Lines a temperature log up with a recording's windows, and averages across them.
 
 import ./csv_files { Row, SheetFault }
+import ./leads { JudgedPart }
 import ./steam { Degrees }
 import ./wav
 import ./windows { in_seconds }
@@ -84,49 +85,44 @@ fn logged_in(row: Row) -> Logged? {
 // This is PipeTemperature's range. Readings are averaged before they're rounded.
 fn is_plausible(celsius: F64) -> Bool { -90.0 <= celsius <= 700.0 }
 
-// `powers` leaves out the recording's first `skipped` windows, but the log's times count them.
-pub fn means(powers: [F64], log: [Logged], skipped: Size = 0) -> Means fails LogFault {
-  require not powers.is_empty()
+pub fn means(part: JudgedPart, log: [Logged]) -> Means fails LogFault {
+  require not part.powers.is_empty()
 
-  claim fails == not log.any(logged => is_during(logged, skipped, skipped + powers.size))
+  claim fails == not log.any(logged => is_during(logged, part.start, part.start + part.powers.size))
   claim if succeeds {
-    has_extremes_of(result.temperatures, log, skipped, skipped + powers.size)
+    has_extremes_of(result.temperatures, log, part.start, part.start + part.powers.size)
   }
 
   // Before and after these windows, the thermometers may have been off the pipe, or warming up.
-  (from, to) = (in_seconds(F64(skipped)), in_seconds(F64(skipped + powers.size)))
+  (from, to) = (in_seconds(F64(part.start)), in_seconds(F64(part.end())))
   during = log.filter(logged => from <= logged.seconds <= to)
+  prove identical(during, log.filter(logged => is_during(logged, part.start, part.end())))
   if during.is_empty() { fail :none_during_recording }
-  average(powers, during, skipped)
+  average(part, during)
 }
 
 // **Rule 14.** Whatever was logged before or after these windows, the means are the same.
-pub proof fn other_readings_change_nothing(
-  powers: [F64],
-  log: [Logged],
-  other: [Logged],
-  skipped: Size,
-) {
-  require not powers.is_empty()
+pub proof fn other_readings_change_nothing(part: JudgedPart, log: [Logged], other: [Logged]) {
+  require not part.powers.is_empty()
   require identical(
-    log.filter(logged => is_during(logged, skipped, skipped + powers.size)),
-    other.filter(logged => is_during(logged, skipped, skipped + powers.size)),
+    log.filter(logged => is_during(logged, part.start, part.start + part.powers.size)),
+    other.filter(logged => is_during(logged, part.start, part.start + part.powers.size)),
   )
 
-  claim if means(powers, log, skipped) returns found {
-    means(powers, other, skipped) returns same and identical(found, same)
+  claim if means(part, log) returns found {
+    means(part, other) returns same and identical(found, same)
   }
 }
 
 // Each window takes the reading that's nearest to its middle, so a logger that wrote more often for
 // a while doesn't give that time more weight. The extremes also count readings that no window
 // takes.
-fn average(powers: [F64], during: [Logged], skipped: Size) -> Means {
-  require not powers.is_empty() and not during.is_empty()
+fn average(part: JudgedPart, during: [Logged]) -> Means {
+  require not part.powers.is_empty() and not during.is_empty()
 
   var total = Reading { power: 0.0, upstream: 0.0, downstream: 0.0 }, nearest = 0
-  for window, power in powers {
-    middle = in_seconds(F64(skipped + window) + 0.5)
+  for window, power in part.powers {
+    middle = in_seconds(F64(part.start + window) + 0.5)
     while during.get(nearest + 1) is some(next)
         and during[nearest].seconds + next.seconds <= 2.0 * middle {
       nearest += 1
@@ -136,7 +132,7 @@ fn average(powers: [F64], during: [Logged], skipped: Size) -> Means {
     total += Reading { power, upstream: logged.upstream, downstream: logged.downstream }
   }
 
-  mean = total / F64(powers.size)
+  mean = total / F64(part.powers.size)
   Means {
     sound_dbfs: wav.dbfs(mean.power),
     temperatures: Temperatures {

@@ -2,7 +2,10 @@ import ./windows { Seconds }
 
 // The means across a steady sound of one second.
 fn means_of(rows: Str, skipped: Size = 0) -> Means {
-  means([0.01; 10], parse_log("seconds,upstream_c,downstream_c\n{rows}"), skipped)
+  means(
+    JudgedPart { start: skipped, powers: [0.01; 10] },
+    parse_log("seconds,upstream_c,downstream_c\n{rows}"),
+  )
 }
 
 // The temperatures of a trap whose thermometers never moved.
@@ -21,8 +24,8 @@ test "one reading stands for the whole recording" {
 
 test "the sound's level is that of its mean power" {
   log = [Logged { seconds: 0.0, upstream: 170.0, downstream: 100.0 }]
-  expect (means([0.0, 0.02], log).sound_dbfs + 20.0).abs() < 1e-9
-  expect means([0.0], log).sound_dbfs == -F64.infinity()
+  expect (means(JudgedPart { start: 0, powers: [0.0, 0.02] }, log).sound_dbfs + 20.0).abs() < 1e-9
+  expect means(JudgedPart { start: 0, powers: [0.0] }, log).sound_dbfs == -F64.infinity()
 }
 
 test "readings are weighted by time, and not by how many there are" {
@@ -77,7 +80,8 @@ test "the ends of the range can be averaged" {
 test "rounding can't carry a day's mean out of the range" {
   (hottest, coldest) = each((700.0, -90.0), (699.999_999_999_999_9, -89.999_999_999_999_99))
   log = [Logged { seconds: 0.0, upstream: hottest, downstream: coldest }]
-  expect means(List.filled(864_000, 1.0), log).temperatures == constant(700, -90)
+  expect means(JudgedPart { start: 0, powers: List.filled(864_000, 1.0) }, log).temperatures
+    == constant(700, -90)
 }
 
 test "a log with a bad line is refused" {
@@ -127,7 +131,7 @@ test "the means match a search for each window's nearest reading" (
     total += (nearest else panic("it isn't empty")).upstream
   }
 
-  found = means(List.filled(windows, 1.0), log, skipped).temperatures
+  found = means(JudgedPart { start: skipped, powers: List.filled(windows, 1.0) }, log).temperatures
   expect found.upstream == Degrees.from_float(total / F64(windows), :half_even)
   expect found.downstream
     == Degrees.from_float((255.0 * F64(windows) - total) / F64(windows), :half_even)

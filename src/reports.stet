@@ -3,12 +3,12 @@
 import ./details { Details }
 import ./duty { Duty }
 import ./labels { Evidence, Label, Reason }
+import ./leads { JudgedPart }
 import ./readings { Means, Temperatures }
 import ./session { Log, Recording }
 import ./settings { Settings }
 import ./sheets { Entry }
 import ./steam { Degrees, LinePressure }
-import ./wav
 import ./windows { Span }
 
 // A trap's label and its evidence. An unreadable trap has as much evidence as could be read, and
@@ -100,19 +100,13 @@ fn observe(recording: Recording, log: Log, settings: Settings) -> Observed {
 }
 
 fn observe_judged_part(powers: [F64], log: Log, settings: Settings) -> Observed {
-  start = settings.lead_in.units
-  end = powers.size - settings.lead_out.units
-  if start >= end { return :partly(none, :too_short) }
-
-  judged = powers[start..end]
-  heard = listen(judged, settings, skipped: start)
+  part = leads.trim(powers, settings) else return :partly(none, :too_short)
+  heard = duty.measure(part, settings)
   match log {
     :bad_file(fault) => :partly(heard, :log_file(fault))
     :bad_contents(fault) => :partly(heard, :log(fault))
     :loaded(rows) => {
-      means = readings.means(judged, rows, skipped: start) catch fault {
-        return :partly(heard, :log(fault))
-      }
+      means = readings.means(part, rows) catch fault { return :partly(heard, :log(fault)) }
 
       :fully(heard, means)
     }
@@ -134,11 +128,6 @@ fn has_dropout(powers: [F64], min_stretch: Span) -> Bool {
   }
 
   false
-}
-
-fn listen(powers: [F64], settings: Settings, skipped: Size = 0) -> Duty {
-  is_loud = powers.map(power => wav.dbfs(power) >= F64(settings.quiet_below_dbfs))
-  duty.measure(is_loud, settings.min_stretch, settings.min_length, skipped)
 }
 
 // **Rules 6, 12 and 13.** A trap is unreadable as out of service exactly when its details say so.
@@ -202,11 +191,8 @@ pub spec fn has_duty_of(found: Report, recording: Recording, settings: Settings)
   :loaded(powers) = recording else return found.duty is none
   judged = judged_part(powers, settings)
   if is_dead(recording, settings) or judged.is_empty() { return found.duty is none }
-  is_loud = judged.map(power => 10.0 * power.log10() >= F64(settings.quiet_below_dbfs))
-  found.duty is some(heard)
-    and duty.is_duty_of(
-      heard, is_loud, settings.min_stretch, settings.min_length, settings.lead_in.units,
-    )
+  part = JudgedPart { start: settings.lead_in.units, powers: judged }
+  found.duty is some(heard) and duty.is_duty_of(heard, part, settings)
 }
 
 // **Rule 6.** The report has the means of this judged part and this log, if there are any.
@@ -221,9 +207,8 @@ pub spec fn has_means_of(
       and not judged_part(powers, settings).is_empty()
       and log is :loaded(rows)
       and readings.means(
-        judged_part(powers, settings),
+        JudgedPart { start: settings.lead_in.units, powers: judged_part(powers, settings) },
         rows,
-        settings.lead_in.units,
       ) returns means {
     found.temperatures == means.temperatures
       and found.sound_dbfs is some(level)

@@ -39,17 +39,6 @@ test "each setting is obeyed" {
   expect report("T1", at_7_bar, :loaded(powers), log_of(165.0), settings).label == expected
 }
 
-test "a window that's exactly at the quiet level is loud, and one just under it is quiet" {
-  (level, power) = each((0, 1.0), (-10, 0.1), (-40, 0.0001), (-90, 1e-9))
-  settings = Settings { ..usual, quiet_below_dbfs: level }
-  expect listen([power], settings).loud_time == 0.1
-  expect listen([power * 0.999_999], settings).loud_time == 0
-}
-
-test "digital silence is quiet, however low the level is set" {
-  expect listen([0.0], Settings { ..usual, quiet_below_dbfs: Int.min_value() }).loud_time == 0
-}
-
 test "with no pressure, the sound and the temperatures are still reported" {
   found = report("T1", unlisted, steady(1.0), log_of(165.0), usual)
   expect "{found.label}" == "unreadable: the pressure isn't on the sheet"
