@@ -4,12 +4,12 @@ import ./details { Details }
 import ./duty { Duty }
 import ./labels { Evidence, Label, Reason }
 import ./leads { JudgedPart }
+import ./probe
 import ./readings { Means, Temperatures }
 import ./session { Log, Recording }
 import ./settings { Settings }
 import ./sheets { Entry }
 import ./steam { Degrees, LinePressure }
-import ./windows { Span }
 
 // A trap's label and its evidence. An unreadable trap has as much evidence as could be read, and
 // any other has all of it. The sound and the temperatures are those of the judged part.
@@ -94,7 +94,7 @@ fn observe(recording: Recording, log: Log, settings: Settings) -> Observed {
   match recording {
     :bad_file(fault) => :partly(none, :recording_file(fault))
     :bad_contents(fault) => :partly(none, :recording(fault))
-    :loaded(powers) if has_dropout(powers, settings.min_stretch) => :partly(none, :no_signal)
+    :loaded(powers) if probe.has_dropout(powers, settings.min_stretch) => :partly(none, :no_signal)
     :loaded(powers) => observe_judged_part(powers, log, settings)
   }
 }
@@ -111,23 +111,6 @@ fn observe_judged_part(powers: [F64], log: Log, settings: Settings) -> Observed 
       :fully(heard, means)
     }
   }
-}
-
-// Even a shut trap makes faint noise, so flat windows would make a pause that the trap never took.
-fn has_dropout(powers: [F64], min_stretch: Span) -> Bool {
-  claim result == has_flat_stretch(powers, min_stretch.units)
-
-  width = min_stretch.units
-  var flat_count = 0
-  for at, power in powers {
-    invariant 0 <= flat_count < width and is_flat(powers, at - flat_count, at)
-    invariant flat_count == at or powers[at - flat_count - 1] != 0.0
-
-    flat_count = if power == 0.0 { flat_count + 1 } else { 0 }
-    if flat_count == width { return true }
-  }
-
-  false
 }
 
 // **Rules 6, 12 and 13.** A trap is unreadable as out of service exactly when its details say so.
@@ -268,15 +251,7 @@ pub spec fn is_unreadable_if_dead(label: Label, recording: Recording, settings: 
 
 // Whether the recording has flat windows in a row for as long as the shortest pause.
 spec fn is_dead(recording: Recording, settings: Settings) -> Bool {
-  recording is :loaded(powers) and has_flat_stretch(powers, settings.min_stretch.units)
-}
-
-spec fn has_flat_stretch(powers: [F64], width: Int) -> Bool {
-  any end in width..=powers.size { is_flat(powers, end - width, end) }
-}
-
-spec fn is_flat(powers: [F64], start: Int, end: Int) -> Bool {
-  0 <= start and end <= powers.size and every at in start..end { powers[at] == 0.0 }
+  recording is :loaded(powers) and probe.has_flat_stretch(powers, settings.min_stretch.units)
 }
 
 // A trap is unreadable for the first thing that's wrong with it, in this order.

@@ -1,5 +1,5 @@
 import ./readings { Logged }
-import ./windows { Seconds }
+import ./windows { Seconds, Span }
 
 const usual = Settings { margin: 10 }
 const at_7_bar = Entry { pressure: :known(7) }
