@@ -160,51 +160,73 @@ pressure (atmospheric if it isn't given), or half of P if that's more. There's n
 trap, without an orifice, or if R isn't below P.
 
 ## Limits
-- The details are believed. A wrong type or return pressure can keep a faulty trap off the list, as can a
-  wrong `no`. Without its details, a good float, thermostatic or valved-off trap can be on it. With no
-  return pressure, the return line is taken to be open.
-- A column whose name matches none of those above is ignored, with no warning. So a `no` under `Service` or
-  `In service?` isn't seen, and a valved-off trap can be listed as plugged.
-- A dead line that's too warm to be cold, as at 100 °C or more, can still be called leaking if it carries
-  sound from elsewhere.
-- A float trap's leak can't be told from its normal draining, so it's never listed as leaking.
+The library only knows what its files tell it. Each group below is something for a crew to check, and
+begins with the limits that **can send a fitter to a good trap**.
+
+### The trap and its line
+These can send a fitter to a good trap:
 - A thermostatic trap with continuous sound can be listed as leaking, though a good one may also drain
   without a pause.
-- A padded row that could be a split number is unreadable. Under `trap,pressure_barg,orifice_mm`, the row
-  `T1,7,5,` may be 7 bar and 5 mm, or 7,5 bar and no orifice. But a split into a blank required cell is
-  missed: under `trap,orifice_mm,pressure_barg`, `T1,3,5,` is read as 5 bar, even if it meant 3,5 mm.
-- A row that lacks a cell is believed, wherever its numbers land. An unquoted comma in a note can move a
-  later `no` or `float` out of its column.
-- A lead doesn't excuse a fault in a file. A dead probe, a float that isn't finite or a bad line of the
-  log makes the trap unreadable, even outside the judged part. So does a bang there that takes the whole
-  recording over full scale.
-- A smaller mistake of scale isn't caught. If the mean level stays at 0 dBFS or under, pauses that were
-  made loud are believed, so a cycling trap can be called leaking or blowing through.
-- Damage to PCM samples can't be seen, and a dead probe with even one bit of noise counts as quiet.
-- A second header is missed if it has another separator, or if the sheet above it has no line ending and
-  `trap` or `pressure_barg` is run into that sheet's last cell.
+- A dead line that's too warm to be cold, as at 100 °C or more, can still be called leaking if it carries
+  sound from elsewhere.
+- A good trap's discharge that fills a judged part of `min_length` or more is continuous sound, even if
+  the trap shut during a lead.
+- A pause is timed in whole windows, so a good trap that shuts for less than 0.6 s can be called leaking
+  or blowing through. A discharge that's shorter than a burst is a knock, so its trap can be called plugged.
+
+These can keep a faulty trap off the list, or rank it wrongly:
+- A float trap's leak can't be told from its normal draining, so it's never listed as leaking.
+- Real blow-through on a well superheated line, or at 105 °C or less, is unreadable.
 - Losses are rough. They're for ranking repairs, and aren't measured: every leak counts as a quarter of
   blow-through, however large it is.
+
+### What the sheet says
+All of these can send a fitter to a good trap:
+- A wrong pressure on the sheet is believed. So is `7,5` in a row that leaves off its last cell, which
+  is read as 7 in a sheet of commas.
+- The details are believed. Without its details, a good float, thermostatic or valved-off trap can be on
+  the list. With no return pressure, the return line is taken to be open. A wrong type or return pressure
+  can also keep a faulty trap off the list, as can a wrong `no`.
+- A column whose name matches none of those above is ignored, with no warning. So a `no` under `Service` or
+  `In service?` isn't seen, and a valved-off trap can be listed as plugged.
+
+### How the sheet is typed
+All of these can give a trap the wrong pressure or details, and so send a fitter to a good trap:
+- A row that lacks a cell is believed, wherever its numbers land. An unquoted comma in a note can move a
+  later `no` or `float` out of its column.
+- A number that's split into a blank required cell is missed: under `trap,orifice_mm,pressure_barg`, the
+  row `T1,3,5,` is read as 5 bar, even if it meant 3,5 mm. Otherwise a padded row that could be a split
+  number is unreadable. Under `trap,pressure_barg,orifice_mm`, `T1,7,5,` may be 7 bar and 5 mm, or 7,5 bar
+  and no orifice.
 - Two slips with ditto marks are still valid quoted cells. Two marks on one row, as in `T1,",",7,3`, move
-  its later cells left, so the trap can get the wrong pressure or details. Marks that end one row and
-  begin the next make the first trap unreadable, and take the second off the sheet.
+  its later cells left. Marks that end one row and begin the next make the first trap unreadable, and take
+  the second off the sheet.
+- A second header is missed if it has another separator, or if the sheet above it has no line ending and
+  `trap` or `pressure_barg` is run into that sheet's last cell.
+
+### The probe and the recorder
+These can send a fitter to a good trap:
+- Hum isn't filtered out. Mains hum or pipe rumble over the quiet level hides every gap, so a cycling
+  trap can be called leaking or blowing through.
+- A mistake of scale isn't caught if the mean level stays at 0 dBFS or under. Pauses that were made loud
+  are then believed, so a cycling trap can be called leaking or blowing through.
+- Damage to PCM samples can't be seen, and a dead probe with even one bit of noise counts as quiet.
+
+These can keep a faulty trap off the list:
 - A dropout is timed in whole windows, so one of 0.5 s that begins partway through a window counts as
   0.4 s, and is quiet. Only one that's a window longer than the shortest pause is sure to be caught. Two
   that are missed can pass for gaps, and make a faulty trap cycling.
-- A pause is timed in whole windows too, so a good trap that shuts for less than 0.6 s can be called leaking
-  or blowing through. A discharge that's shorter than a burst is a knock, so its trap can be called plugged.
-- Hum isn't filtered out. Mains hum or pipe rumble over the quiet level hides every gap, so a cycling
-  trap can be called leaking or blowing through.
-- A wrong pressure on the sheet is believed. So is `7,5` in a row that leaves off its last cell, which
-  is read as 7 in a sheet of commas.
+- A lead doesn't excuse a fault in a file. A dead probe, a float that isn't finite or a bad line of the
+  log makes the trap unreadable, even outside the judged part. So does a bang there that takes the whole
+  recording over full scale.
+
+### The logs and the folder
+All of these can give a trap the wrong evidence, and so send a fitter to a good trap:
 - A number that's cut short, as from 169 to 16, is believed if it's the judged part's only reading. One
   reading is enough, however little of the recording the log covers.
 - A mean is of the readings that the windows take, so it can differ from that of a log that's faster.
 - A file that's rewritten or replaced during a survey is missed if it keeps its size and modification time.
   Two takes that were already mixed in the folder when the survey began are believed.
-- A good trap's discharge that fills a judged part of `min_length` or more is continuous sound, even if
-  the trap shut during a lead.
-- Real blow-through on a well superheated line, or at 105 °C or less, is unreadable.
 
 ## What's proved
 The proofs start from each window's sound level, and from the rows of the sheet and the logs. Reading those
