@@ -1,17 +1,56 @@
 # traps
-Labels steam traps from a survey's ultrasonic recordings, pipe temperatures and line pressures. Each
-trap is cycling, leaking, blowing through, plugged or unreadable, and comes with its evidence. The
-faulty ones are then ranked in a repair list. It's a Stet library that a Rust program calls.
+This library tells a plant's maintenance crew which of its steam traps to repair. A steam trap is a valve
+that should let condensate out of a line, and hold the steam in.
 
-## Try it
-Build the crate, and then run the small tool in hosts/rust on a made-up session, with a margin of 10 °C:
+A crew surveys hundreds of traps each season. At each one, it records the sound with an ultrasonic probe,
+and logs the pipe's temperature on both sides. The crew's survey tool, which is a Rust program, then gives
+this library those files and a sheet of line pressures. It gets back a label for each trap:
+
+- A **cycling** trap opens and shuts, as a good one does.
+- A **leaking** trap passes something all the time, but is cool downstream.
+- A trap that's **blowing through** passes steam all the time, and is about as hot as steam downstream.
+- A **plugged** trap is silent, and is cool on both sides.
+- An **unreadable** trap couldn't be judged, and its report says why.
+
+Each label comes with its evidence, and the faulty traps are ranked in a repair list. The library is
+written in Stet. The rules from a trap's evidence to its label are [proved](#whats-proved), but reading the
+files is [only tested](#whats-only-tested). Read the [limits](#limits) before you send a fitter out.
+
+## Run a survey
+You need `stet` and `cargo`. From this folder, build the library as a Rust crate, and have the small tool in
+hosts/rust make up a session of five traps:
 
     stet release traps.stet --lib rust -o dist/rust
     cd hosts/rust
     cargo run -q -- --sample target/demo
+
+The sample's folder has to be new, so that no real session is written over. To make the sample again,
+remove target/demo first.
+
+That folder now has a recording and a log for each trap, such as ST-101.wav and ST-101.csv. It also has
+the *sheet*, pressures.csv, which gives each trap's line pressure in bar gauge. The other four columns are
+its *details*, and are optional:
+
+    trap,pressure_barg,trap_type,in_service,return_barg,orifice_mm
+    ST-101,7,disc,yes,0,3
+    ST-102,7,bucket,,,
+    ST-103,10,disc,yes,2,4
+    ST-104,7,,,,3
+    ST-105,3.5,,,,
+
+A *log* has the temperatures on each side of its trap while the sound was recorded. ST-101.csv begins:
+
+    seconds,upstream_c,downstream_c
+    0,168.3,100.7
+    1,167.7,101.3
+    2,168.3,100.7
+
+To survey the session, give the tool its folder, its sheet and a *margin* in °C. The margin is how far a pipe
+may be from *saturation*, the temperature of steam at the line's pressure, and still count as near it.
+
     cargo run -q -- target/demo target/demo/pressures.csv 10
 
-It prints five traps, of which this is the first:
+The tool prints a report for each trap, of which this is the first:
 
     ST-101: cycling
         loud for 8.0 of 20.0 s, mean -21 dBFS, gaps at 5.0-10.0, 13.0-18.0 s
@@ -19,7 +58,7 @@ It prints five traps, of which this is the first:
         saturation is 170.5 °C at 7.000 barg
         disc trap, in service, 3.0 mm orifice, return at 0.000 barg (saturation 100.0 °C)
 
-It ends with the repair list:
+It ends with the repair list, which has the most urgent trap first:
 
     Repair list
         ST-104: plugged, no estimate
@@ -29,14 +68,15 @@ It ends with the repair list:
     Leaking or blowing through with no estimate: 1
     Unreadable, apart from those out of service: 1
 
-In your own tool, add `stet_traps = { path = "dist/rust" }` to the dependencies:
+## Call it from Rust
+This program surveys the sample that you just made, and prints the three traps to repair:
 
 ```rust
 use stet_traps::{repair_list, stet, survey, Settings};
 
 fn main() -> Result<(), Box<dyn std::error::Error>> {
     let settings = Settings::with_defaults("10".parse()?); // the margin, in °C
-    let reports = stet::block_on(survey("session", "session/pressures.csv", &settings))?;
+    let reports = stet::block_on(survey("target/demo", "target/demo/pressures.csv", &settings))?;
     for repair in repair_list(&reports)?.repairs {
         println!("{}: {}", repair.trap, repair.label);
     }
@@ -44,17 +84,28 @@ fn main() -> Result<(), Box<dyn std::error::Error>> {
 }
 ```
 
+It's in hosts/rust/examples, so you can run it without leaving hosts/rust:
+
+    cargo run -q --example repair_list
+
+In a tool of your own, add `stet_traps = { path = "PATH/dist/rust" }` to the dependencies, where PATH leads
+to this project, and give `survey` your own folder and sheet.
+
 `survey` is async, runs on any executor, and is canceled when it's dropped. It yields between windows
 of sound, but each read blocks its thread. It only fails if a setting is out of range, or the folder or the
-sheet can't be used. Any other problem makes one trap unreadable, with a reason. 500 recordings of a
-minute at 192 kHz (11.5 GB, in the system's cache) took 2.6 s and 15 MB of memory.
+sheet can't be used. Any other problem makes one trap unreadable, with a reason. A survey of 500 recordings
+of a minute at 192 kHz (11.5 GB, in the system's cache) has taken from 3 to 5 s, and under 20 MB of memory.
 
 ## The files
+A session is a folder with two files for each trap, which are named after it. The sheet may be anywhere.
+
 | File | What it holds |
 |-|-|
-| The sheet | CSV with the columns `trap` and `pressure_barg`, and any of the details below |
-| TRAP.wav | The probe's sound, in mono. It's PCM of 8, 16, 24 or 32 bits, or floats of 32 |
-| TRAP.csv | The columns `seconds`, `upstream_c` and `downstream_c`. `seconds` counts from the start of the recording, and one row in the judged part is enough |
+| The sheet | This is a CSV file with the columns `trap` and `pressure_barg`, and any of the details below |
+| TRAP.wav | This is the probe's sound, in mono. It's PCM of 8, 16, 24 or 32 bits, or floats of 32 |
+| TRAP.csv | This is the log, with the columns `seconds`, `upstream_c` and `downstream_c`. `seconds` counts from the start of the recording, and one row in the judged part is enough |
+
+The sheet's details help to tell a good trap from a faulty one, and to estimate a loss.
 
 | Detail | What it holds |
 |-|-|
@@ -93,6 +144,8 @@ is *cool* if it's below saturation by more than the margin, and *near* if it's w
 With the means come each side's lowest and highest, of every reading logged during that part. Their
 difference is that side's *spread*, and a trap is *steady* if neither spread is over `max_spread`.
 
+A trap gets the label whose row it fits. The words for its sound are explained further down.
+
 | Label | Sound | Upstream | Downstream | Spread |
 |-|-|-|-|-|
 | cycling | Two gaps or more | Not cool | Any | Any |
@@ -111,8 +164,9 @@ The details change that table in these ways:
   `subcooling`. Near and cold mean the same as for any trap.
 
 A *burst* is a stretch of loud windows, and a *pause* is one of quiet windows. A *gap* is the time
-between two bursts, with a pause in it. *Continuous* sound is loud 90% of the time or more, and has no
-pause. A *silent* trap is quiet 90% of the time or more, and has no burst.
+between two bursts, with a pause in it, so the quiet at either end of the judged part isn't one.
+*Continuous* sound is loud 90% of the time or more, and has no pause. A *silent* trap is quiet 90% of the
+time or more, and has no burst. Together, these are the sound's *duty pattern*.
 
 A window is *flat* if its samples are all equal, whatever their value. If flat windows in a row last as
 long as the shortest pause, the probe gave no signal, and the trap is unreadable. Shorter flat stretches
@@ -121,6 +175,9 @@ are quiet. So a recorder's noise gate has to be off, and 8 bits may be too coars
 A recording whose mean level, over all of its whole windows, is above 0 dBFS is *over full scale*. It counts
 as damaged, so its trap is unreadable, and has no duty pattern, temperatures or mean level. Single samples or
 windows may be louder, as a knock is.
+
+## The settings
+Only the margin has to be given. `Settings::with_defaults` fills in the rest.
 
 | Setting | Default | Meaning |
 |-|-|-|
@@ -133,7 +190,7 @@ windows may be louder, as a knock is.
 | `lead_in` | 0 s | The time allowed for placing the probe. It's zero or more, to a tenth |
 | `lead_out` | 0 s | The time allowed for lifting the probe. It's zero or more, to a tenth |
 
-## Placing and lifting the probe
+### Placing and lifting the probe
 The judged part begins `lead_in` after the recording's start, and ends `lead_out` before the end of its
 last whole window. **Recordings have to be longer to allow for them.** With a lead-in of 4 s and a lead-out
 of 1 s, it takes 20 s to leave the 15 s of `min_length`. The small tool leaves both at 0.
@@ -229,10 +286,12 @@ All of these can give a trap the wrong evidence, and so send a fitter to a good 
   Two takes that were already mixed in the folder when the survey began are believed.
 
 ## What's proved
+A proof covers every input, where a test only tries some. Stet won't build a release if a proof fails.
+
 The proofs start from each window's sound level, and from the rows of the sheet and the logs. Reading those
 from the files is only tested, and so are the mean temperatures that the labels go by.
 
-Of the reports that `survey` returns:
+These hold of the reports that `survey` returns:
 - **The spec's rules.** A trap is blowing through only if its sound is continuous and its downstream
   side is near saturation. Continuous sound with a cool downstream side is leaking at most. A trap is
   plugged only if its upstream side is cool, and cycling only if it has two gaps or more.
@@ -265,14 +324,14 @@ Of the reports that `survey` returns:
   when it's opened and once both of the trap's files have been read. It's only refused if it's missing, is
   there twice, changed, or couldn't be looked up, opened, read or parsed.
 
-Of the list that `repair_list` returns:
+These hold of the list that `repair_list` returns:
 - It has each leaking, blowing through or plugged report exactly once, in the order above, and no other.
 - Its sum and its two numbers are as described, and a trap has an estimate exactly when described. The
   estimate's value is only tested.
 - If the reports are a survey's, no trap on it is out of service, and none that's cold upstream is said to
   lose steam.
 
-Of the library as a whole:
+These hold of the library as a whole:
 - The saturation temperature never falls as pressure rises.
 - With its settings in range, a survey only fails if its folder can't be listed, its sheet can't be read or
   parsed, or it's told to stop.
@@ -295,3 +354,9 @@ Also only tested are the defaults, most of the reasons that are given for an unr
 change to a file is noticed, that a link can't lead out of the folder, canceling, that `repair_list` doesn't
 panic, and the Rust tool. The tests' recordings are all made up, so check the settings on traps that you
 know.
+
+## Working on it
+`stet prove` checks the proofs, and `stet test --scripts` runs the Stet tests and then the Rust ones. The
+library's three calls are in traps.stet, and its modules are in src/, with their tests beside them. The tests
+of whole surveys are in tests/, with a file for each subject. NOTES.md has the rules that must always hold,
+and the finer ones that this page leaves out.

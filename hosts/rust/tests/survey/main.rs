@@ -2,6 +2,7 @@
 
 mod calls;
 mod files;
+mod readme;
 mod session;
 mod settings;
 mod tool;

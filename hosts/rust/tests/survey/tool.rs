@@ -15,7 +15,7 @@ fn tool() -> Command {
 
 /// Runs the tool with a margin of 10 °C, and returns the lines of its reports and of its repair
 /// list, which have a blank line between them.
-fn printed_for(session: &Session) -> (Vec<String>, Vec<String>) {
+pub fn printed_for(session: &Session) -> (Vec<String>, Vec<String>) {
     let output = tool().args([&session.folder, &session.sheet, "10"]).output().unwrap();
     assert!(output.status.success());
     let text = String::from_utf8(output.stdout).unwrap();
