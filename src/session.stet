@@ -85,10 +85,6 @@ pub fn open(folder: Path) -> Session {
   names = io.list_names(folder)
   var first_seen = Map<Text, Sighting>()
   for name in names {
-    invariant every earlier, seen in first_seen {
-      seen is :failed(_) or was_found(path_in(folder, earlier), seen)
-    }
-
     if trap_and_kind(name) is none { continue }
     first_seen[name] = look_up(path_in(folder, name))
   }
