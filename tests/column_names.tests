@@ -88,7 +88,7 @@ test "no column's case, spaces, hyphens or underscores change a report" (spellin
   expect survey_under(names[..6], names[6..], between) == expected
 }
 
-test "any other spelling of a column repeats it, and the message has its brief one" (
+test "any other spelling of a column repeats it, and the message has its usual one" (
   spelling: Spelling,
 ) {
   name = each(sheet_columns + log_columns)
